@@ -1,0 +1,45 @@
+import ./helpers { at, dumbbell, outline_of, polygon }
+import ./tiling { is_tiling }
+
+// What each edge sweeps if the fronts run until nothing is left.
+fn skeleton(outline: Outline) -> List<List<Point>> {
+  var ridges = Ridges()
+  var fronts: List<Front> = [Front.start(outline, edit ridges)]
+  while fronts.pop() is some(front) {
+    fronts.append(front.advance(front.next_meeting(), edit ridges))
+  }
+
+  ridges.bands().map(band => band.corners)
+}
+
+test "a rectangle's edges meet in a hipped roof" {
+  expect skeleton(outline_of([(0, 0), (60, 0), (60, 20), (0, 20)])) == [
+    polygon([(0, 0), (60, 0), (50, 10), (10, 10)]),
+    polygon([(60, 0), (60, 20), (50, 10)]),
+    polygon([(60, 20), (0, 20), (10, 10), (50, 10)]),
+    polygon([(0, 20), (0, 0), (10, 10)]),
+  ]
+}
+
+test "a triangle's edges meet at the center of its inscribed circle" {
+  faces = skeleton(outline_of([(0, 0), (40, 0), (0, 30)]))
+  expect faces.map(face => face[2]) == polygon([(10, 10), (10, 10), (10, 10)])
+}
+
+test "the four notches of a cross meet at one point" {
+  cross = outline_of([
+    (20, 0), (40, 0), (40, 20), (60, 20), (60, 40), (40, 40), (40, 60), (20, 60), (20, 40), (0, 40),
+    (0, 20), (20, 20),
+  ])
+  faces = skeleton(cross)
+  expect is_tiling(faces, cross.corners)
+  expect faces.count(face => face.has(at(30, 30))) == 8
+}
+
+test "a front splits when it has moved half the width of a waist" {
+  var ridges = Ridges()
+  front = Front.start(dumbbell(200, 40), edit ridges)
+  expect front.next_meeting() == 20.0
+  expect front.advance(20.0, edit ridges).size == 2
+  expect is_tiling(skeleton(dumbbell(200, 40)), dumbbell(200, 40).corners)
+}

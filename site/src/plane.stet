@@ -1,0 +1,14 @@
+// Geometry in floats, for the work that doesn't have to be exact.
+import ./grid { Vector }
+
+// The items of a ring from `first` round to `last`, with both of those.
+pub fn arc<T: Copy>(ring: [T], first: Int, last: Int) -> List<T> {
+  List.filled_by((last - first).floor_mod(ring.size) + 1, i => ring[(first + i) % ring.size])
+}
+
+pub fn distance_to_segment(place: Vector, start: Vector, end: Vector) -> F64 {
+  span = end - start
+  if span.length_squared() == 0.0 { return (place - start).length() }
+  share = ((place - start).dot(span) / span.length_squared()).clamp(0.0, 1.0)
+  (place - start - span * share).length()
+}

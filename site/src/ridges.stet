@@ -1,0 +1,69 @@
+// The record of a cut. As the edges move inward their corners leave ridges, and the ridges enclose
+// bands. A band is the ground that one edge swept during one tier, or else a flat top.
+import ./grid { Edge, Point, Vector }
+
+// Ridges that end within this many units of each other end at the same point.
+const weld_distance = 0.002
+
+// The line of one of the outline's edges. `along` is one unit long.
+pub data Wall { start: Vector, along: Vector }
+
+pub fn Wall.of(edge: Edge) -> Wall {
+  start = edge.from.place()
+  Wall { start, along: (edge.to.place() - start).normalize_or_zero() }
+}
+
+pub fn Wall.inward(self) -> Vector { @along.perpendicular() }
+
+// How far the wall has to move to reach a place.
+pub fn Wall.depth_of(self, place: Vector) -> F64 { (place - @start).dot(@inward()) }
+
+// A top has no wall. Any other band's first side is the one that its edge set out from.
+pub data Band { corners: List<Point>, wall: Wall?, tier: Int }
+
+// Rounding has led the cut astray.
+pub data Misstep {}
+
+type Draft { sides: List<Edge>, wall: Wall?, tier: Int }
+
+pub type Ridges { ends: List<Point>, drafts: List<Draft> }
+
+pub fn Ridges.new() -> Ridges { Ridges { ends: [], drafts: [] } }
+
+// The point that stands for a place, which is the same for every ridge that ends there.
+pub fn Ridges.weld(edit self, place: Vector) -> Point {
+  for end in @ends {
+    if (end.place() - place).length_squared() < weld_distance * weld_distance { return end }
+  }
+
+  @ends.push(Point.near(place))
+  Point.near(place)
+}
+
+// Returns the new band's number.
+pub fn Ridges.begin_band(edit self, take sides: List<Edge>, wall: Wall?, tier: Int) -> Int {
+  @drafts.push(Draft { sides, wall, tier })
+  @drafts.size - 1
+}
+
+pub fn Ridges.add_side(edit self, band: Int, side: Edge) {
+  if side.from != side.to { @drafts[band].sides.push(side) }
+}
+
+pub fn Ridges.bands(self) -> List<Band> {
+  @drafts.map(draft => Band { corners: join(draft.sides), wall: draft.wall, tier: draft.tier })
+}
+
+// Puts sides end to end, to make one polygon.
+fn join(sides: [Edge]) -> List<Point> {
+  var rest: List<Edge> = sides
+  var corners = List<Point>()
+  var here = (sides.first() else fail Misstep {}).from
+  while not rest.is_empty() {
+    corners.push(here)
+    next = rest.find_where(side => side.from == here) else fail Misstep {}
+    here = rest.remove(next).to
+  }
+
+  corners
+}
