@@ -1,6 +1,8 @@
+import random
 import vectors { vec2 }
 import ./grid { Point }
 import ./outline { Outline }
+import ./plane { arc }
 
 // A point, in the tray's units.
 pub fn at(x: Int, y: Int) -> Point { Point.near(vec2(F64(x), F64(y))) }
@@ -26,4 +28,46 @@ pub fn dumbbell(small: Int, waist: Int) -> Outline {
     (600 + small, small / 2),
   ]
   outline_of(upper.map(((x, y)) => (x, 500 - y)) + upper.reversed().map(((x, y)) => (x, 500 + y)))
+}
+
+// A jagged outline with its corners on a lattice. On a coarse lattice many edges are parallel or in
+// line, and so many meetings happen at the same moment.
+pub fn random_outline(seed: Int, spacing: Int, tries: Int) -> Outline {
+  var rng = random.new(seed)
+  var corners = box(400, 400, 600, 600)
+  for _ in 0..tries {
+    var changed = copy corners
+    place = at(rng.between(0, 1000 / spacing) * spacing, rng.between(0, 1000 / spacing) * spacing)
+    changed.insert(rng.below(corners.size), place)
+    if Outline.of(changed) is not none { corners = changed }
+  }
+
+  Outline.of(corners) else panic("each change was checked")
+}
+
+// An outline made of square blocks, in which nearly every meeting is head on.
+pub fn random_blocks(seed: Int) -> Outline {
+  var rng = random.new(seed)
+  var corners = box(400, 400, 500, 500)
+  for _ in 0..60 {
+    i = rng.below(corners.size)
+    (from, to) = (corners[i].place(), corners[(i + 1) % corners.size].place())
+    outward = (from - to).perpendicular()
+    grown = without_spurs(
+      corners[..=i] + [Point.near(from + outward), Point.near(to + outward)] + corners[i + 1..]
+    )
+    if Outline.of(grown) is not none { corners = grown }
+  }
+
+  Outline.of(corners) else panic("each change was checked")
+}
+
+fn without_spurs(take ring: List<Point>) -> List<Point> {
+  for i in 0..ring.size {
+    if ring.size > 4 and ring[i] == ring[(i + 2) % ring.size] {
+      return without_spurs(arc(ring, i + 3, i))
+    }
+  }
+
+  ring
 }

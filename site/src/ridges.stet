@@ -41,24 +41,34 @@ pub fn Ridges.weld(edit self, place: Vector) -> Point {
 }
 
 // Returns the new band's number.
-pub fn Ridges.begin_band(edit self, take sides: List<Edge>, wall: Wall?, tier: Int) -> Int {
-  @drafts.push(Draft { sides, wall, tier })
-  @drafts.size - 1
+pub fn Ridges.begin_band(edit self, sides: [Edge], wall: Wall?, tier: Int) -> Int {
+  band = @drafts.size
+  @drafts.push(Draft { sides: [], wall, tier })
+  for side in sides { @add_side(band, side) }
+  band
 }
 
+// Welding can shrink a side to a point, or press two sides together. Those enclose nothing.
 pub fn Ridges.add_side(edit self, band: Int, side: Edge) {
-  if side.from != side.to { @drafts[band].sides.push(side) }
+  edit sides = @drafts[band].sides
+  if sides.find(side.reversed()) is some(opposite) {
+    _ = sides.remove(opposite)
+  } else if side.from != side.to {
+    sides.push(side)
+  }
 }
 
 pub fn Ridges.bands(self) -> List<Band> {
-  @drafts.map(draft => Band { corners: join(draft.sides), wall: draft.wall, tier: draft.tier })
+  @drafts
+    .filter(draft => not draft.sides.is_empty())
+    .map(draft => Band { corners: join(draft.sides), wall: draft.wall, tier: draft.tier })
 }
 
 // Puts sides end to end, to make one polygon.
 fn join(sides: [Edge]) -> List<Point> {
   var rest: List<Edge> = sides
   var corners = List<Point>()
-  var here = (sides.first() else fail Misstep {}).from
+  var here = sides[0].from
   while not rest.is_empty() {
     corners.push(here)
     next = rest.find_where(side => side.from == here) else fail Misstep {}

@@ -1,0 +1,108 @@
+// Decides where the fronts pause for a new tier, and where each one stops to become a flat top.
+import ./front { Front }
+import ./outline { Outline, max_corners }
+import ./ridges { Band, Misstep, Ridges }
+
+// A waist is narrow if it's at most this share of the width of the smaller part that it joins.
+const narrow_share = 0.6
+
+// A top comes at least this share of the way from the last waist to the peak.
+const waist_clearance = 0.2
+
+// These are in units. A part that's shallower than a speck closes up, as its top couldn't be seen.
+const thinnest_tier = 3.0
+const speck_depth = 0.25
+
+// Each meeting uses up an edge or a notch, so a cut that has gone right never needs this many.
+const max_meetings = 10 * max_corners
+
+// `top_share` is how wide a top is, as a share of the widest place in its part of the stone.
+pub data Plan { tiers: Int, top_share: F64 }
+
+// A front on its way to its top. A speck has none.
+type Climb { front: Front, tier: Int, tier_depth: F64, top_depth: F64? }
+
+pub fn cut_bands(outline: Outline, plan: Plan) -> List<Band> {
+  var ridges = Ridges()
+  front = Front.start(outline, edit ridges)
+  top_depth = choose_top_depth(front, plan, ridges)
+  var climbs: List<Climb> = [Climb { front, tier: 0, tier_depth: 0.0, top_depth }]
+  for _ in 0..max_meetings {
+    climb = climbs.pop() else return ridges.bands()
+    climbs.append(climb.step(plan, edit ridges))
+  }
+
+  fail Misstep {}
+}
+
+// Goes on to the next meeting or to the end of the tier, whichever comes first.
+fn Climb.step(take self, plan: Plan, edit ridges: Ridges) -> List<Climb> {
+  tier_end = @tier_end(plan)
+  if tier_end <= @front.depth { return @finish_tier(edit ridges) }
+
+  parts = @front.advance(min(tier_end, @front.next_meeting()), edit ridges)
+  parts.map(front => {
+    top_depth = if parts.size > 1 { choose_top_depth(front, plan, ridges) } else { @top_depth }
+    Climb { front, tier: @tier, tier_depth: @tier_depth, top_depth }
+  })
+}
+
+// The tiers that are left share the way to the top evenly. Where that's short, there are fewer.
+fn Climb.tier_end(self, plan: Plan) -> F64 {
+  top_depth = @top_depth else return F64.infinity()
+  room = top_depth - @tier_depth
+  tiers_left = min(F64(plan.tiers - @tier), (room / thinnest_tier).floor())
+  if tiers_left <= 1.0 { top_depth } else { @tier_depth + room / tiers_left }
+}
+
+fn Climb.finish_tier(take self, edit ridges: Ridges) -> List<Climb> {
+  @tier += 1
+  @tier_depth = @front.depth
+  if @top_depth == @front.depth {
+    @front.become_top(@tier, edit ridges)
+    return []
+  }
+
+  @front.begin_tier(@tier, edit ridges)
+  [self]
+}
+
+fn choose_top_depth(front: Front, plan: Plan, ridges: Ridges) -> F64? {
+  ahead = survey(front, ridges)
+  if ahead.peak - front.depth < speck_depth { return none }
+  cleared = max(front.depth, ahead.last_waist)
+  max(ahead.peak * (1.0 - plan.top_share), cleared + (ahead.peak - cleared) * waist_clearance)
+}
+
+// The depths at which a front would vanish, and at which its last narrow waist would pinch off.
+type Survey { peak: F64, last_waist: F64 }
+
+// Runs a copy of a front to its end, to see what lies ahead of it.
+fn survey(front: Front, take scratch: Ridges) -> Survey { run_out(front, edit scratch) }
+
+fn run_out(take front: Front, edit ridges: Ridges) -> Survey fails Misstep {
+  for _ in 0..max_meetings {
+    depth = front.next_meeting()
+    if not depth.is_finite() { break }
+    parts = front.advance(depth, edit ridges)
+    if parts.size != 1 {
+      return combine(parts.map(part => run_out(part, edit ridges)), depth)
+    }
+
+    front = parts[0]
+  }
+
+  fail Misstep {}
+}
+
+// The survey of a front that ends at `depth`, from those of the parts that it splits into there.
+fn combine(parts: [Survey], depth: F64) -> Survey {
+  is_narrow = parts.count(part => depth <= part.peak * narrow_share) >= 2
+  var whole = Survey { peak: depth, last_waist: if is_narrow { depth } else { 0.0 } }
+  for part in parts {
+    whole.peak = max(whole.peak, part.peak)
+    whole.last_waist = max(whole.last_waist, part.last_waist)
+  }
+
+  whole
+}
