@@ -1,4 +1,5 @@
 // Geometry in floats, for the work that doesn't have to be exact.
+import vectors { vec2 }
 import ./grid { Vector }
 
 // The items of a ring from `first` round to `last`, with both of those.
@@ -11,4 +12,11 @@ pub fn distance_to_segment(place: Vector, start: Vector, end: Vector) -> F64 {
   if span.length_squared() == 0.0 { return (place - start).length() }
   share = ((place - start).dot(span) / span.length_squared()).clamp(0.0, 1.0)
   (place - start - span * share).length()
+}
+
+// The average of some places.
+pub fn center(places: [Vector]) -> Vector {
+  var total = vec2(0.0, 0.0)
+  for place in places { total += place }
+  total / F64(places.size)
 }
