@@ -20,3 +20,25 @@ pub fn center(places: [Vector]) -> Vector {
   for place in places { total += place }
   total / F64(places.size)
 }
+
+// A polygon's area, whichever way it runs.
+pub fn area(polygon: [Vector]) -> F64 {
+  var doubled = 0.0
+  for i, place in polygon { doubled += place.cross(polygon[(i + 1) % polygon.size]) }
+  doubled.abs() / 2.0
+}
+
+// The same open line, with points added so that none is more than `step` from the next.
+pub fn subdivide(line: [Vector], step: F64) -> List<Vector> {
+  var points = List<Vector>()
+  for i, place in line {
+    if i > 0 {
+      parts = ((place - line[i - 1]).length() / step).ceil().to_int_clamped()
+      for part in 1..parts { points.push(line[i - 1].mix(place, F64(part) / F64(parts))) }
+    }
+
+    points.push(place)
+  }
+
+  points
+}
