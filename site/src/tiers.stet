@@ -86,7 +86,7 @@ fn run_out(take front: Front, edit ridges: Ridges) -> Survey fails Misstep {
     if not depth.is_finite() { break }
     parts = front.advance(depth, edit ridges)
     if parts.size != 1 {
-      return combine(parts.map(part => run_out(part, edit ridges)), depth)
+      return combine(parts.map(part => run_out(copy part, edit ridges)), depth)
     }
 
     front = parts[0]

@@ -1,0 +1,52 @@
+// Tells a deliberate corner from a curve, and from the shake of a hand.
+import ./grid { Vector }
+
+// A turn is measured between points this many units before and after it, which evens out a shake.
+const reach = 20.0
+const gentlest_corner_degrees = 35.0
+
+// Of two turns that are closer than this, in units, only the sharper one is a corner.
+const corner_spacing = 12.0
+
+// The positions of a ring's corners, in order.
+pub fn find_corners(ring: [Vector]) -> List<Int> {
+  turns = List.filled_by(ring.size, i => degrees_turned(ring, i))
+  var corners = List<Int>()
+  for i, degrees in turns {
+    if degrees >= gentlest_corner_degrees and is_sharpest_nearby(ring, turns, i) { corners.push(i) }
+  }
+
+  corners
+}
+
+fn degrees_turned(ring: [Vector], i: Int) -> F64 {
+  arriving = ring[i] - ring[travel(ring, i, -1, reach)]
+  leaving = ring[travel(ring, i, 1, reach)] - ring[i]
+  arriving.cross(leaving).atan2(arriving.dot(leaving)).abs().to_degrees()
+}
+
+fn is_sharpest_nearby(ring: [Vector], turns: [F64], i: Int) -> Bool {
+  for direction in [-1, 1] {
+    end = travel(ring, i, direction, corner_spacing)
+    var other = (i + direction).floor_mod(ring.size)
+    while other != end {
+      if turns[other] > turns[i] or (turns[other] == turns[i] and other < i) { return false }
+      other = (other + direction).floor_mod(ring.size)
+    }
+  }
+
+  true
+}
+
+// The first position that's at least `distance` along the ring.
+fn travel(ring: [Vector], from: Int, direction: Int, distance: F64) -> Int {
+  var here = from, covered = 0.0
+  while covered < distance {
+    next = (here + direction).floor_mod(ring.size)
+    covered += (ring[next] - ring[here]).length()
+    here = next
+    if here == from { break }
+  }
+
+  here
+}

@@ -1,0 +1,117 @@
+// What someone has drawn so far, and the outline that it becomes.
+import ./corners { find_corners }
+import ./grid { Point, Vector, places }
+import ./outline { Outline }
+import ./plane { area, subdivide }
+import ./silhouette { silhouette }
+import ./simplify { simplify }
+
+// These are all in units, or square units.
+const point_spacing = 5.0
+const smallest_area = 2500.0
+const closing_tap_reach = 30.0
+const closing_line_reach = 70.0
+
+// When the two ends are joined, trimming a point off costs as much as this many units of gap.
+const trim_cost = 0.5
+
+// An edge may stray by this share of the side of a square with the shape's area. The larger shares
+// are for a shape that would otherwise have too many corners.
+const tolerance_shares = [0.013, 0.02, 0.035]
+
+// `taps` are the points of the line that were placed one at a time. Each is a deliberate corner.
+pub data Sketch { line: List<Vector> = [], taps: List<Point> = [] }
+
+pub type Refusal = too_small | too_intricate
+
+pub fn Sketch.draw_to(edit self, place: Vector) {
+  if @line.last() is some(last) and (place - last).length() < point_spacing / 2.0 { return }
+  @line.push(place)
+}
+
+// A tap beside the first point closes the shape.
+pub fn Sketch.tap(edit self, place: Vector) {
+  is_closing = @line.first() is some(first) and (place - first).length() <= closing_tap_reach
+  corner = if is_closing { @line[0] } else { place }
+  @draw_to(corner)
+  @taps.push(Point.near(@line[@line.size - 1]))
+}
+
+// Whether the line has come back to where it began. If it ends in a tap, that has to be exact.
+pub fn Sketch.is_closed(self) -> Bool {
+  if @line.size < 3 { return false }
+  end = @line[@line.size - 1]
+  if @taps.has(Point.near(end)) { return end == @line[0] }
+
+  line = subdivide(@line, point_spacing)
+  (first, last) = find_seam(line)
+  gap = (line[last] - line[first]).length()
+  gap <= closing_line_reach and line.any(place => (place - line[first]).length() > 2.0 * gap)
+}
+
+// The positions at which to join a line's two ends, leaving out any overshoot.
+fn find_seam(line: [Vector]) -> (Int, Int) {
+  var seam = (0, line.size - 1)
+  var least_cost = F64.infinity()
+  for first in 0..=line.size / 5 {
+    for from_end in 0..=line.size / 5 {
+      last = line.size - 1 - from_end
+      gap = (line[last] - line[first]).length()
+      cost = gap + F64(first + from_end) * trim_cost
+      if gap <= closing_line_reach and cost < least_cost {
+        seam = (first, last)
+        least_cost = cost
+      }
+    }
+  }
+
+  seam
+}
+
+// Joins the ends of the line, however far apart they are, and straightens it.
+pub fn Sketch.outline(self) -> Outline fails Refusal {
+  ring = silhouette(@closed_line())
+  if area(places(ring)) < smallest_area { fail Refusal.too_small }
+  straighten(ring, find_corners(places(ring)), @taps) else fail Refusal.too_intricate
+}
+
+fn Sketch.closed_line(self) -> List<Vector> {
+  line = subdivide(@line, point_spacing)
+  if line.is_empty() { return [] }
+  (first, last) = find_seam(line)
+  trims_a_tap = (line[..first] + line[last + 1..]).any(place => @taps.has(Point.near(place)))
+  kept = if trims_a_tap { line[..] } else { line[first..=last] }
+  way_back = if kept.last() == kept.first() { kept[..0] } else { kept[..1] }
+  closed = subdivide(kept + way_back, point_spacing)
+  closed[..closed.size - 1]
+}
+
+fn straighten(ring: [Point], sharp_turns: [Int], taps: [Point]) -> Outline? {
+  // Every sharp turn of the ring, and every tap that's on it, is a corner of the outline.
+  claim if result is some(outline) {
+    every i, point in ring {
+      if sharp_turns.has(i) or taps.has(point) { outline.corners.has(point) }
+    }
+  }
+
+  // The outline has no corner that isn't on the ring.
+  claim if result is some(outline) {
+    every corner in outline.corners { ring.has(corner) }
+  }
+
+  var corners = List<Int>()
+  for i, point in ring {
+    invariant every j in 0..i {
+      if sharp_turns.has(j) or taps.has(ring[j]) { corners.has(j) }
+    }
+
+    if sharp_turns.has(i) or taps.has(point) { corners.push(i) }
+  }
+
+  size = area(places(ring)).sqrt()
+  for share in tolerance_shares {
+    if Outline.of(simplify(ring, corners, size * share)) is some(outline) { return outline }
+  }
+
+  none
+}
