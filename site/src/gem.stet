@@ -1,8 +1,10 @@
 // A cut stone, as it's seen from above.
-import ./grid { Point }
+import vectors { vec2 }
+import ./grid { Point, Vector, places }
 import ./outline { Outline }
 import ./pattern { Style, divide }
-import ./ridges { Wall }
+import ./plane { center }
+import ./ridges { Band, Wall }
 import ./tiers { Plan, cut_bands }
 import ./tiling { covers_exactly, is_tiling, shares_inner_edges }
 
@@ -11,13 +13,17 @@ pub const max_tiers = 4
 pub const min_top_percent = 20
 pub const max_top_percent = 80
 
+const rim_slope = 0.8
+const lean_slope = 0.24
+
 pub type Tiers = Int where min_tiers <= it <= max_tiers
 pub type TopPercent = Int where min_top_percent <= it <= max_top_percent
 
 pub data Cut { style: Style = :brilliant, tiers: Tiers = 2, top_percent: TopPercent = 45 }
 
-// `wall` is the edge of the outline that a facet slopes down to. A top has none.
-pub data Facet { corners: List<Point>, wall: Wall? }
+// `wall` is the edge of the outline that a facet slopes down to. A top has none. `tilt` points
+// down the facet's slope, and is as long as that slope is steep.
+pub data Facet { corners: List<Point>, wall: Wall?, tilt: Vector }
 
 pub type Gem { pub readonly outline: Outline, pub readonly facets: List<Facet> }
   claim covers_exactly(@facets.map(facet => facet.corners), @outline.corners)
@@ -43,10 +49,39 @@ fn propose(outline: Outline, plan: Plan, style: Style) -> List<Facet> {
   bands = cut_bands(outline, plan)
   var facets = List<Facet>()
   for i, pieces in divide(bands, style) {
-    for corners in pieces { facets.push(Facet { corners, wall: bands[i].wall }) }
+    for corners in pieces {
+      facets.push(Facet { corners, wall: bands[i].wall, tilt: tilt_of(corners, bands[i], plan) })
+    }
   }
 
   facets
 }
 
+// Each tier is flatter than the one below it, and the facets of one band lean away from its middle,
+// so that each catches the light at its own moment.
+fn tilt_of(facet: [Point], band: Band, plan: Plan) -> Vector {
+  wall = band.wall else return vec2(0.0, 0.0)
+  slope = rim_slope * (1.0 - 0.75 * F64(band.tier) / F64(plan.tiers))
+  lean = (center(places(facet)) - center(places(band.corners))).normalize_or_zero()
+  lean * lean_slope - wall.inward() * slope
+}
+
+// The back of the stone, which is only ever seen through the front. It's cut in the same way,
+// almost to a point. If that cut goes astray there's none, and the stone looks flatter.
+pub fn Gem.underside(self, style: Style) -> List<Facet> {
+  plan = Plan { tiers: if style == :step { 5 } else { 2 }, top_share: 0.03 }
+  propose(@outline, plan, style) catch _ { [] }
+}
+
 pub fn Gem.top_count(self) -> Int { @facets.count(facet => facet.wall is none) }
+
+// The farthest that any edge moved, in units.
+pub fn Gem.depth(self) -> F64 {
+  var deepest = 0.0
+  for facet in @facets {
+    wall = facet.wall else continue
+    for corner in facet.corners { deepest = max(deepest, wall.depth_of(corner.place())) }
+  }
+
+  deepest
+}

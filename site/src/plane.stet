@@ -42,3 +42,44 @@ pub fn subdivide(line: [Vector], step: F64) -> List<Vector> {
 
   points
 }
+
+// The part of a polygon where `height` isn't negative. That has to be a linear function.
+pub fn clip(polygon: [Vector], height: fn(Vector) -> F64) -> List<Vector> {
+  var kept = List<Vector>()
+  for i, place in polygon {
+    next = polygon[(i + 1) % polygon.size]
+    (here, there) = (height(place), height(next))
+    if here >= 0.0 { kept.push(place) }
+    if (here >= 0.0) != (there >= 0.0) { kept.push(place.mix(next, here / (here - there))) }
+  }
+
+  kept
+}
+
+pub data Bounds { low: Vector, high: Vector }
+
+pub fn Bounds.of(places: [Vector]) -> Bounds {
+  var bounds = Bounds { low: places[0], high: places[0] }
+  for place in places {
+    bounds = Bounds { low: bounds.low.min(place), high: bounds.high.max(place) }
+  }
+
+  bounds
+}
+
+pub fn Bounds.overlaps(self, other: Bounds) -> Bool {
+  @low.x < other.high.x
+    and other.low.x < @high.x
+    and @low.y < other.high.y
+    and other.low.y < @high.y
+}
+
+// An open line, as SVG's `d` attribute has it.
+pub fn line_path(line: [Vector]) -> Text {
+  if line.is_empty() { return "" }
+  "M" + line.map(place => "{place.x.round_to(1)} {place.y.round_to(1)}").join("L")
+}
+
+pub fn polygon_path(polygon: [Vector]) -> Text {
+  if polygon.is_empty() { "" } else { line_path(polygon) + "Z" }
+}
