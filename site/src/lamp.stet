@@ -1,0 +1,68 @@
+// The lamp, which can be dragged, moved by the arrow keys, or left to circle the tray.
+import vectors { vec2 }
+import ./grid { Vector, tray_size }
+
+// These are in units.
+const rim_margin = 40.0
+const key_step = 25.0
+
+pub var place: Vector = vec2(190.0, 130.0)
+
+// The pointer that holds the lamp, and where the lamp is from that pointer.
+data Grip { pointer: Int, offset: Vector }
+
+var grip: Grip? = none
+
+pub fn is_under(pointer_place: Vector) -> Bool { (pointer_place - @place).length() <= grab_radius }
+
+const grab_radius = 60.0
+
+pub fn grab(pointer: Int, at: Vector) { @grip = Grip { pointer, offset: @place - at } }
+
+pub fn drag(pointer: Int, to: Vector) {
+  if @grip is some(grip) and grip.pointer == pointer { move_to(to + grip.offset) }
+}
+
+pub fn release(pointer: Int) {
+  if @grip?.pointer == pointer { @grip = none }
+}
+
+fn move_to(target: Vector) {
+  @place = target.map(n => n.clamp(rim_margin, tray_size - rim_margin))
+}
+
+fn nudge(x: F64, y: F64) { move_to(@place + vec2(x, y) * key_step) }
+
+pub view Lamp() {
+  <g
+    class="lamp"
+    class.held={@grip is not none}
+    transform="translate({@place.x.round_to(1)} {@place.y.round_to(1)})"
+    tabindex="0"
+    role="application"
+    aria-label="Lamp. Move it with the arrow keys."
+    on.keydown.left.prevent={nudge(-1.0, 0.0)}
+    on.keydown.right.prevent={nudge(1.0, 0.0)}
+    on.keydown.up.prevent={nudge(0.0, -1.0)}
+    on.keydown.down.prevent={nudge(0.0, 1.0)}
+  >
+    <radialGradient id="lamp-halo">
+      <stop offset="0.2" stop-color="#ffe9bd" stop-opacity="0.95"/>
+      <stop offset="0.45" stop-color="#ffc978" stop-opacity="0.3"/>
+      <stop offset="1" stop-color="#ffc978" stop-opacity="0"/>
+    </radialGradient>
+    <circle r={grab_radius} fill="url(#lamp-halo)"/>
+    <circle class="lamp-ring" r="32"/>
+    <circle r="15" fill="#fffaf0"/>
+  </g>
+}
+
+// The pool of light that the lamp throws on the tray.
+pub view LampLight() {
+  <radialGradient id="lamp-light">
+    <stop offset="0" stop-color="#ffd9a0" stop-opacity="0.17"/>
+    <stop offset="0.45" stop-color="#ffd9a0" stop-opacity="0.05"/>
+    <stop offset="1" stop-color="#ffd9a0" stop-opacity="0"/>
+  </radialGradient>
+  <circle cx={@place.x} cy={@place.y} r="620" fill="url(#lamp-light)"/>
+}
