@@ -8,7 +8,7 @@
   --font-heading: "Iowan Old Style", "Palatino Linotype", Palatino, Georgia, serif;
 }
 
-body { background: #0d0a0e }
+body, .workshop { background: #0d0a0e }
 
 /* The layout is one column on a phone, two on a tablet, and three on a wide screen. */
 
@@ -71,3 +71,24 @@ h1 em { white-space: nowrap; color: #ff3d62 }
 .cast-light { opacity: 0.45; filter: blur(26px) }
 .facets { fill: white; stroke: white; stroke-opacity: 0.3; stroke-width: 1.1; stroke-linejoin: round }
 .glints { fill: white }
+
+.jewel, .lamp { transition: opacity 0.25s }
+.sketching :is(.jewel, .lamp) { opacity: 0.08; pointer-events: none }
+
+.ink { fill: none; stroke: var(--gold); stroke-width: 2; stroke-linecap: round; stroke-linejoin: round }
+.ink .line { fill: rgb(226 192 131 / 0.06); stroke-width: 5 }
+.ink .way-back { stroke-dasharray: 1 10; opacity: 0.7 }
+.ink .start { fill: rgb(226 192 131 / 0.15) }
+.ink .tap { fill: var(--gold) }
+
+.caption {
+  display: flex;
+  flex-wrap: wrap;
+  align-items: center;
+  justify-content: space-between;
+  gap: 0.25rem 1rem;
+  margin-top: 1.1rem;
+  --gap: 0.25rem;
+}
+
+.caption p { margin: 0; font-family: var(--font-heading); font-size: 1.1rem; color: var(--gold) }

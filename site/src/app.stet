@@ -1,11 +1,21 @@
+import ./caption { Caption }
+import ./pen
 import ./tray { Tray }
 
+fn hear_shortcut(event: KeyEvent) {
+  if event.key == "Escape" { pen.discard() }
+  if event.key == "z" and (event.ctrl or event.meta) and not event.shift {
+    event.prevent_default()
+    caption.undo()
+  }
+}
+
 view Page() {
-  <main class="dark workshop">
+  <main class="dark workshop" on.keydown={hear_shortcut(event)}>
     <header>
       <h1>"Any Outline " <em>"a Ruby"</em></h1>
       <p>"Draw a closed shape on the velvet, and it’s cut into a gem."</p>
     </header>
-    <div class="velvet"><Tray/></div>
+    <div class="velvet"><Tray/><Caption/></div>
   </main>
 }

@@ -36,3 +36,94 @@ test "the arrow keys move the lamp" {
 
   expect lamp_place(tab) == "translate(215 180)"
 }
+
+fn tap_at(tab: BrowserTab, places: [(Int, Int)]) {
+  for place in places { drag_along(tab, [place]) }
+}
+
+fn status(tab: BrowserTab) -> Text { tab.texts(css(".caption p")).join("") }
+
+// The corners of a path that's drawn, in order from the left.
+fn corners_of(tab: BrowserTab, selector: Str) -> List<Text> {
+  path = tab.attribute(css(selector), "d") else panic("it has no path")
+  path[1..path.size - 1].split('L').list().map(corner => "{corner}").sorted()
+}
+
+const square: List<(Int, Int)> = [(300, 300), (700, 300), (700, 700), (300, 700), (300, 300)]
+const square_figures = "4 edges · 25 facets · 1 top"
+const heart_figures = "20 edges · 121 facets · 1 top"
+const still_open = "Come back to the ring to finish."
+
+test "a square that's drawn is cut where it was drawn" {
+  tab = open_tab("/")
+  expect status(tab) == heart_figures
+  drag_along(tab, square)
+  expect status(tab) == square_figures
+  expect tab.count(css(".facets path")) == 25
+  expect corners_of(tab, ".facets .top") == ["410 410", "410 590", "590 410", "590 590"]
+}
+
+test "a drawn waist gets a top on each side" {
+  tab = open_tab("/")
+  drag_along(tab, [
+    (300, 250), (700, 250), (520, 550), (700, 850), (300, 850), (480, 550), (300, 250),
+  ])
+  expect status(tab).starts_with("6 edges") and status(tab).ends_with("2 tops")
+  expect tab.count(css(".facets .top")) == 2
+}
+
+test "a shape can be made of several strokes and taps, and a wrong one undone" {
+  tab = open_tab("/")
+  drag_along(tab, square[..3])
+  expect status(tab) == still_open
+  tap_at(tab, [(500, 900)])
+  tab.click("Undo")
+  tap_at(tab, [(300, 700), (310, 310)])
+  expect status(tab) == square_figures
+}
+
+test "an open shape can be closed by its button, once it has three corners" {
+  tab = open_tab("/")
+  tap_at(tab, square[..2])
+  expect tab.is_disabled("Close shape")
+  tap_at(tab, square[2..3])
+  tab.click("Close shape")
+  expect status(tab) == "3 edges · 19 facets · 1 top"
+}
+
+test "Escape drops a stroke, even while the pointer is down" {
+  tab = open_tab("/")
+  press_at(tab, 300, 300)
+  move_through(tab, square[1..3])
+  tab.press("escape")
+  move_through(tab, square[3..])
+  tab.pointer_up()
+  expect status(tab) == heart_figures
+}
+
+test "a second finger doesn't draw, and an interrupted stroke is dropped" {
+  tab = open_tab("/")
+  tab.finger_down(css("#tray"), 300.0, 300.0)
+  tab.finger_move(css("#tray"), 700.0, 300.0)
+  tab.finger_down(css("#tray"), 500.0, 800.0, finger: 2)
+  tab.finger_move(css("#tray"), 600.0, 800.0, finger: 2)
+  tab.finger_up(finger: 2)
+  expect tab.attribute(css(".way-back"), "d") == "M700 300L300 300"
+  tab.cancel_touch()
+  expect status(tab) == heart_figures
+}
+
+test "a shape that's too small is refused, and the gem stays" {
+  tab = open_tab("/")
+  drag_along(tab, [(300, 300), (330, 300), (330, 330), (300, 300)])
+  expect status(tab) == "That’s too small to cut. Draw a bigger, wider shape."
+  expect tab.count(css(".facets path")) == 121
+}
+
+test "Undo brings back the gem that a drawing replaced" {
+  tab = open_tab("/")
+  expect tab.is_disabled("Undo")
+  drag_along(tab, square)
+  tab.press("ctrl+z")
+  expect status(tab) == heart_figures and tab.is_disabled("Undo")
+}

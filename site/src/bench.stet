@@ -1,12 +1,27 @@
 // The gem that's on the tray.
+import extra/undo { History }
 import ./design { Design }
 import ./gem { Gem }
 import ./optics { Face, trace_faces }
+import ./outline { Outline }
 import ./shapes { Shape }
 
 pub var design = Design { outline: Shape.heart.outline() }
 
+// The designs that were on the tray before, so that a new one never costs anyone their drawing.
+var replaced = History<Design>.new(max_steps: 100)
+
+pub live can_undo = @replaced.can_undo()
 pub live gem = Gem.cut(@design.outline, @design.cut)
 
 pub live faces: List<Face> =
   @gem.map(gem => trace_faces(gem, @design.cut.style, @design.stone.refractive_index)) else []
+
+pub fn set_outline(outline: Outline) { open(Design { ..@design, outline }) }
+
+pub fn open(next: Design) {
+  if next != @design { @replaced.record(@design) }
+  @design = next
+}
+
+pub fn go_back() { @replaced.undo(edit @design) }

@@ -4,6 +4,7 @@ import ./grid { Vector, tray_size }
 
 // These are in units.
 const rim_margin = 40.0
+const grab_radius = 60.0
 const key_step = 25.0
 
 pub var place: Vector = vec2(190.0, 130.0)
@@ -12,10 +13,9 @@ pub var place: Vector = vec2(190.0, 130.0)
 data Grip { pointer: Int, offset: Vector }
 
 var grip: Grip? = none
+pub live is_held = @grip is not none
 
 pub fn is_under(pointer_place: Vector) -> Bool { (pointer_place - @place).length() <= grab_radius }
-
-const grab_radius = 60.0
 
 pub fn grab(pointer: Int, at: Vector) { @grip = Grip { pointer, offset: @place - at } }
 
@@ -36,7 +36,7 @@ fn nudge(x: F64, y: F64) { move_to(@place + vec2(x, y) * key_step) }
 pub view Lamp() {
   <g
     class="lamp"
-    class.held={@grip is not none}
+    class.held={@is_held}
     transform="translate({@place.x.round_to(1)} {@place.y.round_to(1)})"
     tabindex="0"
     role="application"

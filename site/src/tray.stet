@@ -4,6 +4,7 @@ import ./bench
 import ./grid { Vector, tray_size }
 import ./jewel { Jewel }
 import ./lamp { Lamp, LampLight }
+import ./pen { Ink }
 
 fn place_of(event: PointerEvent) -> Vector {
   (vec2(event.x, event.y) * (tray_size / event.width)).map(n => n.round().clamp(0.0, tray_size))
@@ -11,22 +12,44 @@ fn place_of(event: PointerEvent) -> Vector {
 
 fn press(event: PointerEvent) {
   if event.button != 0 { return }
-  if lamp.is_under(place_of(event)) { lamp.grab(event.id, place_of(event)) }
+  place = place_of(event)
+  if lamp.is_under(place) and not pen.is_sketching {
+    lamp.grab(event.id, place)
+  } else if not lamp.is_held {
+    pen.press(event.id, place)
+  }
+}
+
+fn drag(event: PointerEvent) {
+  lamp.drag(event.id, place_of(event))
+  pen.drag(event.id, place_of(event))
+}
+
+fn lift(event: PointerEvent) {
+  lamp.release(event.id)
+  pen.lift(event.id)
+}
+
+fn interrupt(event: PointerEvent) {
+  lamp.release(event.id)
+  pen.interrupt(event.id)
 }
 
 pub view Tray() {
   <svg
     id="tray"
+    class.sketching={pen.is_sketching}
     viewBox="0 0 {tray_size} {tray_size}"
     role="group"
     aria-label="Tray"
     on.pointerdown={press(event)}
-    on.pointermove={lamp.drag(event.id, place_of(event))}
-    on.pointerup={lamp.release(event.id)}
-    on.pointercancel={lamp.release(event.id)}
+    on.pointermove={drag(event)}
+    on.pointerup={lift(event)}
+    on.pointercancel={interrupt(event)}
   >
     <LampLight/>
     <g class="jewel"><Jewel design={bench.design} faces={bench.faces} lamp={lamp.place}/></g>
     <Lamp/>
+    <Ink/>
   </svg>
 }

@@ -1,0 +1,45 @@
+// The line under the tray, which says what's there and offers the next step.
+import icons { Icon }
+import ./bench
+import ./pen
+import ./sketch { Refusal }
+
+table explain(refusal: Refusal) -> Str {
+  :too_small     => "That’s too small to cut. Draw a bigger, wider shape."
+  :too_intricate => "That has too many corners to cut. Try a simpler shape."
+}
+
+pub fn undo() {
+  if pen.is_sketching { return pen.undo_stroke() }
+  pen.discard()  // This clears any refusal, which would hide the figures.
+  bench.go_back()
+}
+
+pub view Caption() {
+  <div class="caption">
+    <p role="status"><Status/></p>
+    <div class="row">
+      <button class="ghost" disabled={not (pen.is_sketching or bench.can_undo)} on.click={undo()}>
+        <Icon name={icons.undo_2}/>"Undo"
+      </button>
+      if pen.is_sketching {
+        <button class="ghost" on.click={pen.discard()}>"Discard"</button>
+        <button disabled={pen.sketch.line.size < 3} on.click={pen.finish()}>"Close shape"</button>
+      }
+    </div>
+  </div>
+}
+
+view Status() {
+  if pen.is_sketching {
+    "Come back to the ring to finish."
+  } else if pen.refusal is some(refusal) {
+    <span class="warning">{explain(refusal)}</span>
+  } else if bench.gem is some(gem) {
+    edges = gem.outline.corners.size
+    tops = gem.top_count().with_noun("top", "tops")
+    "{edges} edges · {gem.facets.size} facets · {tops}"
+  } else {
+    <span class="warning">"This outline won’t take that cut. Try another."</span>
+  }
+}
