@@ -92,3 +92,56 @@ h1 em { white-space: nowrap; color: #ff3d62 }
 }
 
 .caption p { margin: 0; font-family: var(--font-heading); font-size: 1.1rem; color: var(--gold) }
+
+/* The panels */
+
+.workshop section { display: grid; gap: 0.75rem; align-content: start }
+.shapes { grid-area: shapes }
+.controls { grid-area: controls; display: grid; gap: 1.6rem; align-content: start }
+
+h2 {
+  margin: 0;
+  padding-bottom: 0.4rem;
+  border-bottom: 1px solid var(--hairline);
+  color: var(--gold);
+  font-size: 1.05rem;
+  font-weight: 400;
+}
+
+.chosen { float: right; color: var(--muted-foreground) }
+
+.tiles { display: grid; grid-template-columns: repeat(3, 1fr); gap: 0.4rem }
+
+@media (max-width: 46rem) {
+  .shapes .tiles { grid-template-columns: repeat(6, 1fr); gap: 0.1rem }
+}
+
+.tile, .swatch { border: 1px solid transparent; border-radius: 0.6rem }
+:is(.tile, .swatch):hover { background: rgb(226 192 131 / 0.08) }
+:is(.tile, .swatch)[aria-pressed="true"] { border-color: rgb(226 192 131 / 0.55); background: #1b141f }
+
+.tile {
+  display: grid;
+  justify-content: center;
+  justify-items: center;
+  gap: 0.2rem;
+  padding: 0.5rem 0.1rem 0.35rem;
+  color: var(--muted-foreground);
+  font-size: 0.75rem;
+}
+
+.tile svg {
+  width: 2.5rem;
+  height: 2.5rem;
+  fill: rgb(226 192 131 / 0.1);
+  stroke: var(--gold);
+  stroke-width: 24;
+  stroke-linejoin: round;
+}
+
+.swatches { display: grid; grid-template-columns: repeat(6, 1fr) }
+.swatch { display: grid; place-content: center; padding: 0.3rem 0 }
+.swatch svg { width: 1.9rem; height: 1.9rem }
+
+.segmented { display: flex; width: 100% }
+.segmented button { flex: 1; padding-inline: 0 }

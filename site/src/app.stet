@@ -1,4 +1,5 @@
 import ./caption { Caption }
+import ./controls { CutControls, ShapePicker, StonePicker }
 import ./pen
 import ./tray { Tray }
 
@@ -17,5 +18,7 @@ view Page() {
       <p>"Draw a closed shape on the velvet, and it’s cut into a gem."</p>
     </header>
     <div class="velvet"><Tray/><Caption/></div>
+    <ShapePicker/>
+    <div class="controls"><StonePicker/><CutControls/></div>
   </main>
 }

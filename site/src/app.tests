@@ -127,3 +127,38 @@ test "Undo brings back the gem that a drawing replaced" {
   tab.press("ctrl+z")
   expect status(tab) == heart_figures and tab.is_disabled("Undo")
 }
+
+test "the cut's controls recut the gem that was drawn" {
+  tab = open_tab("/")
+  drag_along(tab, square)
+  tab.click("Step")
+  tab.type("Tiers", "3")
+  tab.type("Flat top", "70")
+  expect status(tab) == "4 edges · 13 facets · 1 top"
+  expect tab.texts(css(".chosen")) == ["Ruby", "3", "70%"]
+  expect corners_of(tab, ".facets .top") == ["360 360", "360 640", "640 360", "640 640"]
+  expect corners_of(tab, ".facets path:first-child") == ["300 300", "320 320", "680 320", "700 300"]
+}
+
+// The red, green and blue of the first facet.
+fn first_color(tab: BrowserTab) -> List<Int> {
+  fill = tab.attribute(css(".shards path:first-child"), "fill") else panic("it has no fill")
+  fill[4..fill.size - 1].words().list().filter_map(word => word.to_int())
+}
+
+test "a ruby is red and an emerald is green, whatever the outline" {
+  tab = open_tab("/")
+  expect first_color(tab).max() == first_color(tab)[0]
+  tab.click("Emerald")
+  tab.click("Cat")
+  expect first_color(tab).max() == first_color(tab)[1]
+  expect tab.attribute("Emerald", "aria-pressed") == "true"
+}
+
+test "borrowing an outline ends a sketch" {
+  tab = open_tab("/")
+  tap_at(tab, square[..2])
+  tab.click("Butterfly")
+  expect status(tab).starts_with("26 edges") and tab.count(css(".ink")) == 0
+  expect tab.texts(css(".tile[aria-pressed=true]")) == ["Butterfly"]
+}

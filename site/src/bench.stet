@@ -1,10 +1,12 @@
 // The gem that's on the tray.
 import extra/undo { History }
 import ./design { Design }
-import ./gem { Gem }
+import ./gem { Gem, Tiers, TopPercent }
 import ./optics { Face, trace_faces }
 import ./outline { Outline }
+import ./pattern { Style }
 import ./shapes { Shape }
+import ./stone { Stone }
 
 pub var design = Design { outline: Shape.heart.outline() }
 
@@ -25,3 +27,8 @@ pub fn open(next: Design) {
 }
 
 pub fn go_back() { @replaced.undo(edit @design) }
+
+pub fn set_stone(stone: Stone) { @design.stone = stone }
+pub fn set_style(style: Style) { @design.cut.style = style }
+pub fn set_tiers(tiers: Tiers) { @design.cut.tiers = tiers }
+pub fn set_top_percent(percent: TopPercent) { @design.cut.top_percent = percent }
