@@ -72,8 +72,15 @@ h1 em { white-space: nowrap; color: #ff3d62 }
 .facets { fill: white; stroke: white; stroke-opacity: 0.3; stroke-width: 1.1; stroke-linejoin: round }
 .glints { fill: white }
 
-.jewel, .lamp { transition: opacity 0.25s }
-.sketching :is(.jewel, .lamp) { opacity: 0.08; pointer-events: none }
+.replay { fill: rgb(226 192 131 / 0.12); stroke: var(--gold); stroke-width: 1.6; stroke-linejoin: round }
+
+/* The gem fades in over the lines of its cut, and stands back while something new is drawn. */
+.jewel, .lamp { transition: opacity 0.6s }
+.replay { opacity: 0; transition: opacity 0.3s 0.5s }
+.cutting .jewel { opacity: 0; transition: none }
+.cutting .replay { opacity: 1; transition: none }
+.sketching .replay { opacity: 0; transition: none }
+.sketching :is(.jewel, .lamp) { opacity: 0.08; transition-duration: 0.2s; pointer-events: none }
 
 .ink { fill: none; stroke: var(--gold); stroke-width: 2; stroke-linecap: round; stroke-linejoin: round }
 .ink .line { fill: rgb(226 192 131 / 0.06); stroke-width: 5 }

@@ -1,4 +1,4 @@
-import test_tabs { BrowserTab, css, open_tab }
+import test_tabs { BrowserTab, becomes_true, css, open_tab, wait }
 
 with test_tabs
 
@@ -161,4 +161,21 @@ test "borrowing an outline ends a sketch" {
   tab.click("Butterfly")
   expect status(tab).starts_with("26 edges") and tab.count(css(".ink")) == 0
   expect tab.texts(css(".tile[aria-pressed=true]")) == ["Butterfly"]
+}
+
+test "a new outline's edges are seen to move inward, and can be watched again" {
+  tab = open_tab("/")
+  tab.set_frame_rate(4)
+  drag_along(tab, square)
+  first_band = ".replay path:first-child"
+  expect becomes_true(
+    2s,
+    () => corners_of(tab, first_band) == ["300 300", "318.3 318.3", "681.7 318.3", "700 300"],
+  )
+  expect tab.count(css("#tray.cutting")) == 1
+  wait(2s)
+  tab.click("Topaz")
+  expect tab.count(css("#tray.cutting")) == 0
+  tab.click("Watch the cut")
+  expect tab.count(css("#tray.cutting")) == 1
 }

@@ -14,12 +14,13 @@ pub var design = Design { outline: Shape.heart.outline() }
 var replaced = History<Design>.new(max_steps: 100)
 
 pub live can_undo = @replaced.can_undo()
-pub live gem = Gem.cut(@design.outline, @design.cut)
+pub live outline = @design.outline
+pub live gem = Gem.cut(@outline, @design.cut)
 
 pub live faces: List<Face> =
   @gem.map(gem => trace_faces(gem, @design.cut.style, @design.stone.refractive_index)) else []
 
-pub fn set_outline(outline: Outline) { open(Design { ..@design, outline }) }
+pub fn set_outline(next: Outline) { open(Design { ..@design, outline: next }) }
 
 pub fn open(next: Design) {
   if next != @design { @replaced.record(@design) }

@@ -2,6 +2,7 @@
 import icons { Icon }
 import ./bench
 import ./pen
+import ./replay
 import ./sketch { Refusal }
 
 table explain(refusal: Refusal) -> Str {
@@ -25,6 +26,10 @@ pub view Caption() {
       if pen.is_sketching {
         <button class="ghost" on.click={pen.discard()}>"Discard"</button>
         <button disabled={pen.sketch.line.size < 3} on.click={pen.finish()}>"Close shape"</button>
+      } else {
+        <button class="ghost" on.click={replay.play()}>
+          <Icon name={icons.play}/>"Watch the cut"
+        </button>
       }
     </div>
   </div>

@@ -3,7 +3,7 @@ import vectors { vec2 }
 import ./grid { Point, Vector, places }
 import ./outline { Outline }
 import ./pattern { Style, divide }
-import ./plane { center }
+import ./plane { center, clip }
 import ./ridges { Band, Wall }
 import ./tiers { Plan, cut_bands }
 import ./tiling { covers_exactly, is_tiling, shares_inner_edges }
@@ -84,4 +84,12 @@ pub fn Gem.depth(self) -> F64 {
   }
 
   deepest
+}
+
+// The part of each sloping facet that the edges have passed over, once they've moved this far.
+pub fn Gem.swept(self, depth: F64) -> List<List<Vector>> {
+  @facets.filter_map(facet => {
+    wall = try facet.wall
+    clip(places(facet.corners), place => depth - wall.depth_of(place))
+  })
 }

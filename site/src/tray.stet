@@ -5,6 +5,7 @@ import ./grid { Vector, tray_size }
 import ./jewel { Jewel }
 import ./lamp { Lamp, LampLight }
 import ./pen { Ink }
+import ./replay { Replay }
 
 fn place_of(event: PointerEvent) -> Vector {
   (vec2(event.x, event.y) * (tray_size / event.width)).map(n => n.round().clamp(0.0, tray_size))
@@ -39,6 +40,7 @@ pub view Tray() {
   <svg
     id="tray"
     class.sketching={pen.is_sketching}
+    class.cutting={replay.is_playing}
     viewBox="0 0 {tray_size} {tray_size}"
     role="group"
     aria-label="Tray"
@@ -48,6 +50,7 @@ pub view Tray() {
     on.pointercancel={interrupt(event)}
   >
     <LampLight/>
+    <Replay/>
     <g class="jewel"><Jewel design={bench.design} faces={bench.faces} lamp={lamp.place}/></g>
     <Lamp/>
     <Ink/>
