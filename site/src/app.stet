@@ -1,5 +1,5 @@
 import ./caption { Caption }
-import ./controls { CutControls, ShapePicker, StonePicker }
+import ./controls { CutControls, LampControls, ShapePicker, StonePicker }
 import ./pen
 import ./tray { Tray }
 
@@ -19,6 +19,6 @@ view Page() {
     </header>
     <div class="velvet"><Tray/><Caption/></div>
     <ShapePicker/>
-    <div class="controls"><StonePicker/><CutControls/></div>
+    <div class="controls"><StonePicker/><CutControls/><LampControls/></div>
   </main>
 }

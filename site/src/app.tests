@@ -1,4 +1,4 @@
-import test_tabs { BrowserTab, becomes_true, css, open_tab, wait }
+import test_tabs { BrowserTab, becomes_true, css, open_blank_tab, open_tab, wait }
 
 with test_tabs
 
@@ -178,4 +178,28 @@ test "a new outline's edges are seen to move inward, and can be watched again" {
   expect tab.count(css("#tray.cutting")) == 0
   tab.click("Watch the cut")
   expect tab.count(css("#tray.cutting")) == 1
+}
+
+test "the lamp circles, and the light in the gem follows it, until it's moved by hand" {
+  tab = open_tab("/")
+  tab.set_frame_rate(10)
+  (start, color) = (lamp_place(tab), first_color(tab))
+  wait(4s)
+  expect lamp_place(tab) != start and first_color(tab) != color
+  tab.press_in(css(".lamp"), "up")
+  left_at = lamp_place(tab)
+  wait(1s)
+  expect lamp_place(tab) == left_at and not tab.is_checked("Circle the gem")
+  tab.click("Circle the gem")
+  wait(1s)
+  expect lamp_place(tab) != left_at
+}
+
+test "nothing moves by itself for someone who has asked for less motion" {
+  tab = open_blank_tab()
+  tab.set_reduced_motion(true)
+  tab.visit("/")
+  expect tab.count(css("#tray.cutting")) == 0
+  wait(3s)
+  expect lamp_place(tab) == "translate(190 130)"
 }

@@ -2,6 +2,7 @@
 import ./bench
 import ./gem { max_tiers, max_top_percent, min_tiers, min_top_percent }
 import ./grid { places }
+import ./lamp
 import ./pattern { Style }
 import ./pen
 import ./plane { polygon_path }
@@ -102,6 +103,21 @@ pub view CutControls() {
         value={@cut.top_percent}
         on.input={bench.set_top_percent(value)}
       />
+    </label>
+  </section>
+}
+
+pub view LampControls() {
+  <section>
+    <h2>"Lamp"</h2>
+    <label>
+      <input
+        type="checkbox"
+        role="switch"
+        checked={lamp.is_circling}
+        on.change={lamp.set_circling(checked)}
+      />
+      "Circle the gem"
     </label>
   </section>
 }

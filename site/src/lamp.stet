@@ -1,13 +1,20 @@
 // The lamp, which can be dragged, moved by the arrow keys, or left to circle the tray.
 import vectors { vec2 }
 import ./grid { Vector, tray_size }
+import ./pen
+import ./replay
 
 // These are in units.
 const rim_margin = 40.0
 const grab_radius = 60.0
 const key_step = 25.0
+const orbit_radius = 440.0
+
+const orbit_radians_a_second = 0.22
 
 pub var place: Vector = vec2(190.0, 130.0)
+pub var is_circling = not Window.matches_media("(prefers-reduced-motion: reduce)")
+var has_been_moved = false
 
 // The pointer that holds the lamp, and where the lamp is from that pointer.
 data Grip { pointer: Int, offset: Vector }
@@ -17,7 +24,10 @@ pub live is_held = @grip is not none
 
 pub fn is_under(pointer_place: Vector) -> Bool { (pointer_place - @place).length() <= grab_radius }
 
-pub fn grab(pointer: Int, at: Vector) { @grip = Grip { pointer, offset: @place - at } }
+pub fn grab(pointer: Int, at: Vector) {
+  take_by_hand()
+  @grip = Grip { pointer, offset: @place - at }
+}
 
 pub fn drag(pointer: Int, to: Vector) {
   if @grip is some(grip) and grip.pointer == pointer { move_to(to + grip.offset) }
@@ -31,7 +41,36 @@ fn move_to(target: Vector) {
   @place = target.map(n => n.clamp(rim_margin, tray_size - rim_margin))
 }
 
-fn nudge(x: F64, y: F64) { move_to(@place + vec2(x, y) * key_step) }
+fn nudge(x: F64, y: F64) {
+  take_by_hand()
+  move_to(@place + vec2(x, y) * key_step)
+}
+
+fn take_by_hand() {
+  @is_circling = false
+  @has_been_moved = true
+}
+
+pub fn set_circling(is_on: Bool) { @is_circling = is_on }
+
+task circle {
+  run while @is_circling and not (pen.is_sketching or replay.is_playing)
+
+  var last_frame = await Window.next_frame()
+  loop {
+    now = await Window.next_frame()
+    orbit(min(now - last_frame, 100.0) / 1000.0)  // A hidden tab gets no frames.
+    last_frame = now
+  }
+}
+
+// Goes round the tray's center, easing into the orbit from wherever the lamp was left.
+fn orbit(seconds: F64) {
+  arm = @place - tray_size / 2.0
+  angle = arm.y.atan2(arm.x) + orbit_radians_a_second * seconds
+  radius = arm.length() + (orbit_radius - arm.length()) * seconds
+  move_to(vec2(angle.cos(), angle.sin()) * radius + tray_size / 2.0)
+}
 
 pub view Lamp() {
   <g
@@ -54,6 +93,11 @@ pub view Lamp() {
     <circle r={grab_radius} fill="url(#lamp-halo)"/>
     <circle class="lamp-ring" r="32"/>
     <circle r="15" fill="#fffaf0"/>
+    if not @has_been_moved {
+      <text y={if @place.y < tray_size / 2.0 { 64 } else { -48 }}>
+        "drag me"
+      </text>
+    }
   </g>
 }
 
