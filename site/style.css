@@ -69,9 +69,7 @@ h1 em { white-space: nowrap; color: #ff3d62 }
 .lamp-ring { fill: none; stroke: var(--gold); stroke-width: 2; stroke-dasharray: 2 6.4; stroke-linecap: round }
 .lamp:is(:hover, :focus-visible, .held) .lamp-ring { stroke: white; stroke-dasharray: none }
 
-.cast-light { opacity: 0.45; filter: blur(26px) }
-.facets { fill: white; stroke: white; stroke-opacity: 0.3; stroke-width: 1.1; stroke-linejoin: round }
-.glints { fill: white }
+.glow { filter: blur(var(--blur)) }
 
 .replay { fill: rgb(226 192 131 / 0.12); stroke: var(--gold); stroke-width: 1.6; stroke-linejoin: round }
 
@@ -112,8 +110,7 @@ h2 {
   padding-bottom: 0.4rem;
   border-bottom: 1px solid var(--hairline);
   color: var(--gold);
-  font-size: 1.05rem;
-  font-weight: 400;
+  font: 1.15rem var(--font-heading);
 }
 
 .chosen { float: right; color: var(--muted-foreground) }

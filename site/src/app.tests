@@ -59,8 +59,8 @@ test "a square that's drawn is cut where it was drawn" {
   expect status(tab) == heart_figures
   drag_along(tab, square)
   expect status(tab) == square_figures
-  expect tab.count(css(".facets path")) == 25
-  expect corners_of(tab, ".facets .top") == ["410 410", "410 590", "590 410", "590 590"]
+  expect tab.count(css(".facets path, .tops path")) == 25
+  expect corners_of(tab, ".tops path") == ["410 410", "410 590", "590 410", "590 590"]
 }
 
 test "a drawn waist gets a top on each side" {
@@ -69,7 +69,7 @@ test "a drawn waist gets a top on each side" {
     (300, 250), (700, 250), (520, 550), (700, 850), (300, 850), (480, 550), (300, 250),
   ])
   expect status(tab).starts_with("6 edges") and status(tab).ends_with("2 tops")
-  expect tab.count(css(".facets .top")) == 2
+  expect tab.count(css(".tops path")) == 2
 }
 
 test "a shape can be made of several strokes and taps, and a wrong one undone" {
@@ -117,7 +117,7 @@ test "a shape that's too small is refused, and the gem stays" {
   tab = open_tab("/")
   drag_along(tab, [(300, 300), (330, 300), (330, 330), (300, 300)])
   expect status(tab) == "That’s too small to cut. Draw a bigger, wider shape."
-  expect tab.count(css(".facets path")) == 121
+  expect tab.count(css(".facets path, .tops path")) == 121
 }
 
 test "Undo brings back the gem that a drawing replaced" {
@@ -136,7 +136,7 @@ test "the cut's controls recut the gem that was drawn" {
   tab.type("Flat top", "70")
   expect status(tab) == "4 edges · 13 facets · 1 top"
   expect tab.texts(css(".chosen")) == ["Ruby", "3", "70%"]
-  expect corners_of(tab, ".facets .top") == ["360 360", "360 640", "640 360", "640 640"]
+  expect corners_of(tab, ".tops path") == ["360 360", "360 640", "640 360", "640 640"]
   expect corners_of(tab, ".facets path:first-child") == ["300 300", "320 320", "680 320", "700 300"]
 }
 

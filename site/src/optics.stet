@@ -15,11 +15,11 @@ import ./triangles { triangulate }
 type Direction = Vec3<F64>
 
 // These are in units, or square units.
-const lamp_height = 420.0
+const lamp_height = 480.0
 const smallest_shard = 30.0
 
 // One bounce off a shallow underside stands in for a real stone's two off a steep one.
-const underside_flattening = 0.42
+const underside_flattening = 0.3
 
 // The part of a facet through which one facet of the underside is seen.
 pub data Shard { path: Text, center: Vector, area: F64, exit: Direction }
@@ -112,14 +112,14 @@ fn aim(from: Vector, ray: Direction, lamp: Vector) -> F64 {
 }
 
 // How much of the lamp itself a shard shows, from 0 to 1.
-pub fn Shard.flash(self, lamp: Vector) -> F64 { aim(@center, @exit, lamp).powi(70) }
+pub fn Shard.flash(self, lamp: Vector) -> F64 { aim(@center, @exit, lamp).powi(55) }
 
 // From 0 to 1. Besides its flash, a shard shows the lamp's glow, and the room that the lamp lights.
 // The room is just bright and dark bands, which make the stone shimmer as the lamp moves.
 pub fn Shard.brightness(self, lamp: Vector) -> F64 {
   closeness = aim(@center, @exit, lamp)
   room = 0.5 + 0.5 * (closeness * 9.0 + @exit.x * 11.0 + @exit.y * 7.0).sin()
-  min(0.08 + 0.3 * closeness.powi(3) + 0.34 * room * room + 0.55 * @flash(lamp), 1.0)
+  min(0.04 + 0.22 * closeness.powi(3) + 0.42 * room * room + 0.66 * @flash(lamp), 1.0)
 }
 
 // The light that glances off a face without going in, from 0 to 1.

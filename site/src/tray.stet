@@ -51,7 +51,7 @@ pub view Tray() {
   >
     <LampLight/>
     <Replay/>
-    <g class="jewel"><Jewel design={bench.design} faces={bench.faces} lamp={lamp.place}/></g>
+    <Jewel design={bench.design} faces={bench.faces} lamp={lamp.place}/>
     <Lamp/>
     <Ink/>
   </svg>
