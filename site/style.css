@@ -150,3 +150,4 @@ h2 {
 
 .segmented { display: flex; width: 100% }
 .segmented button { flex: 1; padding-inline: 0 }
+.controls .tiles button { padding-inline: 0 }

@@ -1,6 +1,7 @@
 import ./caption { Caption }
 import ./controls { CutControls, LampControls, ShapePicker, StonePicker }
 import ./pen
+import ./saving { SaveControls }
 import ./tray { Tray }
 
 fn hear_shortcut(event: KeyEvent) {
@@ -19,6 +20,6 @@ view Page() {
     </header>
     <div class="velvet"><Tray/><Caption/></div>
     <ShapePicker/>
-    <div class="controls"><StonePicker/><CutControls/><LampControls/></div>
+    <div class="controls"><StonePicker/><CutControls/><LampControls/><SaveControls/></div>
   </main>
 }

@@ -203,3 +203,36 @@ test "nothing moves by itself for someone who has asked for less motion" {
   wait(3s)
   expect lamp_place(tab) == "translate(190 130)"
 }
+
+test "the SVG file has the gem that's on the tray, in the same light" {
+  tab = open_tab("/")
+  drag_along(tab, square)
+  tab.click("Emerald")
+  drag_along(tab, [(190, 130), (800, 900)])
+  tab.click("SVG")
+  expect tab.downloads().map(file => file.name) == ["emerald.svg"]
+
+  file = tab.downloads()[0].text()
+  expect file.contains(`viewBox="190 190 620 620"`)
+  expect file.split_text("<path").list().size - 1 == tab.count(css(".jewel path"))
+  shape = tab.attribute(css(".shards path:first-child"), "d") else panic("it has no path")
+  color = first_color(tab).map(part => part.hex(2)).join("")
+  expect file.contains("d=\"{shape}\" fill=\"#{color}\"")
+}
+
+test "the PNG file is a picture 1600 pixels square" {
+  tab = open_tab("/")
+  tab.click("PNG")
+  expect becomes_true(5s, () => tab.downloads().size == 1)
+  file = tab.downloads()[0]
+  expect file.name == "ruby.png" and file.body[1..4] == "PNG"
+  expect file.body.be32(16) == 1600 and file.body.be32(20) == 1600
+}
+
+test "the old gem can't be saved by mistake for an unfinished sketch" {
+  tab = open_tab("/")
+  tap_at(tab, square[..3])
+  expect tab.is_disabled("SVG") and tab.is_disabled("PNG")
+  tab.click("Discard")
+  expect tab.is_enabled("SVG") and status(tab) == heart_figures
+}

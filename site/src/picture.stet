@@ -2,7 +2,8 @@
 import ./design { Design }
 import ./grid { Vector, places }
 import ./optics { Face, Shard, glints }
-import ./plane { center, polygon_path }
+import ./outline { Outline }
+import ./plane { Bounds, center, polygon_path }
 import ./stone { Color, Stone }
 
 // The layers, from the bottom up. Edges are white, and widths and blurs are in units.
@@ -64,3 +65,15 @@ fn polish(faces: [Face], of_tops: Bool, stone: Stone, lamp: Vector) -> List<Mark
     Mark { path: face.backing.path, color: stone.color(0.74 + 0.26 * glare), opacity }
   })
 }
+
+// A square of the tray that has the gem in its middle, with room round it for the glow.
+pub data Frame { left: F64, top: F64, size: F64 }
+
+pub fn Frame.around(outline: Outline, margin: F64 = 110.0) -> Frame {
+  bounds = Bounds.of(places(outline.corners))
+  size = ((bounds.high - bounds.low).max_abs_component() + 2.0 * margin).round()
+  corner = bounds.low.mix(bounds.high, 0.5) - size / 2.0
+  Frame { left: corner.x.round(), top: corner.y.round(), size }
+}
+
+pub fn Frame.view_box(self) -> Text { "{@left} {@top} {@size} {@size}" }

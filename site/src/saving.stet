@@ -1,0 +1,37 @@
+// The ways to take a gem away.
+import browser
+import icons { Icon }
+import ./bench
+import ./lamp
+import ./pen
+import ./png_file
+import ./svg_file
+
+live can_save = bench.gem is not none and not pen.is_sketching
+
+fn download_svg() {
+  text = svg_file.draw(bench.design, bench.faces, lamp.place)
+  Files.download(File([text], "{bench.design.stone.name}.svg", type: "image/svg+xml"))
+}
+
+action download_png() {
+  skip if running
+
+  name = "{bench.design.stone.name}.png"
+  picture = await png_file.draw(bench.design, bench.faces, lamp.place)
+  Files.download(File([picture], name, type: "image/png"))
+}
+
+pub view SaveControls() {
+  <section>
+    <h2>"Save"</h2>
+    <div class="tiles">
+      <button disabled={not @can_save} on.click={download_png()}>
+        <Icon name={icons.download}/>"PNG"
+      </button>
+      <button disabled={not @can_save} on.click={download_svg()}>
+        <Icon name={icons.download}/>"SVG"
+      </button>
+    </div>
+  </section>
+}
