@@ -1,3 +1,4 @@
+import widgets/toasts
 import ./caption { Caption }
 import ./controls { CutControls, LampControls, ShapePicker, StonePicker }
 import ./pen
@@ -21,5 +22,6 @@ view Page() {
     <div class="velvet"><Tray/><Caption/></div>
     <ShapePicker/>
     <div class="controls"><StonePicker/><CutControls/><LampControls/><SaveControls/></div>
+    <toasts.ToastList/>
   </main>
 }

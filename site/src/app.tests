@@ -236,3 +236,21 @@ test "the old gem can't be saved by mistake for an unfinished sketch" {
   tab.click("Discard")
   expect tab.is_enabled("SVG") and status(tab) == heart_figures
 }
+
+test "a copied link opens the same gem in another browser" {
+  tab = open_tab("/")
+  drag_along(tab, square)
+  tab.click("Sapphire")
+  tab.type("Flat top", "70")
+  tab.click("Copy link")
+  (_, query) = (tab.copied() else "").cut('?')
+  friend = open_tab("/?{query else ""}", browser: "friend")
+  expect friend.texts(css(".chosen")) == ["Sapphire", "2", "70%"]
+  expect corners_of(friend, ".tops path") == ["360 360", "360 640", "640 360", "640 640"]
+}
+
+test "a damaged link says so, and shows the heart" {
+  tab = open_tab("/?gem=ruby.step.2")
+  expect tab.is_visible("The gem in that link couldn’t be read.")
+  expect status(tab) == heart_figures
+}

@@ -6,9 +6,10 @@ import ./optics { Face, trace_faces }
 import ./outline { Outline }
 import ./pattern { Style }
 import ./shapes { Shape }
+import ./sharing
 import ./stone { Stone }
 
-pub var design = Design { outline: Shape.heart.outline() }
+pub var design = sharing.linked_design() else Design { outline: Shape.heart.outline() }
 
 // The designs that were on the tray before, so that a new one never costs anyone their drawing.
 var replaced = History<Design>.new(max_steps: 100)
@@ -17,8 +18,9 @@ pub live can_undo = @replaced.can_undo()
 pub live outline = @design.outline
 pub live gem = Gem.cut(@outline, @design.cut)
 
-pub live faces: List<Face> =
-  @gem.map(gem => trace_faces(gem, @design.cut.style, @design.stone.refractive_index)) else []
+pub live faces: List<Face> = @gem.map(
+  gem => trace_faces(gem, gem.underside(@design.cut.style), @design.stone.refractive_index)
+) else []
 
 pub fn set_outline(next: Outline) { open(Design { ..@design, outline: next }) }
 

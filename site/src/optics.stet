@@ -7,7 +7,6 @@ import math
 import vectors { Vec3, vec2, vec3 }
 import ./gem { Facet, Gem }
 import ./grid { Point, Vector, places, turn }
-import ./pattern { Style }
 import ./plane { Bounds, area, center, clip, polygon_path }
 import ./triangles { triangulate }
 
@@ -31,8 +30,8 @@ type Mirror { corners: List<Vector>, bounds: Bounds, normal: Direction }
 
 const gaze: Direction = vec3(0.0, 0.0, -1.0)
 
-pub fn trace_faces(gem: Gem, style: Style, refractive_index: F64) -> List<Face> {
-  mirrors = gem.underside(style).map(facet => {
+pub fn trace_faces(gem: Gem, underside: [Facet], refractive_index: F64) -> List<Face> {
+  mirrors = underside.map(facet => {
     corners = places(facet.corners)
     Mirror {
       bounds: Bounds.of(corners),

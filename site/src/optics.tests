@@ -4,7 +4,7 @@ import ./helpers { outline_of }
 fn square_faces() -> List<Face> {
   square = outline_of([(400, 400), (600, 400), (600, 600), (400, 600)])
   gem = Gem.cut(square, Cut { style: :step, tiers: 1, top_percent: 50 }) else panic("it wasn't cut")
-  trace_faces(gem, :step, 1.77)
+  trace_faces(gem, gem.underside(:step), 1.77)
 }
 
 test "a ray bends by Snell's law, and bounces as it would off a mirror" {

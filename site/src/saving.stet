@@ -5,6 +5,7 @@ import ./bench
 import ./lamp
 import ./pen
 import ./png_file
+import ./sharing
 import ./svg_file
 
 live can_save = bench.gem is not none and not pen.is_sketching
@@ -31,6 +32,13 @@ pub view SaveControls() {
       </button>
       <button disabled={not @can_save} on.click={download_svg()}>
         <Icon name={icons.download}/>"SVG"
+      </button>
+      <button
+        aria-label="Copy link"
+        disabled={not @can_save}
+        on.click={sharing.copy_link(bench.design)}
+      >
+        <Icon name={icons.link}/>"Link"
       </button>
     </div>
   </section>
