@@ -15,7 +15,8 @@ body, .workshop { background: #0d0a0e }
 .workshop {
   display: grid;
   grid-template: "title" "tray" "shapes" "controls" "box" / minmax(0, 40rem);
-  justify-content: center;
+  place-content: start center;
+  min-height: 100dvh;
   gap: 1.25rem 2rem;
   padding: 1rem;
 }
@@ -135,7 +136,7 @@ h2 {
   font-size: 0.75rem;
 }
 
-.tile svg {
+.shapes svg {
   width: 2.5rem;
   height: 2.5rem;
   fill: rgb(226 192 131 / 0.1);
@@ -151,3 +152,31 @@ h2 {
 .segmented { display: flex; width: 100% }
 .segmented button { flex: 1; padding-inline: 0 }
 .controls .tiles button { padding-inline: 0 }
+
+/* The jewel box */
+
+.box { grid-area: box }
+.box :is(p, ul) { margin: 0; padding: 0; list-style: none; outline: none }
+.box li { position: relative; margin: 0 }
+.box .tile { display: block; width: 100%; padding: 0.5rem; background: #1b141f }
+.box .tile svg { display: block; width: 100%; overflow: visible }
+
+@media (max-width: 71.99rem) {
+  .box .tiles { grid-template-columns: repeat(auto-fill, minmax(5rem, 1fr)) }
+}
+
+.remove {
+  position: absolute;
+  inset: -0.3rem -0.3rem auto auto;
+  display: grid;
+  place-content: center;
+  width: 1.5rem;
+  height: 1.5rem;
+  min-height: 0;
+  border-radius: 50%;
+  background: #352b3a;
+}
+
+@media (hover: hover) {
+  .box li:not(:hover, :focus-within) .remove { opacity: 0 }
+}

@@ -254,3 +254,54 @@ test "a damaged link says so, and shows the heart" {
   expect tab.is_visible("The gem in that link couldn’t be read.")
   expect status(tab) == heart_figures
 }
+
+test "kept gems outlast a reload, newest first, and open as they were kept" {
+  tab = open_tab("/")
+  tab.set_frame_rate(4)
+  drag_along(tab, square)
+  tab.click("Keep this gem")
+  expect tab.is_disabled("In the jewel box")
+  wait(1s)
+  tab.click("Topaz")
+  tab.click("Step")
+  tab.click("Keep this gem")
+  tab.reload()
+  expect tab.count(css(".box li")) == 2
+  tab.click("Open gem 1, topaz")
+  expect status(tab) == "4 edges · 9 facets · 1 top"
+  tab.click("Open gem 2, ruby")
+  expect status(tab) == square_figures
+}
+
+test "a gem that's removed can be put back" {
+  tab = open_tab("/")
+  tab.click("Keep this gem")
+  tab.click("Remove gem 1, ruby")
+  expect tab.count(css(".box li")) == 0 and tab.is_enabled("Keep this gem")
+  tab.click("Put it back")
+  expect tab.is_visible("Open gem 1, ruby")
+}
+
+test "two tabs that each keep a gem both end up with both" {
+  (one, other) = (open_tab("/"), open_tab("/"))
+  other.click("Star")
+  one.click("Keep this gem")
+  other.click("Keep this gem")
+  expect becomes_true(1s, () => one.count(css(".box li")) == 2 and other.count(css(".box li")) == 2)
+}
+
+test "the page fits a phone, a tablet and a laptop" {
+  tab = open_tab("/")
+  tab.click("Keep this gem")
+  for width in [320, 390, 768, 1280] {
+    tab.resize(width, 800)
+    expect not tab.overflows_horizontally(css("html"))
+  }
+}
+
+test "the page survives being used at random" {
+  set_time_limit(2m)
+  tab = open_tab("/")
+  tab.set_frame_rate(2)
+  tab.run_random_steps(40)
+}

@@ -2,6 +2,7 @@
 import browser
 import icons { Icon }
 import ./bench
+import ./jewel_box
 import ./lamp
 import ./pen
 import ./png_file
@@ -9,6 +10,7 @@ import ./sharing
 import ./svg_file
 
 live can_save = bench.gem is not none and not pen.is_sketching
+live is_kept = jewel_box.has(bench.design)
 
 fn download_svg() {
   text = svg_file.draw(bench.design, bench.faces, lamp.place)
@@ -26,6 +28,14 @@ action download_png() {
 pub view SaveControls() {
   <section>
     <h2>"Save"</h2>
+    <button
+      class="primary"
+      disabled={@is_kept or not @can_save}
+      on.click={jewel_box.keep(bench.design)}
+    >
+      <Icon name={if @is_kept { icons.check } else { icons.gem }}/>
+      if @is_kept { "In the jewel box" } else { "Keep this gem" }
+    </button>
     <div class="tiles">
       <button disabled={not @can_save} on.click={download_png()}>
         <Icon name={icons.download}/>"PNG"
