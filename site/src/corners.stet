@@ -1,5 +1,6 @@
 // Tells a deliberate corner from a curve, and from the shake of a hand.
 import ./grid { Vector }
+import ./plane { degrees_between }
 
 // A turn is measured between points this many units before and after it, which evens out a shake.
 const reach = 20.0
@@ -22,7 +23,7 @@ pub fn find_corners(ring: [Vector]) -> List<Int> {
 fn degrees_turned(ring: [Vector], i: Int) -> F64 {
   arriving = ring[i] - ring[travel(ring, i, -1, reach)]
   leaving = ring[travel(ring, i, 1, reach)] - ring[i]
-  arriving.cross(leaving).atan2(arriving.dot(leaving)).abs().to_degrees()
+  degrees_between(arriving, leaving).abs()
 }
 
 fn is_sharpest_nearby(ring: [Vector], turns: [F64], i: Int) -> Bool {

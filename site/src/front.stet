@@ -6,11 +6,16 @@
 // at the same moment, as they do in any symmetric shape, need no special handling.
 import ./grid { Edge, Point, Vector, sides }
 import ./outline { Outline }
-import ./plane { arc, distance_to_segment }
+import ./plane { arc, degrees_between, distance_to_segment }
 import ./ridges { Ridges, Wall }
 
 // Things this close together, in units, have met.
 const touching = 1e-6
+
+// A corner that is this close to the line of an edge is on that line.
+const rounding_error = 1e-10
+
+const sharp_cleft_degrees = 70.0
 
 // `wall` and `band` belong to the edge that leaves this corner.
 type Corner { place: Vector, ridge_start: Point, wall: Wall, band: Int }
@@ -20,13 +25,32 @@ pub type Front { corners: List<Corner>, pub readonly depth: F64 }
 
 pub fn Front.start(outline: Outline, edit ridges: Ridges) -> Front {
   var corners = List<Corner>()
-  for side in sides(outline.corners) {
+  edges = sides(outline.corners)
+  for i, side in edges {
     wall = Wall.of(side)
+    for cap in blunting(Wall.of(edges[(i - 1).floor_mod(edges.size)]), wall) {
+      cap_band = ridges.begin_band([], cap, 0)
+      corners.push(Corner { place: wall.start, ridge_start: side.from, wall: cap, band: cap_band })
+    }
+
     band = ridges.begin_band([side], wall, 0)
     corners.push(Corner { place: wall.start, ridge_start: side.from, wall, band })
   }
 
   Front { corners, depth: 0.0 }
+}
+
+// The tip of a sharp cleft would race across the stone and split it, even where it's wide. So two
+// extra edges set out from that tip, with no length at first, and blunt it to a right angle.
+fn blunting(arriving: Wall, leaving: Wall) -> List<Wall> {
+  opening = 180.0 + degrees_between(arriving.along, leaving.along)
+  if opening >= sharp_cleft_degrees { return [] }
+  ahead = (arriving.along - leaving.along).normalize_or_zero()
+  across = -ahead.perpendicular()
+  [across + ahead, across - ahead].map(along => Wall {
+    start: leaving.start,
+    along: along.normalize_or_zero(),
+  })
 }
 
 fn Front.before(self, i: Int) -> Int {
@@ -80,7 +104,7 @@ fn Front.time_to_strike(self, notch: Int, edge: Int, velocities: [Vector]) -> F6
   wall = @corners[edge].wall
   gap = (@corners[notch].place - @corners[edge].place).dot(wall.inward())
   closing = 1.0 - velocities[notch].dot(wall.inward())
-  if gap <= 0.0 or closing <= 0.0 { return none }
+  if gap <= rounding_error or closing <= 0.0 { return none }
 
   time = gap / closing
   hit = @corners[notch].place + velocities[notch] * time

@@ -83,3 +83,8 @@ pub fn line_path(line: [Vector]) -> Text {
 pub fn polygon_path(polygon: [Vector]) -> Text {
   if polygon.is_empty() { "" } else { line_path(polygon) + "Z" }
 }
+
+// How far one direction has to turn clockwise to become another, from -180 to 180.
+pub fn degrees_between(from: Vector, to: Vector) -> F64 {
+  from.cross(to).atan2(from.dot(to)).to_degrees()
+}

@@ -18,7 +18,8 @@ pub fn Wall.inward(self) -> Vector { @along.perpendicular() }
 // How far the wall has to move to reach a place.
 pub fn Wall.depth_of(self, place: Vector) -> F64 { (place - @start).dot(@inward()) }
 
-// A top has no wall. Any other band's first side is the one that its edge set out from.
+// A top has no wall. Any other band's first side is the one that its edge set out from, unless that
+// had no length.
 pub data Band { corners: List<Point>, wall: Wall?, tier: Int }
 
 // Rounding has led the cut astray.

@@ -18,7 +18,7 @@ pub fn Shape.outline(self) -> Outline {
       "500,305 565,232 645,192 730,190 805,228 855,300 868,390 840,490 770,600 655,725 500,850"
     )
     :cat => points(
-      "238,105 338,190 412,186 515,120 520,262 512,335 462,402 560,470 632,580 660,700 655,790 722,765 748,690 728,590 748,495 815,432 885,455 828,530 815,590 838,700 795,820 680,885 240,885 248,835 292,808 262,660 262,530 308,412 238,352 215,265"
+      "238,105 338,190 412,186 515,120 520,262 512,335 462,402 560,470 632,580 660,700 650,805 712,775 738,695 715,590 735,490 810,425 895,452 842,530 832,590 858,705 812,835 700,885 240,885 248,835 292,808 262,660 262,530 308,412 238,352 215,265"
     )
     :initial => points(
       "215,170 395,170 395,425 595,170 815,170 560,480 835,830 610,830 395,548 395,830 215,830"

@@ -40,6 +40,12 @@ test "a broad waist lies under one top" {
   expect tops(dumbbell(300, 240), Plan { tiers: 2, top_share: 0.5 }).size == 1
 }
 
+test "a sharp cleft, like a heart's, is no waist unless it nearly cuts the stone in two" {
+  (cleft_end, count) = each((100, 1), (380, 2))
+  cleft = outline_of([(0, 0), (290, 0), (300, cleft_end), (310, 0), (600, 0), (600, 400), (0, 400)])
+  expect tops(cleft, Plan { tiers: 2, top_share: 0.5 }).size == count
+}
+
 fn is_tiled(outline: Outline, plan: Plan) -> Bool {
   bands = cut_bands(outline, plan) catch _ { return false }
   is_tiling(bands.map(band => band.corners), outline.corners)
