@@ -4,6 +4,7 @@
 //
 // A front moves to the next such meeting, and then mends whatever touches. So meetings that happen
 // at the same moment, as they do in any symmetric shape, need no special handling.
+import vectors { vec2 }
 import ./grid { Edge, Point, Vector, sides }
 import ./outline { Outline }
 import ./plane { arc, degrees_between, distance_to_segment }
@@ -23,12 +24,14 @@ type Corner { place: Vector, ridge_start: Point, wall: Wall, band: Int }
 // `depth` is how far the edges have moved from the outline.
 pub type Front { corners: List<Corner>, pub readonly depth: F64 }
 
-pub fn Front.start(outline: Outline, edit ridges: Ridges) -> Front {
-  var corners = List<Corner>()
+// Each corner sets out `tremor` units from its true place, though its ridge still begins there.
+pub fn Front.start(outline: Outline, edit ridges: Ridges, tremor: F64 = 0.0) -> Front {
   edges = sides(outline.corners)
+  walls = edges.map(side => Wall.between(shaken(side.from, tremor), shaken(side.to, tremor)))
+  var corners = List<Corner>()
   for i, side in edges {
-    wall = Wall.of(side)
-    for cap in blunting(Wall.of(edges[(i - 1).floor_mod(edges.size)]), wall) {
+    wall = walls[i]
+    for cap in blunting(walls[(i - 1).floor_mod(walls.size)], wall) {
       cap_band = ridges.begin_band([], cap, 0)
       corners.push(Corner { place: wall.start, ridge_start: side.from, wall: cap, band: cap_band })
     }
@@ -38,6 +41,11 @@ pub fn Front.start(outline: Outline, edit ridges: Ridges) -> Front {
   }
 
   Front { corners, depth: 0.0 }
+}
+
+fn shaken(point: Point, tremor: F64) -> Vector {
+  angle = F64((point.x + 3 * point.y) % 359).to_radians()
+  point.place() + vec2(angle.cos(), angle.sin()) * tremor
 }
 
 // The tip of a sharp cleft would race across the stone and split it, even where it's wide. So two

@@ -29,13 +29,18 @@ pub type Gem { pub readonly outline: Outline, pub readonly facets: List<Facet> }
   claim covers_exactly(@facets.map(facet => facet.corners), @outline.corners)
   claim shares_inner_edges(@facets.map(facet => facet.corners), @outline.corners)
 
-// Rounding can turn a sliver of a facet inside out. A top of a slightly different width moves every
-// tier, so a few of those are tried before giving up.
+// Rounding can turn a sliver of a facet inside out. So a cut that's refused is tried again, with a
+// nudge to the top's width, which moves every tier, and then with a tremor, which moves every
+// ridge. Both are too slight to see.
+const nudges_and_tremors = [
+  (0.0, 0.0), (0.003, 0.0), (-0.003, 0.01), (0.005, -0.04), (-0.005, 0.1), (0.007, -0.2),
+]
+
 pub fn Gem.cut(outline: Outline, cut: Cut) -> Gem? {
   claim if result is some(gem) { identical(gem.outline, outline) }
 
-  for nudge in [0.0, 0.003, -0.005, 0.011] {
-    plan = Plan { tiers: cut.tiers, top_share: F64(cut.top_percent) / 100.0 + nudge }
+  for (nudge, tremor) in nudges_and_tremors {
+    plan = Plan { tiers: cut.tiers, top_share: F64(cut.top_percent) / 100.0 + nudge, tremor }
     facets = propose(outline, plan, cut.style) catch _ { continue }
     if is_tiling(facets.map(facet => facet.corners), outline.corners) {
       return Gem { outline, facets }

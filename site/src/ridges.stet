@@ -8,9 +8,8 @@ const weld_distance = 0.002
 // The line of one of the outline's edges. `along` is one unit long.
 pub data Wall { start: Vector, along: Vector }
 
-pub fn Wall.of(edge: Edge) -> Wall {
-  start = edge.from.place()
-  Wall { start, along: (edge.to.place() - start).normalize_or_zero() }
+pub fn Wall.between(start: Vector, end: Vector) -> Wall {
+  Wall { start, along: (end - start).normalize_or_zero() }
 }
 
 pub fn Wall.inward(self) -> Vector { @along.perpendicular() }

@@ -110,3 +110,7 @@ test "a scribble that holds some area becomes a gem" (seed: u16, cut: Cut) {
   outline = scribble(seed).outline() catch :too_small { return }
   expect Gem.cut(outline, cut) is not none
 }
+
+test "a scribble in which two ridges meet at a hair's angle becomes a gem" {
+  expect Gem.cut(scribble(5595).outline(), Cut { tiers: 4 }) is not none
+}
