@@ -49,4 +49,4 @@ It's all in site/src. Only the last row has vars or views.
 | Shared by those | grid, plane, design, shapes |
 | The page | app, bench, tray, pen, lamp, replay, jewel, caption, controls, saving, sharing, jewel_box |
 
-The page uses Stet's look, icons, toasts and extra/undo. It has no table, dialog, menu or tabs.
+The page uses Stet's look, icons, shortcuts, toasts and extra/undo. It has no table, dialog, menu or tabs.

@@ -1,3 +1,4 @@
+import widgets/shortcuts { Command, Listener }
 import widgets/toasts
 import ./caption { Caption }
 import ./controls { CutControls, LampControls, ShapePicker, StonePicker }
@@ -6,11 +7,20 @@ import ./pen
 import ./saving { SaveControls }
 import ./tray { Tray }
 
+type Shortcut = undo | discard
+
+const commands: List<Command<Shortcut>> = [
+  Command { id: :undo, label: "Undo", keys: "mod+z" },
+  Command { id: :discard, label: "Discard the sketch", keys: "escape" },
+]
+
+var listener = Listener()
+
 fn hear_shortcut(event: KeyEvent) {
-  if event.key == "Escape" { pen.discard() }
-  if event.key == "z" and (event.ctrl or event.meta) and not event.shift {
-    event.prevent_default()
-    caption.undo()
+  shortcut = @listener.press(event, commands) else return
+  match shortcut {
+    :undo => caption.undo()
+    :discard => pen.discard()
   }
 }
 
