@@ -118,6 +118,9 @@ test "a shape that's too small is refused, and the gem stays" {
   drag_along(tab, [(300, 300), (330, 300), (330, 330), (300, 300)])
   expect status(tab) == "That’s too small to cut. Draw a bigger, wider shape."
   expect tab.count(css(".facets path, .tops path")) == 121
+  tab.set_frame_rate(2)
+  wait(9s)
+  expect status(tab) == heart_figures
 }
 
 test "Undo brings back the gem that a drawing replaced" {

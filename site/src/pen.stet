@@ -75,6 +75,14 @@ pub fn discard() {
   @earlier.clear()
 }
 
+// A refusal is shown in place of the gem's figures, so it doesn't stay for good.
+task forget_refusal {
+  run while @refusal is not none
+
+  await sleep(8s)
+  @refusal = none
+}
+
 pub view Ink() {
   start = (@sketch.line.first() else @stroke?.start) else return
   end = @sketch.line.last() else start
