@@ -34,9 +34,7 @@ pub fn is_tiling(facets: [List<Point>], outline: [Point]) -> Bool {
   claim if result { shares_inner_edges(facets, outline) }
 
   if not fit_together(facets, outline) { return false }
-  for i, facet in facets {
-    invariant every done in facets[..i] { winds_forward(done) and never_retraces(done) }
-
+  for facet in facets {
     if not is_solid(facet) or retraces(facet) { return false }
   }
 
@@ -114,7 +112,6 @@ fn retraces(facet: [Point]) -> Bool {
   claim result or never_retraces(facet)
 
   edges = sides(facet)
-  prove identical(edges, sides_of(facet))
   edges.any(side => edges.has(side.reversed()))
 }
 

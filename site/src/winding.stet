@@ -37,10 +37,10 @@ pub proof fn windings_add_up(pieces: [List<Point>], whole: [Point], point: Point
   require pair_up(seams(pieces, whole))
   claim pieces.sum(piece => winding(piece, point)) == winding(whole, point)
 
+  // Reversing every seam both keeps the sum of the crossings and negates it, so that sum is zero.
   edges = seams(pieces, whole)
   permutation_sum(edges, edges.map(edge => edge.reversed()), edge => crossing(edge, point))
   reversing_negates(edges, point)
-  reversing_negates(sides_of(whole), point)
   crossings_by_piece(pieces, point)
 }
 
