@@ -1,0 +1,37 @@
+import vectors { vec2 }
+import ./gem { Cut, Gem }
+import ./helpers { outline_of }
+import ./optics { trace_faces }
+
+// A layer of a plain square stone in the middle of the tray, with the lamp level with it.
+fn marks_of(layer: Layer, lamp_x: F64) -> List<Mark> {
+  outline = outline_of([(400, 400), (600, 400), (600, 600), (400, 600)])
+  cut = Cut { style: :step, tiers: 1, top_percent: 50 }
+  gem = Gem.cut(outline, cut) else panic("it wasn't cut")
+  layer.marks(
+    Design { outline, cut },
+    trace_faces(gem, gem.underside(:step), 1.77),
+    vec2(lamp_x, 500.0),
+  )
+}
+
+fn first_x(mark: Mark) -> F64 {
+  mark.path[1..].cut(' ').0.to_float() else panic("it isn't a path")
+}
+
+test "the facet that faces the lamp has the most shine" {
+  // The facets run clockwise from the upper one.
+  (lamp_x, facing) = each((1000.0, 1), (0.0, 3))
+  shines = marks_of(:facets, lamp_x).map(mark => mark.opacity)
+  expect shines.count(shine => shine >= shines[facing]) == 1
+}
+
+test "the glints cross the stone as the lamp does" {
+  (from_left, from_right) = (marks_of(:glints, 330.0), marks_of(:glints, 670.0))
+  expect not from_left.is_empty() and from_left.all(mark => first_x(mark) > 550.0)
+  expect not from_right.is_empty() and from_right.all(mark => first_x(mark) < 550.0)
+}
+
+test "the glow falls away from the lamp" {
+  expect marks_of(:glow, 0.0).map(mark => mark.path) == ["M435 400L635 400L635 600L435 600Z"]
+}
