@@ -19,12 +19,12 @@ A web page that cuts any shape you draw into a faceted gem. Its ridges follow yo
 **The facets cover the outline without gaps or overlaps, and every inner edge belongs to exactly two facets.** This is checked on every cut, in whole numbers, and the check is proved sound. It's also proved that a `Gem` can't be made that breaks either rule, or from an outline that failed the test for crossing itself. "Inside" there means that a polygon winds once round a point. These are only tested:
 
 - That the test for crossing is right.
-- That a cut which passes is found. One was for each of 60,000 random outlines and scribbles. If none were, the page would say so and draw no gem.
+- That a cut which passes is found. In a trial of 20,000 random outlines and 40,000 scribbles, one was found for each that was big enough to cut. If none were, the page would say so and draw no gem.
 - That the page draws those facets. It rounds their corners to a ten-thousandth of the tray's width.
 
 **Where a narrow waist pinches off, each side gets its own top.** This is only tested. A waist that's at most 60% as wide as its smaller side always pinches off, even if the tops then have to be narrower than was asked. A broader one does if the edges reach it first. A speck that's under a two-thousandth of the tray across gets no top.
 
-**Simplifying keeps the deliberate corners.** It's proved that every corner that was found on the drawing's silhouette, and every tap that lies on it, is a corner of the outline, and that the outline has no corner that's off the silhouette. Finding the silhouette and its corners is only tested. A corner is a turn of 35° or more, measured over 2% of the tray's width on each side.
+**Simplifying keeps the deliberate corners.** It's proved that every corner that was found on the drawing's silhouette, and every tap that lies on it, is a corner of the outline, and that the outline has no corner that's off the silhouette. Finding the silhouette and its corners, and handing them to that step, is only tested. A corner is a turn of 35° or more, measured over 2% of the tray's width on each side.
 
 The light, the controls and saving are only tested.
 
