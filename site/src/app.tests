@@ -63,6 +63,71 @@ test "a square that's drawn is cut where it was drawn" {
   expect corners_of(tab, ".tops path") == ["410 410", "410 590", "590 410", "590 590"]
 }
 
+const star: List<(Int, Int)> = [
+  (500, 220), (570, 430), (790, 430), (612, 560), (680, 770),
+  (500, 640), (320, 770), (388, 560), (210, 430), (430, 430),
+]
+
+// The gem on the tray has these corners, and no others.
+fn expect_gem(tab: BrowserTab, corners: [(Int, Int)]) {
+  expect status(tab).starts_with("{corners.size} edges")
+  for (x, y) in corners { expect tab.count(css(".facets path[d*='{x} {y}']")) > 0 }
+}
+
+test "a star that's let go just short of its first point keeps it, drawn either way round" {
+  for path in [star + [(492, 243)], star[..1] + star[1..].reversed() + [(508, 243)]] {
+    tab = open_tab("/")
+    drag_along(tab, path)
+    expect_gem(tab, star)
+    expect status(tab).ends_with("· 1 top")
+  }
+}
+
+test "a triangle that's let go short keeps its first corner" {
+  triangle: List<(Int, Int)> = [(500, 220), (800, 800), (200, 800)]
+  tab = open_tab("/")
+  drag_along(tab, triangle + [(479, 260)])
+  expect_gem(tab, triangle)
+}
+
+test "a heart that's begun at its cleft and let go short keeps the cleft" {
+  heart: List<(Int, Int)> = [
+    (500, 400), (560, 290), (700, 260), (810, 380), (760, 580),
+    (500, 860), (240, 580), (190, 380), (300, 260), (440, 290),
+  ]
+  tab = open_tab("/")
+  drag_along(tab, heart + [(478, 360)])
+  expect_gem(tab, heart)
+}
+
+test "a bolt that's let go beside its first edge waits for a second stroke" {
+  bolt: List<(Int, Int)> = [
+    (300, 950), (480, 580), (330, 580), (520, 220), (720, 220), (580, 480), (740, 480),
+  ]
+  tab = open_tab("/")
+  drag_along(tab, bolt + [(430, 811)])
+  expect status(tab) == still_open
+  drag_along(tab, [(430, 811), (300, 950)])
+  expect_gem(tab, bolt)
+}
+
+test "a star that's let go far short stays open, and Close shape keeps its first point" {
+  tab = open_tab("/")
+  drag_along(tab, star + [(468, 316)])
+  expect status(tab) == still_open
+  tab.click("Close shape")
+  expect_gem(tab, star)
+}
+
+test "a square that runs on past its beginning, or crosses it, loses its overshoot" {
+  for path in [square + [(400, 300)], [(270, 300)] + square[1..4] + [(300, 270)]] {
+    tab = open_tab("/")
+    drag_along(tab, path)
+    expect status(tab) == square_figures
+    expect_gem(tab, square[..4])
+  }
+}
+
 test "a drawn waist gets a top on each side" {
   tab = open_tab("/")
   drag_along(tab, [
