@@ -71,6 +71,78 @@ test "a line is closed once it's back near its start, or has gone past it" {
   expect drawn(spiral(420)).is_closed()
 }
 
+// A star with four to six points of uneven length, from any of its corners and either way round.
+fn spiky(seed: Int) -> List<Vector> {
+  var rng = random.new(seed)
+  size = 2 * rng.between(4, 6)
+  (tilt, way) = (rng.float() * 360.0, if rng.below(2) == 0 { 1.0 } else { -1.0 })
+  first = rng.below(2)
+  List.filled_by(size, i => {
+    angle = (tilt + way * F64(i) * 360.0 / F64(size)).to_radians()
+    radius = if i % 2 == first { 340.0 + rng.float() * 120.0 } else { 100.0 + rng.float() * 30.0 }
+    (vec2(angle.cos(), angle.sin()) * radius + 500.0).map(n => n.round())
+  })
+}
+
+// All of a shape but for the last `gap` units of its last edge.
+fn stopping_short(corners: [Vector], gap: Int) -> List<Vector> {
+  corners + [corners[0] + (corners[corners.size - 1] - corners[0]).normalize_or_zero() * F64(gap)]
+}
+
+fn expect_corners(line: [Vector], meant: [Vector]) {
+  expect Sketch { line }.outline().corners.sorted() == meant.map(Point.near).sorted()
+}
+
+fn expect_untrimmed(sketch: Sketch) {
+  closed = sketch.closed_line()
+  expect sketch.line.all(place => closed.has(place))
+}
+
+type Gap = Int where 0 <= it <= 200
+
+test "a line that stops short keeps every corner, even one where it begins or ends" (
+  seed: u16,
+  gap: Gap,
+) {
+  meant = spiky(seed)
+  path = stopping_short(meant, gap)
+  for line in [path, path.reversed()] { expect_corners(line, meant) }
+}
+
+// Nearer than this to a sharp point, a shake can really carry one side across the other.
+type ClearGap = Gap where it >= 30
+
+test "nothing is trimmed from a shaky line that stops short" (seed: u16, gap: ClearGap) {
+  path = stopping_short(spiky(seed), gap)
+  for line in [path, path.reversed()] { expect_untrimmed(drawn(line, seed: seed)) }
+}
+
+test "a line that meets or nears itself on its way round can still stop short" (gap: ClearGap) {
+  pentagram = polygon([(500, 100), (735, 824), (120, 376), (880, 376), (265, 824)])
+  fish = polygon([(100, 380), (500, 750), (900, 500), (500, 250), (100, 620)])
+  crown = polygon([
+    (400, 400), (425, 150), (450, 400), (900, 400), (900, 900), (100, 900), (100, 400), (350, 400),
+    (375, 150),
+  ])
+
+  for shape in [pentagram, fish, crown] {
+    sketch = Sketch { line: stopping_short(places(shape), gap) }
+    expect_untrimmed(sketch)
+    if gap != 70 { expect sketch.is_closed() == (gap < 70) }
+  }
+}
+
+test "wherever the pen is lifted, an unfinished shape is only cut within 70 units of the ring" (
+  seed: u16,
+) {
+  meant = spiky(seed)
+  line = drawn(meant + meant[..1], seed: seed).line
+  for lifted in line.size / 2..line.size by 7 {
+    is_at_ring = (line[lifted] - line[0]).length() <= 70.0
+    expect Sketch { line: line[..=lifted] }.is_closed() == is_at_ring
+  }
+}
+
 test "taps close a shape only on its first corner" {
   square = box(100, 100, 500, 500)
   expect not tapped(square + polygon([(100, 150)])).is_closed()
