@@ -26,10 +26,14 @@ A web page that cuts any shape you draw into a faceted gem. Its ridges follow yo
 
 **Simplifying keeps the deliberate corners.** It's proved that every corner that was found on the drawing's silhouette, and every tap that lies on it, is a corner of the outline, and that the outline has no corner that's off the silhouette. Finding the silhouette and its corners, and handing them to that step, is only tested. A corner is a turn of 35° or more, measured over 2% of the tray's width on each side.
 
+**A line that stops short is joined straight to its beginning, and nothing is trimmed from it.** So a corner is kept even where the drawing begins or ends. Such a line closes by itself only if it ends within 70 units of where it began, on a tray that's 1000 wide. Otherwise it waits for another stroke or for Close shape, however near it is to another part of the line. A line that has run past its beginning closes, and loses its overshoot. This is only tested.
+
 The light, the controls and saving are only tested.
 
 ## Choices that the brief left open
 
+- **Stopped short, or ran past?** A line that comes back and goes over its beginning again, the same way and within 30 units, has run past. Where it only goes by within 70 units of where it began, or its last fifth crosses or touches its first fifth, the dashed line decides. If following that from the end into the beginning takes more than a U-turn, the line has run past. Every other line has stopped short.
+  - The limit is that an unfinished shape can look just like an overshoot. If you let go while heading away from the ring, just after passing it or crossing your first edge, the shape may be cut there without that last stretch. Keep the pen down until you're heading for the ring, or tap out that part.
 - A line that crosses itself is cut by its silhouette, so a gem has no holes. A figure of eight gets a waist, and an overshoot or a small curl is dropped.
 - A shape is refused if it has less area than a square a twentieth of the tray wide, or needs over 120 corners.
 - A cleft that's sharper than 70° is blunted to a right angle as it moves in. Otherwise its tip would split a hand-drawn heart in two.

@@ -1,8 +1,8 @@
 // What someone has drawn so far, and the outline that it becomes.
 import ./corners { find_corners }
-import ./grid { Point, Vector, places }
+import ./grid { Edge, Point, Vector, places }
 import ./outline { Outline }
-import ./plane { area, subdivide }
+import ./plane { area, degrees_between, subdivide }
 import ./silhouette { silhouette }
 import ./simplify { simplify }
 
@@ -11,9 +11,14 @@ const point_spacing = 5.0
 const smallest_area = 2500.0
 const closing_tap_reach = 30.0
 const closing_line_reach = 70.0
+const retracing_reach = 30.0
 
 // When the two ends are joined, trimming a point off costs as much as this many units of gap.
 const trim_cost = 0.5
+
+// The way that a line is heading is measured over this many points, which evens out a shake.
+const heading_points = 8
+const same_way_degrees = 45.0
 
 // An edge may stray by this share of the side of a square with the shape's area. The larger shares
 // are for a shape that would otherwise have too many corners.
@@ -49,8 +54,11 @@ pub fn Sketch.is_closed(self) -> Bool {
   gap <= closing_line_reach and line.any(place => (place - line[first]).length() > 2.0 * gap)
 }
 
-// The positions at which to join a line's two ends, leaving out any overshoot.
+// The positions at which to join a line's two ends, leaving out any overshoot. A line that stops
+// short has none, so it's joined at its very ends.
 fn find_seam(line: [Vector]) -> (Int, Int) {
+  came_back = line[line.size / 2..].any(place => (place - line[0]).length() <= closing_line_reach)
+  is_beyond = doubles_back(line)
   var seam = (0, line.size - 1)
   var least_cost = F64.infinity()
   for first in 0..=line.size / 5 {
@@ -58,7 +66,13 @@ fn find_seam(line: [Vector]) -> (Int, Int) {
       last = line.size - 1 - from_end
       gap = (line[last] - line[first]).length()
       cost = gap + F64(first + from_end) * trim_cost
-      if gap <= closing_line_reach and cost < least_cost {
+      if gap > closing_line_reach or cost >= least_cost { continue }
+
+      // Nearness alone is no reason to trim, since the two sides of any sharp point are near.
+      is_alongside = came_back and runs_the_same_way(line, first, last)
+      retraces = is_alongside and gap <= retracing_reach
+      passes = is_beyond and (first == 0 or is_alongside or crosses(line, first, last))
+      if first + from_end == 0 or retraces or passes {
         seam = (first, last)
         least_cost = cost
       }
@@ -66,6 +80,34 @@ fn find_seam(line: [Vector]) -> (Int, Int) {
   }
 
   seam
+}
+
+// Whether it takes more than a U-turn to go straight from a line's end to its beginning, and on.
+fn doubles_back(line: [Vector]) -> Bool {
+  way_back = line[0] - line[line.size - 1]
+  turn_at_end = degrees_between(arriving(line, line.size - 1), way_back)
+  turn_at_beginning = degrees_between(way_back, leaving(line, 0))
+  turn_at_end.abs() + turn_at_beginning.abs() > 180.0
+}
+
+fn runs_the_same_way(line: [Vector], first: Int, last: Int) -> Bool {
+  degrees_between(arriving(line, last), leaving(line, first)).abs() < same_way_degrees
+}
+
+fn arriving(line: [Vector], at: Int) -> Vector { line[at] - line[max(at - heading_points, 0)] }
+
+fn leaving(line: [Vector], at: Int) -> Vector {
+  line[min(at + heading_points, line.size - 1)] - line[at]
+}
+
+// Whether a line meets itself beside these two positions.
+fn crosses(line: [Vector], first: Int, last: Int) -> Bool {
+  edges_beside(line, first).any(edge => edges_beside(line, last).any(other => other.touches(edge)))
+}
+
+fn edges_beside(line: [Vector], at: Int) -> List<Edge> {
+  points = line[max(at - 1, 0)..min(at + 2, line.size)].map(Point.near)
+  List.filled_by(points.size - 1, i => Edge { from: points[i], to: points[i + 1] })
 }
 
 // Joins the ends of the line, however far apart they are, and straightens it.

@@ -2,7 +2,7 @@ import random
 import vectors { vec2 }
 import ./gem { Cut, Gem }
 import ./grid { sides }
-import ./helpers { box, polygon }
+import ./helpers { at, box, polygon }
 import ./plane { distance_to_segment }
 
 // A line through some places, by a hand that shakes and a mouse that reports whole units.
@@ -141,6 +141,59 @@ test "wherever the pen is lifted, an unfinished shape is only cut within 70 unit
     is_at_ring = (line[lifted] - line[0]).length() <= 70.0
     expect Sketch { line: line[..=lifted] }.is_closed() == is_at_ring
   }
+}
+
+fn stroke(path: [(Int, Int)]) -> Sketch { Sketch { line: places(polygon(path)) } }
+
+// A line round a square from 300 to 700, with its own beginning and end at the top left.
+fn round_square(beginning: (Int, Int), end: [(Int, Int)]) -> Sketch {
+  stroke([beginning, (700, 300), (700, 700), (300, 700)] + end)
+}
+
+test "a line that ends 70 units from its beginning is closed, but one that ends 71 away isn't" {
+  expect round_square((300, 300), [(300, 370)]).is_closed()
+  expect not round_square((300, 300), [(300, 371)]).is_closed()
+}
+
+test "a line that stops a hair from its first edge stays open, but one that crosses it doesn't" {
+  short = round_square((150, 300), [(300, 301)])
+  expect not short.is_closed()
+  expect_untrimmed(short)
+  for y in [300, 299, 150] {
+    across = round_square((150, 300), [(300, y)])
+    expect across.is_closed()
+    expect_corners(across.line, places(box(300, 300, 700, 700)))
+  }
+}
+
+test "a line that never comes to the ring stays open, though it runs beside its first edge" {
+  expect not round_square((150, 300), [(300, 320), (400, 320)]).is_closed()
+}
+
+test "a flick of the pen as it lifts doesn't cost the first corner" {
+  for flick in [(470, 262), (455, 255), (474, 270), (488, 264)] {
+    sketch = stroke([(500, 220), (800, 800), (200, 800), (479, 260), flick])
+    expect sketch.is_closed() and sketch.outline().corners.has(at(500, 220))
+  }
+}
+
+test "a line that goes by the ring without touching itself loses its overshoot" {
+  sketch = stroke([(300, 300), (700, 300), (700, 700), (290, 700), (290, 200)])
+  expect sketch.is_closed()
+  expect_corners(sketch.line, places(box(290, 300, 700, 700)))
+}
+
+type Percent = Int where 1 <= it <= 50
+
+test "a line that goes over its beginning again is closed, whatever corners it goes round" (
+  seed: u16,
+  again: Percent,
+) {
+  meant = spiky(seed)
+  lap = subdivide(meant + meant[..1], 5.0)
+  line = lap + lap[1..=lap.size * again / 100]
+  expect Sketch { line }.is_closed()
+  expect_corners(line, meant)
 }
 
 test "taps close a shape only on its first corner" {
