@@ -1,6 +1,7 @@
 // Exact geometry. Points lie on a fine grid of whole numbers, so no answer here depends on
 // rounding.
 import vectors { Vec2, vec2 }
+import ./meeting { meet, meet_only_at_corner, never_meets_itself, sides_stay_apart }
 
 // The tray is a square this many units wide. Its y axis points down, as SVG's does.
 pub const tray_size = 1000.0
@@ -41,6 +42,9 @@ pub fn Edge.reversed(self) -> Edge { Edge { from: @to, to: @from } }
 
 // Whether two edges have any point in common, even an end.
 pub fn Edge.touches(self, other: Edge) -> Bool {
+  claim result == meet(self, other)
+
+  proof meeting.seeming_is_meeting(self, other)
   max(@from.x, @to.x) >= min(other.from.x, other.to.x)
     and min(@from.x, @to.x) <= max(other.from.x, other.to.x)
     and max(@from.y, @to.y) >= min(other.from.y, other.to.y)
@@ -68,6 +72,11 @@ pub fn double_area(polygon: [Point]) -> Int {
 
 // The positions of two sides that cross, touch or fold back over each other, the earlier first.
 pub fn find_clash(polygon: [Point]) -> (Int, Int)? {
+  claim (result is none) == never_meets_itself(polygon)
+  claim if result is some((earlier, later)) {
+    0 <= earlier < later < polygon.size and not sides_stay_apart(polygon, earlier, later)
+  }
+
   edges = sides(polygon)
   for later in 1..edges.size {
     for earlier in reverse 0..later {
@@ -79,6 +88,7 @@ pub fn find_clash(polygon: [Point]) -> (Int, Int)? {
         edges[earlier].touches(edges[later])
       }
 
+      prove clashes != sides_stay_apart(polygon, earlier, later)
       if clashes { return (earlier, later) }
     }
   }
@@ -86,9 +96,16 @@ pub fn find_clash(polygon: [Point]) -> (Int, Int)? {
   none
 }
 
-fn folds_back(side: Edge, next: Edge) -> Bool { side.holds(next.to) or next.holds(side.from) }
+fn folds_back(side: Edge, next: Edge) -> Bool {
+  claim if side.to == next.from { result != meet_only_at_corner(side, next) }
+
+  proof meeting.folding_is_meeting(side, next)
+  side.holds(next.to) or next.holds(side.from)
+}
 
 // Whether a polygon runs clockwise round some area, and never meets itself.
 pub fn is_simple(polygon: [Point]) -> Bool {
+  claim result == (polygon.size >= 3 and double_area(polygon) > 0 and never_meets_itself(polygon))
+
   polygon.size >= 3 and double_area(polygon) > 0 and find_clash(polygon) is none
 }
