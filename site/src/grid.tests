@@ -19,3 +19,8 @@ test "a polygon that crosses, touches or retraces itself isn't simple" {
   expect not is_simple(polygon([(0, 0), (10, 0)]))
   expect not is_simple([])
 }
+
+test "a star that winds twice round its middle isn't simple, though it's clockwise all the way" {
+  pentagram = polygon([(500, 100), (735, 824), (120, 376), (880, 376), (265, 824)])
+  expect double_area(pentagram) > 0 and not is_simple(pentagram)
+}

@@ -1,7 +1,8 @@
 // What it means for two edges to meet, and for a polygon to meet itself. None of this is built.
 import ./grid { Edge, Point, turn }
-import ./winding { sides_of }
+import ./winding { crossing, crossing_by_heights, sides_of, winding }
 
+part proofs/jordan
 part proofs/meeting
 
 // The fractions `one / whole` and `other / whole`, which can name places between the grid's points.

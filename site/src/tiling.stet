@@ -1,21 +1,18 @@
 // The check that every stone has to pass. Cutting uses floats, so it only proposes facets. This
 // decides on them in whole numbers, and is proved never to pass a gap, an overlap or a loose edge.
 import ./grid { Edge, Point, sides }
+import ./meeting { never_meets_itself, winds_at_most_once }
 import ./triangles { is_clockwise_triangle, triangulate }
 import ./winding { pair_up, seams, sides_of, triangle_winds_forward, winding, windings_add_up }
 
-// A point inside the outline is in exactly one facet, and a point outside it is in none.
+// Every point is either inside the outline and in exactly one facet, or outside it and in none.
 pub spec fn covers_exactly(facets: [List<Point>], outline: [Point]) -> Bool {
   every point: Point { is_covered_exactly(facets, outline, point) }
 }
 
 spec fn is_covered_exactly(facets: [List<Point>], outline: [Point], point: Point) -> Bool {
   covering = facets.count(facet => winding(facet, point) != 0)
-  match winding(outline, point) {
-    0 => covering == 0
-    1 => covering == 1
-    else => true  // Only an outline that crosses itself has such a point.
-  }
+  covering <= 1 and covering == winding(outline, point)
 }
 
 // Each side of a facet that isn't a side of the outline belongs to exactly two facets.
@@ -30,6 +27,7 @@ spec fn has_side(polygon: [Point], edge: Edge) -> Bool {
 }
 
 pub fn is_tiling(facets: [List<Point>], outline: [Point]) -> Bool {
+  proved require outline.size >= 3 and never_meets_itself(outline)
   claim if result { covers_exactly(facets, outline) }
   claim if result { shares_inner_edges(facets, outline) }
 
@@ -117,8 +115,10 @@ fn retraces(facet: [Point]) -> Bool {
 
 proof fn covers_point(facets: [List<Point>], outline: [Point], point: Point) {
   require pair_up(seams(facets, outline)), every facet in facets { winding(facet, point) >= 0 }
+  require outline.size >= 3, never_meets_itself(outline)
   claim is_covered_exactly(facets, outline, point)
 
+  winds_at_most_once(outline, point)
   windings_add_up(facets, outline, point)
 }
 

@@ -11,7 +11,7 @@ pub spec fn crossing(edge: Edge, point: Point) -> Int {
   crossing_by_heights(edge.from.y - point.y, edge.to.y - point.y, turn(edge.from, edge.to, point))
 }
 
-spec fn crossing_by_heights(from: Int, to: Int, area: Int) -> Int {
+pub spec fn crossing_by_heights(from: Int, to: Int, area: Int) -> Int {
   if from <= 0 < to and area > 0 { return 1 }
   if to <= 0 < from and area < 0 { return -1 }
   0

@@ -82,7 +82,7 @@ proof fn seen_meeting_is_real(one: Edge, other: Edge) {
   (c, d) = (turn(one.from, one.to, other.from), turn(one.from, one.to, other.to))
   prove a - b == d - c
   if a != b {
-    prove meet_at(one, other, Shares { one: a.abs(), other: c.abs(), whole: (a - b).abs() })
+    crossing_edges_meet(one, other)
   } else if is_on(other.from, one) {
     meets_at_start(one, other)
   } else if is_on(other.to, one) {
@@ -92,6 +92,18 @@ proof fn seen_meeting_is_real(one: Edge, other: Edge) {
     meets_at_start(other, one)
     prove meet_at(one, other, share_of(other, one.from).swapped())
   }
+}
+
+proof fn crossing_edges_meet(one: Edge, other: Edge) {
+  spec (a, b) = (turn(other.from, other.to, one.from), turn(other.from, other.to, one.to))
+
+  require straddles(one, other), straddles(other, one), a != b
+
+  claim meet(one, other)
+
+  (c, d) = (turn(one.from, one.to, other.from), turn(one.from, one.to, other.to))
+  prove a - b == d - c
+  prove meet_at(one, other, Shares { one: a.abs(), other: c.abs(), whole: (a - b).abs() })
 }
 
 spec fn is_on(point: Point, edge: Edge) -> Bool {
