@@ -1,6 +1,7 @@
 // Tells a deliberate corner from a curve, and from the shake of a hand.
+import math
 import ./grid { Vector }
-import ./plane { degrees_between }
+import ./plane { arc, degrees_between, distance_to_segment }
 
 // A turn is measured between points this many units before and after it, which evens out a shake.
 const reach = 20.0
@@ -17,7 +18,31 @@ pub fn find_corners(ring: [Vector]) -> List<Int> {
     if degrees >= gentlest_corner_degrees and is_sharpest_nearby(ring, turns, i) { corners.push(i) }
   }
 
-  corners
+  corners.map(corner => tip_near(ring, corner, corners)).sorted()
+}
+
+// A shake can make the sharpest turn fall beside a corner's tip, which would then be beveled. The
+// tip is the point there from which two straight edges best follow the ring.
+fn tip_near(ring: [Vector], turn: Int, turns: [Int]) -> Int {
+  (first, last) =
+    (travel(ring, turn, -1, reach, stops: turns), travel(ring, turn, 1, reach, stops: turns))
+  stretch = arc(ring, first, last)
+  var best = (turn - first).floor_mod(ring.size)
+  for i in 1..stretch.size - 1 {
+    is_near = (stretch[i] - ring[turn]).length() < corner_spacing
+    if is_near and misfit(stretch, i) < misfit(stretch, best) { best = i }
+  }
+
+  (first + best) % ring.size
+}
+
+// How far a line strays from two straight edges that meet at one of its points.
+fn misfit(line: [Vector], bend: Int) -> F64 {
+  math.sum_of(line[..bend], place => distance_to_segment(place, line[0], line[bend]).powi(2))
+    + math.sum_of(
+      line[bend..],
+      place => distance_to_segment(place, line[bend], line[line.size - 1]).powi(2),
+    )
 }
 
 fn degrees_turned(ring: [Vector], i: Int) -> F64 {
@@ -39,14 +64,14 @@ fn is_sharpest_nearby(ring: [Vector], turns: [F64], i: Int) -> Bool {
   true
 }
 
-// The first position that's at least `distance` along the ring.
-fn travel(ring: [Vector], from: Int, direction: Int, distance: F64) -> Int {
+// The first position that's at least `distance` along the ring, or else is one of the `stops`.
+fn travel(ring: [Vector], from: Int, direction: Int, distance: F64, stops: [Int] = []) -> Int {
   var here = from, covered = 0.0
   while covered < distance {
     next = (here + direction).floor_mod(ring.size)
     covered += (ring[next] - ring[here]).length()
     here = next
-    if here == from { break }
+    if here == from or stops.has(here) { break }
   }
 
   here

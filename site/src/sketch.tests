@@ -36,11 +36,19 @@ fn distance_to(outline: Outline, place: Vector) -> F64 {
   distances.min() else panic("an outline has sides")
 }
 
-test "a shaky letter L comes out with its six corners and no others" (seed: u16) {
+fn expect_letter_l(seed: Int) {
   meant = places(polygon([(200, 100), (400, 100), (400, 700), (800, 700), (800, 900), (200, 900)]))
   corners = places(drawn(meant + meant[..1], seed: seed).outline().corners)
   expect corners.size == 6
   expect meant.all(place => corners.any(corner => (corner - place).length() < 9.0))
+}
+
+test "a shaky letter L comes out with its six corners and no others" (seed: u16) {
+  expect_letter_l(seed)
+}
+
+test "a corner isn't beveled where a shake makes the line turn most sharply beside its tip" {
+  expect_letter_l(each(230, 568, 648, 1107, 1413, 1419, 1462, 1772, 1963, 2008, 2048, 2444, 2617))
 }
 
 test "a turn of 50 degrees is a corner, but one of 15 isn't, and nor is a curve" {
