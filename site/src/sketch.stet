@@ -16,6 +16,10 @@ const retracing_reach = 30.0
 // When the two ends are joined, trimming a point off costs as much as this many units of gap.
 const trim_cost = 0.5
 
+// Joining them within this many units of a corner costs more, by each unit of the line's detour.
+const detour_reach = 70.0
+const detour_cost = 0.5
+
 // The way that a line is heading is measured over this many points, which evens out a shake.
 const heading_points = 8
 const same_way_degrees = 45.0
@@ -59,20 +63,23 @@ pub fn Sketch.is_closed(self) -> Bool {
 fn find_seam(line: [Vector]) -> (Int, Int) {
   came_back = line[line.size / 2..].any(place => (place - line[0]).length() <= closing_line_reach)
   is_beyond = doubles_back(line)
+  detours = List.filled_by(line.size, i => detour(line, i))
   var seam = (0, line.size - 1)
   var least_cost = F64.infinity()
   for first in 0..=line.size / 5 {
     for from_end in 0..=line.size / 5 {
       last = line.size - 1 - from_end
       gap = (line[last] - line[first]).length()
-      cost = gap + F64(first + from_end) * trim_cost
+      var cost = gap + F64(first + from_end) * trim_cost
       if gap > closing_line_reach or cost >= least_cost { continue }
 
       // Nearness alone is no reason to trim, since the two sides of any sharp point are near.
       is_alongside = came_back and runs_the_same_way(line, first, last)
+      is_seamless = is_alongside and gap < point_spacing / 2.0
+      if not is_seamless { cost += max(detours[first], detours[last]) * detour_cost }
       retraces = is_alongside and gap <= retracing_reach
       passes = is_beyond and (first == 0 or is_alongside or crosses(line, first, last))
-      if first + from_end == 0 or retraces or passes {
+      if cost < least_cost and (first + from_end == 0 or retraces or passes) {
         seam = (first, last)
         least_cost = cost
       }
@@ -80,6 +87,25 @@ fn find_seam(line: [Vector]) -> (Int, Int) {
   }
 
   seam
+}
+
+// How much longer a line is than a straight one, round about a position. Two passes round a sharp
+// point often come nearest just below its tip, and a seam there would snap that off.
+fn detour(line: [Vector], at: Int) -> F64 {
+  (start, length_before) = follow(line, at, -1)
+  (end, length_after) = follow(line, at, 1)
+  length_before + length_after - (end - start).length()
+}
+
+// Where a line has got to after `detour_reach`, or else where it stops, and how far along that is.
+fn follow(line: [Vector], from: Int, direction: Int) -> (Vector, F64) {
+  var here = from, length = 0.0
+  while length < detour_reach and 0 <= here + direction < line.size {
+    length += (line[here + direction] - line[here]).length()
+    here += direction
+  }
+
+  (line[here], length)
 }
 
 // Whether it takes more than a U-turn to go straight from a line's end to its beginning, and on.
@@ -118,14 +144,52 @@ pub fn Sketch.outline(self) -> Outline fails Refusal {
 }
 
 fn Sketch.closed_line(self) -> List<Vector> {
+  // Joining the ends never loses a tap.
+  claim every place in @line {
+    if @taps.has(Point.near(place)) { passes_through(result, Point.near(place)) }
+  }
+
   line = subdivide(@line, point_spacing)
   if line.is_empty() { return [] }
-  (first, last) = find_seam(line)
-  trims_a_tap = (line[..first] + line[last + 1..]).any(place => @taps.has(Point.near(place)))
-  kept = if trims_a_tap { line[..] } else { line[first..=last] }
-  way_back = if kept.last() == kept.first() { kept[..0] } else { kept[..1] }
-  closed = subdivide(kept + way_back, point_spacing)
-  closed[..closed.size - 1]
+  (first, last) = seam_sparing_taps(line, @taps)
+  kept = line[first..=last]
+  way_back = subdivide([line[last], line[first]], point_spacing)
+  if kept.size > 1 and Point.near(line[last]) == Point.near(line[first]) {
+    return kept[..kept.size - 1]
+  }
+
+  kept + way_back[1..way_back.size - 1]
+}
+
+spec fn passes_through(line: [Vector], point: Point) -> Bool {
+  any place in line { Point.near(place) == point }
+}
+
+// If the usual seam would trim a tap, the beginning stays, and the line ends where it passed that.
+// A way back from any further on could cut across a notch.
+fn seam_sparing_taps(line: [Vector], taps: [Point]) -> (Int, Int) {
+  claim every i, place in line {
+    if taps.has(Point.near(place)) { result.0 <= i <= result.1 }
+  }
+
+  seam = find_seam(line)
+  if not trims_a_tap(line, seam, taps) { return seam }
+
+  var passing = line.size - 1
+  for i in line.size / 2..line.size {
+    if (line[i] - line[0]).length() < (line[passing] - line[0]).length() { passing = i }
+  }
+
+  came_back = (line[passing] - line[0]).length() <= closing_line_reach
+  if came_back and not trims_a_tap(line, (0, passing), taps) {
+    (0, passing)
+  } else {
+    (0, line.size - 1)
+  }
+}
+
+fn trims_a_tap(line: [Vector], seam: (Int, Int), taps: [Point]) -> Bool {
+  (line[..seam.0] + line[seam.1 + 1..]).any(place => taps.has(Point.near(place)))
 }
 
 fn straighten(ring: [Point], sharp_turns: [Int], taps: [Point]) -> Outline? {

@@ -204,6 +204,91 @@ test "a line that goes over its beginning again is closed, whatever corners it g
   expect_corners(line, meant)
 }
 
+// Once round a shape and `again` points further, from `early` points before its first corner, by a
+// hand that has drifted by the time that it comes round.
+fn overshooting(corners: [Vector], early: Int, again: Int, drift: Vector) -> List<Vector> {
+  lap = subdivide(corners + corners[..1], 5.0)[1..]
+  List.filled_by(early + lap.size + again + 1, i => {
+    lap[(i - early - 1).floor_mod(lap.size)] + drift * min(F64(i) / F64(lap.size), 1.0)
+  })
+}
+
+type Early = Int where 0 <= it <= 15
+type Again = Int where 14 <= it <= 60
+type Drift = Int where -12 <= it <= 12
+
+test "a point that's drawn twice is kept, though the two passes cross below its tip" (
+  seed: u16,
+  early: Early,
+  again: Again,
+  x: Drift,
+  y: Drift,
+) {
+  (meant, drift) = (spiky(seed), vec2(F64(x), F64(y)))
+  sketch = Sketch { line: overshooting(meant, early, again, drift) }
+  expect sketch.is_closed()
+  corners = places(sketch.outline().corners)
+  for tip in meant {
+    expect corners.any(corner => distance_to_segment(corner, tip, tip + drift) < 9.0)
+  }
+}
+
+// A box whose upper side has six narrow teeth, which point in or out.
+fn comb(seed: Int) -> List<Vector> {
+  var rng = random.new(seed)
+  var corners: List<(Int, Int)> = [(200, 300)]
+  for _ in 0..6 {
+    (left, half) = (corners[corners.size - 1].0 + rng.between(25, 60), rng.between(12, 25))
+    height = rng.between(30, 120) * if rng.below(2) == 0 { 1 } else { -1 }
+    corners.extend([(left, 300), (left + half, 300 - height), (left + 2 * half, 300)])
+  }
+
+  places(polygon(corners + [(900, 300), (900, 800), (200, 800)]))
+}
+
+test "a line that begins among narrow teeth, and goes over some again, keeps them all" (
+  seed: u16,
+  again: Again,
+) {
+  meant = comb(seed)
+  start = 20 + seed % 130
+  line = overshooting(meant, 0, start + again, vec2(0.0, 0.0))[start..]
+  corners = Sketch { line }.outline().corners
+  expect meant.all(corner => corners.has(Point.near(corner)))
+}
+
+test "a triangle that's gone over again a little to one side keeps its first point" {
+  corners = stroke([(500, 100), (600, 800), (400, 800), (512, 100), (540, 300)]).outline().corners
+  expect corners.has(at(500, 100)) or corners.has(at(512, 100))
+}
+
+test "a second pass that ends just short of a sharp point doesn't cost that point" {
+  meant = spiky(3615)
+  corners = places(Sketch { line: overshooting(meant, 0, 55, vec2(7.0, 0.0)) }.outline().corners)
+  expect corners.any(corner => (corner - meant[1]).length() < 2.0)
+}
+
+test "a line that begins with a tap and runs past it keeps every corner" (
+  seed: u16,
+  again: Percent,
+) {
+  meant = spiky(seed)
+  lap = subdivide(meant + meant[..1], 5.0)
+  sketch = Sketch { line: lap + lap[1..=lap.size * again / 100], taps: [Point.near(meant[0])] }
+  expect sketch.outline().corners.sorted() == meant.map(Point.near).sorted()
+}
+
+test "a line that begins with a tap and goes by it keeps the tap, and loses its overshoot" {
+  var sketch = tapped([at(300, 300)])
+  for place in places(polygon([(700, 300), (700, 700), (280, 700), (280, 200)])) {
+    sketch.draw_to(place)
+  }
+
+  expect sketch.is_closed()
+  expect sketch.outline().corners.sorted()
+    == polygon([(280, 300), (280, 700), (300, 300), (700, 300), (700, 700)])
+}
+
 test "taps close a shape only on its first corner" {
   square = box(100, 100, 500, 500)
   expect not tapped(square + polygon([(100, 150)])).is_closed()
