@@ -1,6 +1,6 @@
 import random
 import vectors { vec2 }
-import ./grid { Point }
+import ./grid { Point, Vector }
 import ./outline { Outline }
 import ./plane { arc }
 
@@ -15,6 +15,27 @@ pub fn box(left: Int, top: Int, right: Int, bottom: Int) -> List<Point> {
 
 pub fn outline_of(corners: [(Int, Int)]) -> Outline {
   Outline.of(polygon(corners)) else panic("the test's outline isn't simple")
+}
+
+// Places all over the tray, this many units apart, and clear of any line between round numbers.
+pub fn samples(spacing: Int) -> List<Vector> {
+  across = 1000 / spacing
+  List.filled_by(across * across, i => {
+    vec2(F64(i % across) + 0.3183, F64(i / across) + 0.7071) * F64(spacing)
+  })
+}
+
+// Whether a polygon winds round a place, which is how SVG decides what to fill.
+pub fn is_inside(place: Vector, polygon: [Vector]) -> Bool {
+  var winding = 0
+  for i, from in polygon {
+    to = polygon[(i + 1) % polygon.size]
+    side = (to - from).cross(place - from)
+    if from.y <= place.y < to.y and side > 0.0 { winding += 1 }
+    if to.y <= place.y < from.y and side < 0.0 { winding -= 1 }
+  }
+
+  winding != 0
 }
 
 // Two squares, 300 and `small` units wide, joined by a bar that's `waist` units wide.

@@ -30,16 +30,22 @@ pub fn area(polygon: [Vector]) -> F64 {
 
 // The same open line, with points added so that none is more than `step` from the next.
 pub fn subdivide(line: [Vector], step: F64) -> List<Vector> {
-  claim every place in line { any kept in result { identical(kept, place) } }
+  claim every place in line {
+    any kept in result { identical(kept, place) }
+  }
 
   var points = List<Vector>()
   for i, place in line {
-    invariant every done in line[..i] { any kept in points { identical(kept, done) } }
+    invariant every done in line[..i] {
+      any kept in points { identical(kept, done) }
+    }
 
     if i > 0 {
       parts = ((place - line[i - 1]).length() / step).ceil().to_int_clamped()
       for part in 1..parts {
-        invariant every done in line[..i] { any kept in points { identical(kept, done) } }
+        invariant every done in line[..i] {
+          any kept in points { identical(kept, done) }
+        }
 
         points.push(line[i - 1].mix(place, F64(part) / F64(parts)))
       }

@@ -2,8 +2,10 @@
 // out as a star, a figure of eight gets a waist, and a stray curl is dropped.
 import random
 import vectors { vec2 }
-import ./grid { Point, Vector, double_area, find_clash }
-import ./plane { arc, area }
+import ./corners { find_corners }
+import ./grid { Edge, Point, Vector, double_area, find_clash, sides }
+import ./meeting { never_meets_itself }
+import ./plane { arc, distance_to_segment }
 
 // A loop is a slip of the hand if its area is less than this share of the rest.
 const stray_share = 0.04
@@ -11,11 +13,18 @@ const stray_share = 0.04
 // Where two loops meet at a point, the line is cut back this many units to open a waist.
 const waist_reach = 22.0
 
-// A clockwise ring that never meets itself. It has under three points if the line holds no area.
-pub fn silhouette(line: [Vector]) -> List<Point> {
-  if line.size < 3 { return [] }
-  ring = without_kinks(open_waists(walk_outside(line)).map(place => Point.near(place)))
-  if double_area(ring) < 0 { ring.reversed() } else { ring }
+const hair = 0.01
+
+// `ring` runs clockwise and never meets itself. It has under three points if the line holds no
+// area. `spared` are the corners and taps beside a waist, which opening it may have blunted.
+pub data Silhouette { ring: List<Point> = [], spared: List<Point> = [] }
+
+pub fn silhouette(line: [Vector], taps: [Point] = []) -> Silhouette {
+  if line.size < 3 { return Silhouette {} }
+  deliberate = taps + find_corners(line).map(i => Point.near(line[i]))
+  var found = untangle(walk_outside(line).map(place => Point.near(place)), deliberate)
+  if double_area(found.ring) < 0 { found.ring.reverse() }
+  found
 }
 
 // A place on a closed line, `share` of the way along one of its segments.
@@ -38,8 +47,9 @@ fn walk_outside(line: [Vector]) -> List<Vector> {
     if next_crossing(shaken, spot, is_forward) is some(onto) {
       turns_inward = span(shaken, spot.segment).cross(span(shaken, onto.segment)) > 0.0
       is_forward = is_forward != turns_inward
+      crossing = shaken[onto.segment] + span(shaken, onto.segment) * onto.share
+      walk.push(unshaken(crossing, line, [spot.segment, onto.segment]))
       spot = onto
-      walk.push(shaken[onto.segment] + span(shaken, onto.segment) * onto.share)
     } else {
       reached = (spot.segment + Int(is_forward)) % line.size
       if reached == start { break }
@@ -55,7 +65,18 @@ fn walk_outside(line: [Vector]) -> List<Vector> {
 // touch into a clean crossing or a miss.
 fn shake(line: [Vector]) -> List<Vector> {
   var rng = random.new(1)
-  line.map(place => place + vec2(rng.float(), rng.float()) * 0.01)
+  line.map(place => place + vec2(rng.float(), rng.float()) * hair)
+}
+
+// A crossing that's a hair from an end of one of its segments is really at that end.
+fn unshaken(crossing: Vector, line: [Vector], segments: [Int]) -> Vector {
+  for segment in segments {
+    for end in [line[segment], line[(segment + 1) % line.size]] {
+      if (end - crossing).length() < 3.0 * hair { return end }
+    }
+  }
+
+  crossing
 }
 
 fn span(line: [Vector], segment: Int) -> Vector {
@@ -95,25 +116,52 @@ fn crossing_share(line: [Vector], segment: Int, other: Int) -> F64 {
     / span(line, segment).cross(span(line, other))
 }
 
-// The walk passes twice through a point where two loops meet.
-fn open_waists(walk: [Vector]) -> List<Vector> {
-  var pinches = List<Vector>()
-  for later, place in walk {
-    earlier =
-      walk[..later].find_where(other => (other - place).length_squared() < 1e-12) else continue
-    (one, other) = (area(arc(walk, earlier, later)), area(arc(walk, later, earlier)))
-    if min(one, other) > max(one, other) * stray_share { pinches.push(place) }
-  }
+// Wherever a ring meets itself it makes two loops. If both belong to the shape, this opens a waist
+// between them. Otherwise it drops the smaller, which is a slip of the hand or a hole.
+fn untangle(take ring: List<Point>, deliberate: [Point]) -> Silhouette {
+  claim never_meets_itself(result.ring)
 
-  walk.filter(place => pinches.all(pinch => (place - pinch).length() > waist_reach))
-}
-
-// Wherever a ring still meets itself, this cuts off the smaller loop.
-fn without_kinks(take ring: List<Point>) -> List<Point> {
+  var spared = List<Point>()
   while find_clash(ring) is some((earlier, later)) {
-    (one, other) = (arc(ring, earlier + 1, later), arc(ring, later + 1, earlier))
-    ring = if double_area(one).abs() > double_area(other).abs() { one } else { other }
+    // A point that the ring passes twice is a corner of both loops.
+    is_shared = later + 1 - earlier < ring.size and ring[earlier] == ring[(later + 1) % ring.size]
+    (one, other) = (arc(ring, earlier + 1, later + Int(is_shared)), arc(ring, later + 1, earlier))
+    (larger, smaller) = if double_area(one).abs() > double_area(other).abs() {
+      (one, other)
+    } else {
+      (other, one)
+    }
+
+    if F64(double_area(smaller)) / F64(double_area(larger)) > stray_share {
+      edges = sides(ring)
+      pinch = pinch_between(edges[earlier], edges[later])
+      ring = open_waist(ring, pinch, deliberate)
+      spared.append(deliberate.filter(point => distance(point, pinch) <= 2.0 * waist_reach))
+    } else {
+      ring = larger
+    }
   }
 
-  ring
+  Silhouette { ring, spared }
 }
+
+// Of the ends of two edges that meet, the one that's nearest to the other edge.
+fn pinch_between(one: Edge, other: Edge) -> Point {
+  ends = [(one.from, other), (one.to, other), (other.from, one), (other.to, one)]
+  ends.sorted_by(
+    ((end, edge)) => distance_to_segment(end.place(), edge.from.place(), edge.to.place())
+  )[0].0
+}
+
+fn open_waist(ring: [Point], pinch: Point, deliberate: [Point]) -> List<Point> {
+  // The only corner or tap that can be lost is one at the very point where the loops meet.
+  claim every point in ring {
+    if deliberate.has(point) and point != pinch { result.has(point) }
+  }
+
+  ring.filter(
+    point => point != pinch and (distance(point, pinch) > waist_reach or deliberate.has(point))
+  )
+}
+
+fn distance(one: Point, other: Point) -> F64 { (one.place() - other.place()).length() }

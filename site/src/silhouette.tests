@@ -1,10 +1,10 @@
 import ./grid { is_simple, places }
 import ./helpers { at, box, polygon }
-import ./plane { subdivide }
+import ./plane { area, subdivide }
 
 fn silhouette_of(corners: [Point]) -> List<Point> {
   line = subdivide(places(corners + corners[..min(1, corners.size)]), 5.0)
-  silhouette(line[..max(0, line.size - 1)])
+  silhouette(line[..max(0, line.size - 1)]).ring
 }
 
 test "a line that's drawn either way round comes out clockwise" {
@@ -33,6 +33,17 @@ test "a small curl at a corner is dropped" {
   expect not ring.has(at(520, 100))
   expect area(places(ring)).is_near(160_000.0, 50.0)
 }
+
+test "a corner is kept where its curl is dropped, whichever corner that is" {
+  var corners = polygon([(102, 102), (520, 102), (498, 80), (498, 498), (102, 498)])
+  var crossing = at(498, 102)
+  for _ in 0..4 {
+    expect silhouette_of(corners).any(point => (point.place() - crossing.place()).length() < 0.02)
+    (corners, crossing) = (corners.map(quarter_turned), quarter_turned(crossing))
+  }
+}
+
+fn quarter_turned(point: Point) -> Point { Point { x: at(600, 0).x - point.y, y: point.x } }
 
 type Peg = Int where 0 <= it <= 5
 

@@ -3,7 +3,7 @@ import ./corners { find_corners }
 import ./grid { Edge, Point, Vector, places }
 import ./outline { Outline }
 import ./plane { area, degrees_between, subdivide }
-import ./silhouette { silhouette }
+import ./silhouette { Silhouette, silhouette }
 import ./simplify { simplify }
 
 // These are all in units, or square units.
@@ -138,10 +138,21 @@ fn edges_beside(line: [Vector], at: Int) -> List<Edge> {
 
 // Joins the ends of the line, however far apart they are, and straightens it.
 pub fn Sketch.outline(self) -> Outline fails Refusal {
-  ring = silhouette(@closed_line())
+  // The outline has each corner that's found on the silhouette, and each tap that lies on it.
+  claim if succeeds and @silhouette() returns found {
+    every i, point in found.ring {
+      if find_corners(places(found.ring)).has(i) or @taps.has(point) or found.spared.has(point) {
+        result.corners.has(point)
+      }
+    }
+  }
+
+  Silhouette { ring, spared } = @silhouette()
   if area(places(ring)) < smallest_area { fail Refusal.too_small }
-  straighten(ring, find_corners(places(ring)), @taps) else fail Refusal.too_intricate
+  straighten(ring, find_corners(places(ring)), @taps + spared) else fail Refusal.too_intricate
 }
+
+fn Sketch.silhouette(self) -> Silhouette { silhouette(@closed_line(), taps: @taps) }
 
 fn Sketch.closed_line(self) -> List<Vector> {
   // Joining the ends never loses a tap.

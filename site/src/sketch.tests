@@ -2,8 +2,8 @@ import random
 import vectors { vec2 }
 import ./gem { Cut, Gem }
 import ./grid { sides }
-import ./helpers { at, box, polygon }
-import ./plane { distance_to_segment }
+import ./helpers { at, box, is_inside, polygon, samples }
+import ./plane { arc, distance_to_segment }
 
 // A line through some places, by a hand that shakes and a mouse that reports whole units.
 fn drawn(path: [Vector], seed: Int = 0) -> Sketch {
@@ -294,6 +294,54 @@ test "taps close a shape only on its first corner" {
   expect not tapped(square + polygon([(100, 150)])).is_closed()
   expect tapped(square + polygon([(110, 110)])).is_closed()
   expect tapped(square + polygon([(110, 110)])).outline().corners.sorted() == square.sorted()
+}
+
+type Reach = Int where 1 <= it <= 40
+
+// A figure of eight that crosses itself at (500, 500), with a corner `reach` units from there.
+fn eight(seed: Int, reach: Int) -> List<Vector> {
+  var rng = random.new(seed)
+  offsets: List<(Int, Int)> = [(-300, 0), (reach, 0), (250, -300), (0, -300), (0, 300)]
+  angle = (rng.float() * 360.0).to_radians()
+  (across, way) = (vec2(angle.cos(), angle.sin()), if rng.below(2) == 0 { 1.0 } else { -1.0 })
+  corners =
+    offsets.map(((x, y)) => across * F64(x) + across.perpendicular() * (way * F64(y)) + 500.0)
+  arc(corners, 2 + seed % 3, 1 + seed % 3)
+}
+
+test "a figure of eight keeps every tap, however near it is to the crossing" (
+  seed: u16,
+  reach: Reach,
+) {
+  taps = eight(seed, reach).map(Point.near)
+  corners = tapped(taps).outline().corners
+  expect taps.all(tap => corners.has(tap))
+}
+
+test "a figure of eight keeps a drawn corner that's near the crossing" (seed: u16, reach: Reach) {
+  meant = eight(seed, reach)
+  outline = Sketch { line: meant + meant[..1] }.outline()
+  expect meant.all(corner => outline.corners.has(Point.near(corner)))
+}
+
+test "a tap that lands on another edge leaves the shape on both sides of it" {
+  square = box(200, 200, 800, 800)
+  corners = tapped(square[..3] + [at(each(495..=505), 200)] + square[3..]).outline().corners
+  expect square.all(corner => corners.has(corner))
+}
+
+// Taps on a few pegs, so that they often land on each other and on the lines between them.
+fn on_pegs(seed: Int) -> List<Point> {
+  var rng = random.new(seed)
+  List.filled_by(4 + seed % 4, _ => at(100 + 200 * rng.below(5), 100 + 200 * rng.below(5)))
+}
+
+test "a tapped line that touches itself loses no more than its small curls" (seed: u16) {
+  taps = on_pegs(seed)
+  outline = tapped(taps).outline() catch :too_small { return }
+  enclosed = samples(20).filter(place => is_inside(place, places(taps)))
+  expect enclosed.count(place => not is_inside(place, places(outline.corners))) * 10
+    <= enclosed.size
 }
 
 test "nothing, a dot, a straight line and a tiny loop are refused" {
