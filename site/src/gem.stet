@@ -34,6 +34,7 @@ pub type Gem { pub readonly outline: Outline, pub readonly facets: List<Facet> }
 // ridge. Both are too slight to see.
 const nudges_and_tremors = [
   (0.0, 0.0), (0.003, 0.0), (-0.003, 0.01), (0.005, -0.04), (-0.005, 0.1), (0.007, -0.2),
+  (-0.007, 0.02), (0.001, -0.03), (-0.001, 0.05), (0.002, -0.07), (-0.002, 0.13), (0.004, -0.17),
 ]
 
 pub fn Gem.cut(outline: Outline, cut: Cut) -> Gem? {

@@ -1,5 +1,7 @@
+import random
+import ./chambers { chambers }
 import ./grid { double_area, is_simple }
-import ./helpers { outline_of, random_blocks, random_outline }
+import ./helpers { drawn, dumbbell, is_inside, outline_of, random_blocks, random_outline }
 
 fn gem_of(outline: Outline, cut: Cut) -> Gem { Gem.cut(outline, cut) else panic("it wasn't cut") }
 
@@ -48,4 +50,119 @@ test "the edges move together, so facets that meet agree on how far in they are"
       expect (depths.get_or_insert(corner, depth) - depth).abs() < 0.01
     }
   }
+}
+
+fn tops_of(gem: Gem) -> List<List<Vector>> {
+  gem.facets.filter(facet => facet.wall is none).map(top => places(top.corners))
+}
+
+// Turned about the middle of the tray.
+fn turned(place: Vector, degrees: Int) -> Vector {
+  along = vec2(F64(degrees).to_radians().cos(), F64(degrees).to_radians().sin())
+  along * (place.x - 500.0) + along.perpendicular() * (place.y - 500.0) + 500.0
+}
+
+fn turned_dumbbell(small: Int, waist: Int, degrees: Int) -> Outline {
+  corners =
+    dumbbell(small, waist).corners.map(corner => Point.near(turned(corner.place(), degrees)))
+  Outline.of(corners) else panic("turning keeps it simple")
+}
+
+type Degrees = Int where 0 <= it < 360
+type Tens = Int where 2 <= it <= 30
+
+test "a waist of exactly 60% has a top on each side, at any angle and in any cut" (
+  tens: Tens,
+  degrees: Degrees,
+  cut: Cut,
+) {
+  tops = tops_of(gem_of(turned_dumbbell(10 * tens, 6 * tens, degrees), cut))
+  spans = tops.map(top => top.map(corner => turned(corner, -degrees).x).sorted()).sorted()
+  expect spans.size == 2
+  expect spans[0].all(x => x < 400.0) and spans[1].all(x => x > 600.0)
+}
+
+test "a waist whose notches miss each other by a hair is still cut" {
+  expect gem_of(turned_dumbbell(230, 138, 2), Cut { tiers: 1, top_percent: 20 }).top_count() == 2
+}
+
+test "a waist of 62% lies under one top, if that's as wide as can be" (degrees: Degrees) {
+  expect gem_of(turned_dumbbell(200, 124, degrees), Cut { top_percent: 80 }).top_count() == 1
+}
+
+// There are tops enough to go round, and none of them spans a narrow waist.
+fn expect_a_top_for_each_chamber(outline: Outline, cut: Cut) {
+  (middles, tops) = (chambers(outline), tops_of(gem_of(outline, cut)))
+  expect tops.size >= middles.size
+  expect tops.all(top => middles.count(middle => is_inside(middle, top)) <= 1)
+}
+
+test "the model finds the chambers of a dumbbell" {
+  expect chambers(dumbbell(200, 100)).map(middle => (middle.x / 50.0).round()).sorted()
+    == [5.0, 14.0]
+  expect chambers(dumbbell(200, 130)).size == 1
+}
+
+test "any outline gets a top on each side of each narrow waist" (
+  lattice: Lattice,
+  seed: u16,
+  cut: Cut,
+) {
+  for top_percent in [cut.top_percent, max_top_percent] {
+    expect_a_top_for_each_chamber(outline_on(lattice, seed), Cut { ..cut, top_percent })
+  }
+}
+
+test "a side is as wide as the circle that fits in it, though its notches close it up sooner" {
+  cross = outline_of([
+    (50, 350), (350, 350), (350, 464), (500, 464), (500, 450), (650, 450), (650, 300), (750, 300),
+    (750, 450), (900, 450), (900, 550), (750, 550), (750, 700), (650, 700), (650, 550), (500, 550),
+    (500, 536), (350, 536), (350, 650), (50, 650),
+  ])
+  for outline in [cross, random_outline(258, 20, 108)] {
+    expect chambers(outline).size >= 2
+    expect_a_top_for_each_chamber(outline, Cut { top_percent: 80 })
+  }
+}
+
+// Three round beads in a row, whose two waists are from 20% to 50% as wide as their smaller sides.
+// Returns the line round them, and their middles.
+fn beads(seed: Int) -> (List<Vector>, List<Vector>) {
+  var rng = random.new(seed)
+  radii = List.filled_by(3, _ => 70.0 + rng.float() * 70.0)
+  var xs: List<F64> = [70.0 + radii[0]]
+  for i in 1..3 {
+    waist = min(radii[i - 1], radii[i]) * (0.2 + rng.float() * 0.3)
+    xs.push(xs[i - 1] + half_chord(radii[i - 1], waist) + half_chord(radii[i], waist))
+  }
+
+  var upper = List<Vector>()
+  for step in 0..=300 {
+    x = 70.0 + (xs[2] + radii[2] - 70.0) * F64(step) / 300.0
+    heights = List.filled_by(3, i => half_chord(radii[i], x - xs[i]))
+    upper.push(vec2(x, 500.0 - max(heights[0], max(heights[1], heights[2]))))
+  }
+
+  line = upper + upper.reversed().map(place => vec2(place.x, 1000.0 - place.y))
+  degrees = rng.below(360)
+  (line.map(place => turned(place, degrees)), xs.map(x => turned(vec2(x, 500.0), degrees)))
+}
+
+fn half_chord(radius: F64, offset: F64) -> F64 {
+  max(radius * radius - offset * offset, 0.0).sqrt()
+}
+
+test "beads that are drawn by a shaky hand get one top each" (seed: u16, cut: Cut) {
+  (line, middles) = beads(seed)
+  tops = tops_of(gem_of(drawn(line, seed: seed).outline(), cut))
+  expect tops.size == 3
+  expect middles.all(middle => tops.count(top => is_inside(middle, top)) == 1)
+  expect tops.all(top => middles.count(middle => is_inside(middle, top)) == 1)
+}
+
+test "a scribble gets a top on each side of each narrow waist" (seed: u16) {
+  var rng = random.new(seed)
+  path = List.filled_by(4 + seed % 6, _ => vec2(rng.float(), rng.float()) * 800.0 + 100.0)
+  outline = drawn(path, seed: seed).outline() catch :too_small { return }
+  expect_a_top_for_each_chamber(outline, Cut { top_percent: 80 })
 }

@@ -2,7 +2,8 @@ import random
 import vectors { vec2 }
 import ./grid { Point, Vector }
 import ./outline { Outline }
-import ./plane { arc }
+import ./plane { arc, subdivide }
+import ./sketch { Sketch }
 
 // A point, in the tray's units.
 pub fn at(x: Int, y: Int) -> Point { Point.near(vec2(F64(x), F64(y))) }
@@ -36,6 +37,17 @@ pub fn is_inside(place: Vector, polygon: [Vector]) -> Bool {
   }
 
   winding != 0
+}
+
+// A line through some places, by a hand that shakes and a mouse that reports whole units.
+pub fn drawn(path: [Vector], seed: Int = 0) -> Sketch {
+  var rng = random.new(seed)
+  var sketch = Sketch {}
+  for place in subdivide(path, 3.0) {
+    sketch.draw_to((place + vec2(rng.float() - 0.5, rng.float() - 0.5) * 3.0).map(n => n.round()))
+  }
+
+  sketch
 }
 
 // Two squares, 300 and `small` units wide, joined by a bar that's `waist` units wide.

@@ -2,19 +2,8 @@ import random
 import vectors { vec2 }
 import ./gem { Cut, Gem }
 import ./grid { sides }
-import ./helpers { at, box, is_inside, polygon, samples }
+import ./helpers { at, box, drawn, is_inside, polygon, samples }
 import ./plane { arc, distance_to_segment }
-
-// A line through some places, by a hand that shakes and a mouse that reports whole units.
-fn drawn(path: [Vector], seed: Int = 0) -> Sketch {
-  var rng = random.new(seed)
-  var sketch = Sketch {}
-  for place in subdivide(path, 3.0) {
-    sketch.draw_to((place + vec2(rng.float() - 0.5, rng.float() - 0.5) * 3.0).map(n => n.round()))
-  }
-
-  sketch
-}
 
 fn tapped(corners: [Point]) -> Sketch {
   var sketch = Sketch {}

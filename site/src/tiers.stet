@@ -1,10 +1,14 @@
 // Decides where the fronts pause for a new tier, and where each one stops to become a flat top.
 import ./front { Front }
+import ./grid { Point, places }
 import ./outline { Outline, max_corners }
 import ./ridges { Band, Misstep, Ridges }
 
 // A waist is narrow if it's at most this share of the width of the smaller part that it joins.
 const narrow_share = 0.6
+
+// Neither rounding nor a tremor may make a narrow waist broad, so it gets this many units to spare.
+const waist_slack = 0.35
 
 // A top comes at least this share of the way from the last waist to the peak.
 const waist_clearance = 0.2
@@ -25,24 +29,29 @@ type Climb { front: Front, tier: Int, tier_depth: F64, top_depth: F64? }
 pub fn cut_bands(outline: Outline, plan: Plan) -> List<Band> {
   var ridges = Ridges()
   front = Front.start(outline, edit ridges, tremor: plan.tremor)
-  top_depth = choose_top_depth(front, plan, ridges)
+  top_depth = choose_top_depth(front, outline, plan, ridges)
   var climbs: List<Climb> = [Climb { front, tier: 0, tier_depth: 0.0, top_depth }]
   for _ in 0..max_meetings {
     climb = climbs.pop() else return ridges.bands()
-    climbs.append(climb.step(plan, edit ridges))
+    climbs.append(climb.step(outline, plan, edit ridges))
   }
 
   fail Misstep {}
 }
 
 // Goes on to the next meeting or to the end of the tier, whichever comes first.
-fn Climb.step(take self, plan: Plan, edit ridges: Ridges) -> List<Climb> {
+fn Climb.step(take self, outline: Outline, plan: Plan, edit ridges: Ridges) -> List<Climb> {
   tier_end = @tier_end(plan)
   if tier_end <= @front.depth { return @finish_tier(edit ridges) }
 
   parts = @front.advance(min(tier_end, @front.next_meeting()), edit ridges)
   parts.map(front => {
-    top_depth = if parts.size > 1 { choose_top_depth(front, plan, ridges) } else { @top_depth }
+    top_depth = if parts.size > 1 {
+      choose_top_depth(front, outline, plan, ridges)
+    } else {
+      @top_depth
+    }
+
     Climb { front, tier: @tier, tier_depth: @tier_depth, top_depth }
   })
 }
@@ -67,26 +76,31 @@ fn Climb.finish_tier(take self, edit ridges: Ridges) -> List<Climb> {
   [self]
 }
 
-fn choose_top_depth(front: Front, plan: Plan, ridges: Ridges) -> F64? {
-  ahead = survey(front, ridges)
+fn choose_top_depth(front: Front, outline: Outline, plan: Plan, ridges: Ridges) -> F64? {
+  ahead = survey(front, outline, ridges)
   if ahead.peak - front.depth < speck_depth { return none }
   cleared = max(front.depth, ahead.last_waist)
   max(ahead.peak * (1.0 - plan.top_share), cleared + (ahead.peak - cleared) * waist_clearance)
 }
 
 // The depths at which a front would vanish, and at which its last narrow waist would pinch off.
-type Survey { peak: F64, last_waist: F64 }
+// `meetings` are the places where its ridges would end.
+type Survey { peak: F64, last_waist: F64, meetings: List<Point> = [] }
 
 // Runs a copy of a front to its end, to see what lies ahead of it.
-fn survey(front: Front, take scratch: Ridges) -> Survey { run_out(front, edit scratch) }
+fn survey(front: Front, outline: Outline, take scratch: Ridges) -> Survey {
+  run_out(front, outline, edit scratch)
+}
 
-fn run_out(take front: Front, edit ridges: Ridges) -> Survey fails Misstep {
+fn run_out(take front: Front, outline: Outline, edit ridges: Ridges) -> Survey fails Misstep {
+  known = ridges.ends.size
   for _ in 0..max_meetings {
     depth = front.next_meeting()
     if not depth.is_finite() { break }
     parts = front.advance(depth, edit ridges)
     if parts.size != 1 {
-      return combine(parts.map(part => run_out(copy part, edit ridges)), depth)
+      surveys = parts.map(part => run_out(copy part, outline, edit ridges))
+      return Survey { ..combine(surveys, outline, depth), meetings: ridges.ends[known..] }
     }
 
     front = parts[0]
@@ -96,8 +110,8 @@ fn run_out(take front: Front, edit ridges: Ridges) -> Survey fails Misstep {
 }
 
 // The survey of a front that ends at `depth`, from those of the parts that it splits into there.
-fn combine(parts: [Survey], depth: F64) -> Survey {
-  is_narrow = parts.count(part => depth <= part.peak * narrow_share) >= 2
+fn combine(parts: [Survey], outline: Outline, depth: F64) -> Survey {
+  is_narrow = parts.count(part => part.is_much_wider_than(depth, outline)) >= 2
   var whole = Survey { peak: depth, last_waist: if is_narrow { depth } else { 0.0 } }
   for part in parts {
     whole.peak = max(whole.peak, part.peak)
@@ -105,4 +119,10 @@ fn combine(parts: [Survey], depth: F64) -> Survey {
   }
 
   whole
+}
+
+// Notches outrun their edges, so a part that has some is wider than its peak is deep.
+fn Survey.is_much_wider_than(self, waist_depth: F64, outline: Outline) -> Bool {
+  needed = (waist_depth - waist_slack) / narrow_share
+  @peak >= needed or outline.fits_circle_near(places(@meetings), needed)
 }

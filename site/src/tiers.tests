@@ -1,4 +1,3 @@
-import ./grid { Point }
 import ./helpers { at, box, dumbbell, outline_of, random_blocks, random_outline }
 import ./tiling { is_tiling }
 
