@@ -43,7 +43,8 @@ pub fn Front.start(outline: Outline, edit ridges: Ridges, tremor: F64 = 0.0) -> 
   Front { corners, depth: 0.0 }
 }
 
-// Each tremor goes its own way, as a sliver that one turns inside out would only grow with a larger.
+// Each tremor goes its own way, as a sliver that one turns inside out would only grow with a
+// larger.
 fn shaken(point: Point, tremor: F64) -> Vector {
   angle = F64((point.x + 3 * point.y) % 359).to_radians() * tremor * 100.0
   point.place() + vec2(angle.cos(), angle.sin()) * tremor

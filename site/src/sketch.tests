@@ -2,7 +2,7 @@ import random
 import vectors { vec2 }
 import ./gem { Cut, Gem }
 import ./grid { sides }
-import ./helpers { at, box, drawn, is_inside, polygon, samples }
+import ./helpers { at, box, drawn, is_inside, polygon, random_blocks, random_outline, samples }
 import ./plane { arc, distance_to_segment }
 
 fn tapped(corners: [Point]) -> Sketch {
@@ -52,6 +52,34 @@ test "a turn of 50 degrees is a corner, but one of 15 isn't, and nor is a curve"
 test "a tapped corner is kept, however gentle it is" {
   corners = polygon([(100, 100), (500, 98), (900, 100), (900, 900), (100, 900)])
   expect tapped(corners).outline().corners.sorted() == corners.sorted()
+}
+
+test "any outline that's tapped out keeps every tap, from any corner and either way round" (
+  seed: u16,
+  is_backward: Bool,
+) {
+  meant = random_outline(seed, [5, 20, 100][seed % 3], seed % 80).corners
+  first = seed % meant.size
+  taps = arc(if is_backward { meant.reversed() } else { meant }, first, first - 1)
+
+  // A tap that's this near the first would close the shape.
+  if taps[1..].any(tap => (tap.place() - taps[0].place()).length() <= 30.0) { return }
+  sketch = tapped(taps + taps[..1])
+  expect sketch.is_closed()
+  corners = sketch.outline().corners
+  expect taps.all(tap => corners.has(tap))
+  expect area(places(corners)).is_near(area(places(meant)), 1.0)
+}
+
+test "any blocks that are drawn by a shaky hand keep every corner" (seed: u16) {
+  blocks = random_blocks(seed).corners
+  meant = places(arc(blocks, seed % blocks.size, seed - 1))
+  corners = places(drawn(meant + meant[..1], seed: seed).outline().corners)
+  for i, place in meant {
+    (previous, next) = (meant[(i - 1).floor_mod(meant.size)], meant[(i + 1) % meant.size])
+    if (place - previous).cross(next - place) == 0.0 { continue }
+    expect corners.any(corner => (corner - place).length() < 9.0)
+  }
 }
 
 test "a circle that overshoots its start has no spike, and stays close to the line" (seed: u16) {
