@@ -1,4 +1,11 @@
 import test_tabs { BrowserTab, becomes_true, css, open_blank_tab, open_tab, wait }
+import ./design { Design }
+import ./gem { Cut }
+import ./helpers { outline_of, random_outline }
+import ./outline { Outline }
+import ./pattern { Style }
+import ./read_back { expect_tiling, paths_in }
+import ./shapes { Shape }
 
 with test_tabs
 
@@ -286,6 +293,67 @@ test "the SVG file has the gem that's on the tray, in the same light" {
   shape = tab.attribute(css(".shards path:first-child"), "d") else panic("it has no path")
   color = first_color(tab).map(part => part.hex(2)).join("")
   expect file.contains("d=\"{shape}\" fill=\"#{color}\"")
+}
+
+// The path of every shape in a layer of the gem that's in some part of the page.
+fn paths_on(tab: BrowserTab, part: Str, layer: Str) -> List<Text> {
+  List.filled_by(tab.count(css("{part} .{layer} path")), i => {
+    tab.attribute(css("{part} .{layer} path:nth-child({i + 1})"), "d") else panic("it has no path")
+  })
+}
+
+fn facets_on(tab: BrowserTab, part: Str) -> List<Text> {
+  paths_on(tab, part, "facets") + paths_on(tab, part, "tops")
+}
+
+// The facets on the tray tile an outline. The SVG file has the same ones, each with color behind
+// it.
+fn expect_drawn_and_saved(tab: BrowserTab, outline: Outline) {
+  facets = facets_on(tab, "#tray")
+  expect_tiling(facets, outline)
+  expect status(tab).contains(" {facets.size} facets")
+
+  tab.click("SVG")
+  file = tab.downloads()[0].text()
+  expect paths_in(file, "facets") + paths_in(file, "tops") == facets
+  shards = paths_in(file, "shards")
+  expect facets.all(facet => shards.has(facet))
+  expect tab.count(css("#tray .shards path")) == shards.size
+}
+
+test "the facets of a drawn star cover it and share their edges, on the tray and in its file" {
+  set_time_limit(2m)
+  tab = open_tab("/")
+  tab.set_frame_rate(2)
+  drag_along(tab, star + star[..1])
+  expect_drawn_and_saved(tab, outline_of(star))
+}
+
+test "the facets of each borrowed outline cover it and share their edges" {
+  set_time_limit(2m)
+  shape = each(Shape.all)
+  tab = open_tab("/")
+  tab.set_frame_rate(2)
+  tab.click(shape.title)
+  tab.click(Style.all[Int(shape) % 3].title)
+  expect_drawn_and_saved(tab, shape.outline())
+}
+
+test "the facets of a linked gem cover it and share their edges, and so do a kept one's" {
+  set_time_limit(2m)
+  (outline, cut) = each(
+    (random_outline(1, 1, 25), Cut { style: :brilliant, tiers: 1, top_percent: 20 }),
+    (random_outline(2, 20, 25), Cut { style: :step, tiers: 4, top_percent: 80 }),
+    (random_outline(3, 100, 25), Cut { style: :scissor, tiers: 1, top_percent: 50 }),
+  )
+
+  tab = open_tab("/?gem={Design { outline, cut }.code()}")
+  tab.set_frame_rate(2)
+  expect_drawn_and_saved(tab, outline)
+  linked = facets_on(tab, "#tray")
+  tab.click("Keep this gem")
+  tab.visit("/")
+  expect facets_on(tab, ".box") == linked
 }
 
 test "the PNG file is a picture 1600 pixels square" {
