@@ -13,7 +13,8 @@ const stray_share = 0.04
 // Where two loops meet at a point, the line is cut back this many units to open a waist.
 const waist_reach = 22.0
 
-const hair = 0.01
+// Any more, and shaking could carry one side of a very sharp point across the other.
+const hair = 0.0002
 
 // `ring` runs clockwise and never meets itself. It has under three points if the line holds no
 // area. `spared` are the corners and taps beside a waist, which opening it may have blunted.

@@ -71,6 +71,11 @@ test "any outline that's tapped out keeps every tap, from any corner and either 
   expect area(places(corners)).is_near(area(places(meant)), 1.0)
 }
 
+test "a tapped point is kept, though its sides are a twentieth of a degree apart" {
+  taps = polygon([(400, 400), (600, 400), (0, 25), (770, 505), (600, 600)])
+  expect tapped(taps).outline().corners.has(at(0, 25))
+}
+
 test "any blocks that are drawn by a shaky hand keep every corner" (seed: u16) {
   blocks = random_blocks(seed).corners
   meant = places(arc(blocks, seed % blocks.size, seed - 1))
