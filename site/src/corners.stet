@@ -10,6 +10,9 @@ const gentlest_corner_degrees = 35.0
 // Of two turns that are closer than this, in units, only the sharper one is a corner.
 const corner_spacing = 12.0
 
+// A corner's tip is judged by this many units of the ring on each side, or up to the next corner.
+const fitting_reach = 30.0
+
 // The positions of a ring's corners, in order.
 pub fn find_corners(ring: [Vector]) -> List<Int> {
   turns = List.filled_by(ring.size, i => degrees_turned(ring, i))
@@ -25,7 +28,7 @@ pub fn find_corners(ring: [Vector]) -> List<Int> {
 // tip is the point there from which two straight edges best follow the ring.
 fn tip_near(ring: [Vector], turn: Int, turns: [Int]) -> Int {
   (first, last) =
-    (travel(ring, turn, -1, reach, stops: turns), travel(ring, turn, 1, reach, stops: turns))
+    (travel(ring, turn, -1, fitting_reach, stops: turns), travel(ring, turn, 1, fitting_reach, stops: turns))
   stretch = arc(ring, first, last)
   var best = (turn - first).floor_mod(ring.size)
   for i in 1..stretch.size - 1 {

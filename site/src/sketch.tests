@@ -37,7 +37,9 @@ test "a shaky letter L comes out with its six corners and no others" (seed: u16)
 }
 
 test "a corner isn't beveled where a shake makes the line turn most sharply beside its tip" {
-  expect_letter_l(each(230, 568, 648, 1107, 1413, 1419, 1462, 1772, 1963, 2008, 2048, 2444, 2617))
+  expect_letter_l(
+    each(230, 568, 648, 1107, 1413, 1419, 1462, 1772, 1963, 2008, 2048, 2444, 2617, 42027)
+  )
 }
 
 test "a turn of 50 degrees is a corner, but one of 15 isn't, and nor is a curve" {
@@ -47,6 +49,18 @@ test "a turn of 50 degrees is a corner, but one of 15 isn't, and nor is a curve"
   expect find_corners(ring).map(i => Point.near(ring[i])) == house[..4] + house[5..6]
   expect find_corners(spiral(360).map(place => (place - 500.0).normalize_or_zero() * 60.0))
     .is_empty()
+}
+
+test "a corner between two curves is found at its very tip" {
+  // A lens, made of two arcs of a circle.
+  radius = each(60.0, 100.0, 300.0)
+  upper = List.filled_by(61, i => {
+    angle = F64(2 * i - 60).to_radians()
+    vec2(angle.sin(), 0.5 - angle.cos()) * radius
+  })
+
+  ring = subdivide(upper + upper[1..60].map(place => -place), 5.0)
+  expect find_corners(ring).map(i => ring[i]) == [upper[0], upper[60]]
 }
 
 test "a tapped corner is kept, however gentle it is" {
