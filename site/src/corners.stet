@@ -27,8 +27,10 @@ pub fn find_corners(ring: [Vector]) -> List<Int> {
 // A shake can make the sharpest turn fall beside a corner's tip, which would then be beveled. The
 // tip is the point there from which two straight edges best follow the ring.
 fn tip_near(ring: [Vector], turn: Int, turns: [Int]) -> Int {
-  (first, last) =
-    (travel(ring, turn, -1, fitting_reach, stops: turns), travel(ring, turn, 1, fitting_reach, stops: turns))
+  (first, last) = (
+    travel(ring, turn, -1, fitting_reach, stops: turns),
+    travel(ring, turn, 1, fitting_reach, stops: turns),
+  )
   stretch = arc(ring, first, last)
   var best = (turn - first).floor_mod(ring.size)
   for i in 1..stretch.size - 1 {

@@ -36,19 +36,9 @@ pub fn subdivide(line: [Vector], step: F64) -> List<Vector> {
 
   var points = List<Vector>()
   for i, place in line {
-    invariant every done in line[..i] {
-      any kept in points { identical(kept, done) }
-    }
-
     if i > 0 {
       parts = ((place - line[i - 1]).length() / step).ceil().to_int_clamped()
-      for part in 1..parts {
-        invariant every done in line[..i] {
-          any kept in points { identical(kept, done) }
-        }
-
-        points.push(line[i - 1].mix(place, F64(part) / F64(parts)))
-      }
+      for part in 1..parts { points.push(line[i - 1].mix(place, F64(part) / F64(parts))) }
     }
 
     points.push(place)

@@ -143,6 +143,7 @@ proof fn sum_of_three(terms: [Int], a: Int, b: Int, c: Int, count: Int) {
   if count > 0 { sum_of_three(terms, a, b, c, count - 1) }
 }
 
+// Two sides are strangers if they aren't neighbors.
 proof fn strangers_never_meet(polygon: [Point], i: Int, j: Int) {
   require never_meets_itself(polygon), 0 <= i < polygon.size, 0 <= j < polygon.size
   require j != before(polygon.size, i), j != i, j != after(polygon.size, i)
@@ -163,17 +164,16 @@ proof fn neighbors_make_a_corner(polygon: [Point], i: Int) {
   claim is_corner(sides_of(polygon)[i], sides_of(polygon)[after(polygon.size, i)])
 
   next = after(polygon.size, i)
-  prove sides_stay_apart(polygon, min(i, next), max(i, next))
   folding_is_meeting(sides_of(polygon)[i], sides_of(polygon)[next])
 }
 
+// No side crosses the ray from the lowest corner, and any other corner is a walk away from that.
 proof fn outside_is_never_wound(polygon: [Point], i: Int) {
   require polygon.size >= 3, never_meets_itself(polygon), 0 <= i < polygon.size
   claim winding_outside(polygon, i) <= 0
 
   lowest = lowest_corner(polygon)
   prove every side in sides_of(polygon) { crossing(side, polygon[lowest]) == 0 }
-  prove winding_outside(polygon, lowest) <= 0
   walks_round(polygon, lowest, i)
 }
 
@@ -213,7 +213,6 @@ proof fn walks_a_side(polygon: [Point], i: Int) {
 
   only_neighbors_gain(polygon, i, sides[i].to)
   neighbors_make_a_corner(polygon, previous)
-  neighbors_make_a_corner(polygon, i)
   leaves_a_corner(sides[previous], sides[i])
   comes_to_a_corner(sides[i], sides[next])
   prove gain(sides[i], sides[i], sides[i].to) == 0
@@ -248,7 +247,6 @@ proof fn areas_of_strangers(edge: Edge, side: Edge) {
   claim a * height(side) == d * (edge.from.y - side.from.y) - c * (edge.to.y - side.from.y)
   claim are_apart(a, b, c, d)
 
-  prove a - b == d - c
   if not are_apart(a, b, c, d) { crossing_edges_meet(side, edge) }
 }
 
@@ -262,6 +260,7 @@ proof fn stranger_gains_nothing(edge: Edge, side: Edge) {
   passes_by(a, b, c, d, height(side), edge.from.y - side.from.y, edge.to.y - side.from.y)
 }
 
+// Each time that the ray gains or loses an edge that it never starts on, it has swept over an end.
 proof fn passes_by(a: Int, b: Int, c: Int, d: Int, level: Int, from: Int, to: Int) {
   require a - b == d - c, a * level == d * from - c * to, are_apart(a, b, c, d)
   claim crossing_by_heights(from - level, to - level, b) - crossing_by_heights(from, to, a)
@@ -285,24 +284,14 @@ proof fn steps_inside(polygon: [Point], i: Int, point: Point) {
   neighbors_make_a_corner(polygon, previous)
   neighbors_make_a_corner(polygon, i)
   leaves_a_corner_for_inside(sides[previous], sides[i], point)
-  next_gains_nothing(sides[i], sides[next], point)
-  prove gain(sides[i], sides[i], point) == 1
+
+  // The next side gains nothing, and stepping over this one gains 1.
+  prove gain(sides[next], sides[i], point) <= 0 and gain(sides[i], sides[i], point) == 1
 }
 
 proof fn leaves_a_corner_for_inside(previous: Edge, side: Edge, point: Point) {
   require is_corner(previous, side), crossing(side, point) == 1
   claim gain(previous, side, point) <= -inside_corner(previous, side)
-
-  prove area(previous, point) * height(side)
-    == area(side, point) * height(previous) + area(previous, side.to) * (point.y - side.from.y)
-}
-
-proof fn next_gains_nothing(side: Edge, next: Edge, point: Point) {
-  require side.to == next.from, crossing(side, point) == 1
-  claim gain(next, side, point) <= 0
-
-  prove area(next, point) * height(side)
-    == area(side, point) * height(next) + area(side, next.to) * (side.to.y - point.y)
 }
 
 // The way goes down the side to the point's level, and then left to the point.
@@ -334,10 +323,11 @@ proof fn passes_by_part_way(
       - crossing_by_heights(from, to, a)
     <= swept_by_heights(level, from, c) - swept_by_heights(level, to, d)
 
-  mix_lies_between(a, b, level, whole)
+  // The part of the side that's above the level is a shorter edge, whose areas are in proportion.
   passes_by(whole * a, mix(a, b, level, whole), level * c, level * d, level, from, to)
 }
 
+// Between the side and the point there are only edges that go up, which take from the winding.
 proof fn goes_left(edge: Edge, side: Edge, point: Point) {
   spec level = point.y - side.from.y
   spec at_side = mix(area(edge, side.from), area(edge, side.to), level, height(side))

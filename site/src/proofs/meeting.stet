@@ -38,6 +38,8 @@ proof fn meeting_is_seen(one: Edge, other: Edge, shares: Shares) {
 
   spans_share_a_mix(one.from.x, one.to.x, other.from.x, other.to.x, shares)
   spans_share_a_mix(one.from.y, one.to.y, other.from.y, other.to.y, shares)
+
+  // Each straddles the other.
   straddles_what_it_meets(one, other, shares)
   straddles_what_it_meets(other, one, shares.swapped())
 }
@@ -53,9 +55,6 @@ proof fn spans_share_a_mix(a: Int, b: Int, c: Int, d: Int, shares: Shares) {
   require shares.whole > 0, 0 <= shares.one <= shares.whole, 0 <= shares.other <= shares.whole
   require mix(a, b, shares.one, shares.whole) == mix(c, d, shares.other, shares.whole)
   claim spans_overlap(a, b, c, d)
-
-  mix_lies_between(a, b, shares.one, shares.whole)
-  mix_lies_between(c, d, shares.other, shares.whole)
 }
 
 // The turn toward the meeting place is zero, and it's a mix of the turns toward the edge's ends.
@@ -69,7 +68,6 @@ proof fn straddles_what_it_meets(edge: Edge, line: Edge, shares: Shares) {
   (width, height) = (line.to.x - line.from.x, line.to.y - line.from.y)
   prove mix(from, to, shares.one, shares.whole) == width * y - height * x
   prove x == shares.other * width and y == shares.other * height
-  prove mix(from, to, shares.one, shares.whole) == 0
   mix_lies_between(from, to, shares.one, shares.whole)
 }
 
@@ -79,8 +77,6 @@ proof fn seen_meeting_is_real(one: Edge, other: Edge) {
   claim meet(one, other)
 
   (a, b) = (turn(other.from, other.to, one.from), turn(other.from, other.to, one.to))
-  (c, d) = (turn(one.from, one.to, other.from), turn(one.from, one.to, other.to))
-  prove a - b == d - c
   if a != b {
     crossing_edges_meet(one, other)
   } else if is_on(other.from, one) {
@@ -88,6 +84,7 @@ proof fn seen_meeting_is_real(one: Edge, other: Edge) {
   } else if is_on(other.to, one) {
     meets_at_end(one, other)
   } else {
+    // Then the other holds the start of this one.
     lies_within(one, other)
     meets_at_start(other, one)
     prove meet_at(one, other, share_of(other, one.from).swapped())
@@ -102,7 +99,6 @@ proof fn crossing_edges_meet(one: Edge, other: Edge) {
   claim meet(one, other)
 
   (c, d) = (turn(one.from, one.to, other.from), turn(one.from, one.to, other.to))
-  prove a - b == d - c
   prove meet_at(one, other, Shares { one: a.abs(), other: c.abs(), whole: (a - b).abs() })
 }
 
