@@ -147,6 +147,11 @@ pub fn Sketch.outline(self) -> Outline fails Refusal {
     }
   }
 
+  // It has no corner that's off the silhouette.
+  claim if succeeds and @silhouette() returns found {
+    every corner in result.corners { found.ring.has(corner) }
+  }
+
   Silhouette { ring, spared } = @silhouette()
   if area(places(ring)) < smallest_area { fail Refusal.too_small }
   straighten(ring, find_corners(places(ring)), @taps + spared) else fail Refusal.too_intricate
