@@ -16,15 +16,30 @@ A web page that cuts any shape you draw into a faceted gem. Its ridges follow yo
 
 ## The rules that it keeps
 
-**The facets cover the outline without gaps or overlaps, and every inner edge belongs to exactly two facets.** This is checked on every cut, in whole numbers, and the check is proved sound. It's also proved that a `Gem` can't be made that breaks either rule, or from an outline that failed the test for crossing itself. "Inside" there means that a polygon winds once round a point. These are only tested:
+**The facets cover the outline without gaps or overlaps, and every inner edge belongs to exactly two facets.** This is checked on every cut, in whole numbers, and the check is proved sound. It's proved that:
 
-- That the test for crossing is right.
-- That a cut which passes is found. In a trial of 20,000 random outlines and 40,000 scribbles, one was found for each that was big enough to cut. If none were, the page would say so and draw no gem.
-- That the page draws those facets. It rounds their corners to a ten-thousandth of the tray's width.
+- A `Gem` can't be made that breaks either rule. Each point is either inside the outline and in just one facet, or outside it and in none. The points are those of a grid with ten million steps across the tray, and a point is inside a polygon that winds round it.
+- An outline never crosses, touches or retraces itself, even between the grid's points, and the test for that never finds a crossing that isn't there.
+
+These are only tested:
+
+- That a cut which passes is found. It's tried up to twelve times, with changes too slight to see. In a trial of 3,000 scribbles and 60,000 slanting dumbbells, one was found for each that was big enough to cut. If none passed, the page would say so and draw no gem.
+- That the page draws those facets. Tests read back every facet of ten gems from the tray and from the SVG file, and of three from the jewel box, and check both rules again. The page rounds corners to a ten-thousandth of the tray's width. The PNG is painted from the same shapes, but only its size is tested.
 
 **Where a narrow waist pinches off, each side gets its own top.** This is only tested. A waist that's at most 60% as wide as its smaller side always pinches off, even if the tops then have to be narrower than was asked. A broader one does if the edges reach it first. A speck that's under a two-thousandth of the tray across gets no top.
 
-**Simplifying keeps the deliberate corners.** It's proved that every corner that was found on the drawing's silhouette, and every tap that lies on it, is a corner of the outline, and that the outline has no corner that's off the silhouette. Finding the silhouette and its corners, and handing them to that step, is only tested. A corner is a turn of 35° or more, measured over 2% of the tray's width on each side.
+A side is as wide as the largest circle that fits in it, which the cut finds by a short search from where its ridges meet. Exactly 60% is tested on dumbbells, of many sizes and at many angles. Generated outlines and scribbles are held to a slow model, which only counts a waist that's narrow with some 11 units to spare. Beads that are drawn by a shaky hand have to get one top each.
+
+**Simplifying keeps the deliberate corners.** A corner is a turn of 35° or more, measured over 2% of the tray's width on each side, and of two within 12 units only the sharper counts. A drawing goes through these steps:
+
+| Step | Proved | Only tested |
+|-|-|-|
+| Joining the ends | No tap that's on the line is lost. | Drawn corners are kept, even a point that two passes go round. |
+| Walking round the outside | Nothing. | No corner on the outside is lost. |
+| Opening waists, and dropping curls | What's left never meets itself. Opening a waist keeps every tap, and every corner that was found on the line, but for one at the point where the two loops meet. | Finding those corners and that point, and handing them to this step. Only small curls and holes are dropped. |
+| Straightening | Every corner that was found on the silhouette, and every tap that lies on it, is a corner of the outline. The outline has no corner that's off the silhouette. | Finding the corners, and putting each at its tip. |
+
+From end to end, generated tests tap out jagged outlines and figures of eight, and draw stars, combs, blocks and an L. The shaky L has been run with all 65,536 of its seeds, and always has just its six corners.
 
 **A line that stops short is joined straight to its beginning, and nothing is trimmed from it.** So a corner is kept even where the drawing begins or ends. Such a line closes by itself only if it ends within 70 units of where it began, on a tray that's 1000 wide. Otherwise it waits for another stroke or for Close shape, however near it is to another part of the line. A line that has run past its beginning closes, and loses its overshoot. This is only tested.
 
@@ -34,7 +49,10 @@ The light, the controls and saving are only tested.
 
 - **Stopped short, or ran past?** A line that comes back and goes over its beginning again, the same way and within 30 units, has run past. Where it only goes by within 70 units of where it began, or its last fifth crosses or touches its first fifth, the dashed line decides. If following that from the end into the beginning takes more than a U-turn, the line has run past. Every other line has stopped short.
   - The limit is that an unfinished shape can look just like an overshoot. If you let go while heading away from the ring, just after passing it or crossing your first edge, the shape may be cut there without that last stretch. Keep the pen down until you're heading for the ring, or tap out that part.
-- A line that crosses itself is cut by its silhouette, so a gem has no holes. A figure of eight gets a waist, and an overshoot or a small curl is dropped.
+- A line that crosses itself is cut by its silhouette, so a gem has no holes. A figure of eight gets a waist, and an overshoot or a small curl is dropped. A curl is a loop with under 4% of the area of the rest, and it goes even if it was tapped. A shake that carries one side of a sharp point across the other makes one, and so shortens the point.
+- A corner or a tap that lands right on another part of the line gives way to the waist there, since an outline can't touch itself.
+- A tap within 30 units of the first point counts as a tap on it. If a line that began with a tap runs past it, the tap stays, and the line ends where it came nearest.
+- Where a line goes over its beginning again, the two passes are joined away from any corner, if they can be. Among narrow teeth, a second pass that strays by about half a tooth's width can still cost one.
 - A shape is refused if it has less area than a square a twentieth of the tray wide, or needs over 120 corners.
 - A cleft that's sharper than 70° is blunted to a right angle as it moves in. Otherwise its tip would split a hand-drawn heart in two.
 - A part that's too thin for all the tiers gets fewer.
@@ -48,7 +66,7 @@ It's all in site/src. Only the last row has vars or views.
 |-|-|
 | From a drawing to an outline | sketch, silhouette, corners, simplify, outline |
 | From an outline to facets | front (the straight skeleton), ridges, tiers, pattern, gem |
-| The proved check | tiling, winding, triangles |
+| The proved checks | tiling, triangles, winding, meeting, and the lemmas in proofs/ |
 | Light and color | optics, stone, picture, svg_file, png_file |
 | Shared by those | grid, plane, design, shapes |
 | The page | app, bench, tray, pen, lamp, replay, jewel, caption, controls, saving, sharing, jewel_box |
