@@ -152,12 +152,23 @@ fn half_chord(radius: F64, offset: F64) -> F64 {
   max(radius * radius - offset * offset, 0.0).sqrt()
 }
 
-test "beads that are drawn by a shaky hand get one top each" (seed: u16, cut: Cut) {
+fn expect_a_top_for_each_bead(seed: Int, cut: Cut) {
   (line, middles) = beads(seed)
   tops = tops_of(gem_of(drawn(line, seed: seed).outline(), cut))
   expect tops.size == 3
-  expect middles.all(middle => tops.count(top => is_inside(middle, top)) == 1)
-  expect tops.all(top => middles.count(middle => is_inside(middle, top)) == 1)
+  for middle in middles {
+    own = tops.filter(top => (center(top) - middle).length() < 35.0)
+    expect own.size == 1
+    expect middles.all(other => other == middle or not is_inside(other, own[0]))
+  }
+}
+
+test "beads that are drawn by a shaky hand get one top each" (seed: u16, cut: Cut) {
+  expect_a_top_for_each_bead(seed, cut)
+}
+
+test "a bead gets its top, though a nick in its rim makes a cleft that reaches its middle" {
+  expect_a_top_for_each_bead(8192, Cut { style: :step, tiers: 1, top_percent: 20 })
 }
 
 test "a scribble gets a top on each side of each narrow waist" (seed: u16) {
