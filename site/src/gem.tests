@@ -90,6 +90,14 @@ test "a waist of 62% lies under one top, if that's as wide as can be" (degrees: 
   expect gem_of(turned_dumbbell(200, 124, degrees), Cut { top_percent: 80 }).top_count() == 1
 }
 
+test "a slim star with six points has a flat top" {
+  star = outline_of([
+    (900, 500), (569, 540), (700, 846), (500, 580), (300, 846), (431, 540),
+    (100, 500), (431, 460), (300, 154), (500, 420), (700, 154), (569, 460),
+  ])
+  expect gem_of(star, Cut {}).top_count() == 1
+}
+
 // There are tops enough to go round, and none of them spans a narrow waist.
 fn expect_a_top_for_each_chamber(outline: Outline, cut: Cut) {
   (middles, tops) = (chambers(outline), tops_of(gem_of(outline, cut)))
