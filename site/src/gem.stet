@@ -28,6 +28,7 @@ pub data Facet { corners: List<Point>, wall: Wall?, tilt: Vector }
 pub type Gem { pub readonly outline: Outline, pub readonly facets: List<Facet> }
   claim covers_exactly(@facets.map(facet => facet.corners), @outline.corners)
   claim shares_inner_edges(@facets.map(facet => facet.corners), @outline.corners)
+  claim @facets.any(facet => facet.wall is none)  // It has a flat top.
 
 // Rounding can turn a sliver of a facet inside out. So a cut that's refused is tried again, with a
 // nudge to the top's width, which moves every tier, and then with a tremor, which moves every

@@ -1,7 +1,7 @@
 import random
 import ./chambers { chambers }
 import ./grid { double_area, is_simple }
-import ./helpers { drawn, dumbbell, is_inside, outline_of, random_blocks, random_outline }
+import ./helpers { drawn, dumbbell, is_inside, outline_of, polygon, random_blocks, random_outline }
 
 fn gem_of(outline: Outline, cut: Cut) -> Gem { Gem.cut(outline, cut) else panic("it wasn't cut") }
 
@@ -98,6 +98,29 @@ test "a slim star with six points has a flat top" {
   expect gem_of(star, Cut {}).top_count() == 1
 }
 
+// A star whose points are 280 units from its middle, and whose clefts are `inner` units from there.
+fn star_at(middle: Vector, points: Int, inner: Int, degrees: Int) -> List<Point> {
+  List.filled_by(2 * points, i => {
+    angle = (F64(degrees) + F64(i) * 180.0 / F64(points)).to_radians()
+    radius = if i % 2 == 0 { 280.0 } else { F64(inner) }
+    Point.near((vec2(angle.cos(), angle.sin()) * radius + middle).map(n => n.round()))
+  })
+}
+
+type StarPoints = Int where 3 <= it <= 12
+
+test "a star has no waist, so it has just one top, which is in its middle" (
+  points: StarPoints,
+  degrees: Degrees,
+  cut: Cut,
+) {
+  for inner in 30..=150 by 12 {
+    corners = star_at(vec2(500.0, 500.0), points, inner, degrees)
+    tops = tops_of(gem_of(Outline.of(corners) else panic("a star is simple"), cut))
+    expect tops.size == 1 and is_inside(vec2(500.0, 500.0), tops[0])
+  }
+}
+
 // There are tops enough to go round, and none of them spans a narrow waist.
 fn expect_a_top_for_each_chamber(outline: Outline, cut: Cut) {
   (middles, tops) = (chambers(outline), tops_of(gem_of(outline, cut)))
@@ -130,6 +153,21 @@ test "a side is as wide as the circle that fits in it, though its notches close 
   for outline in [cross, random_outline(258, 20, 108)] {
     expect chambers(outline).size >= 2
     expect_a_top_for_each_chamber(outline, Cut { top_percent: 80 })
+  }
+}
+
+test "a star and a square that are joined by a narrow bar get a top each" (cut: Cut) {
+  points = each(3..=9)
+  for inner in 50..=110 by 12 {
+    bar = inner / 3
+    handle = polygon([
+      (450, 500 - bar), (700, 500 - bar), (700, 380), (950, 380),
+      (950, 620), (700, 620), (700, 500 + bar), (450, 500 + bar),
+    ])
+
+    corners = star_at(vec2(300.0, 500.0), points, inner, 0)[1..] + handle
+    tops = tops_of(gem_of(Outline.of(corners) else panic("it's simple"), cut))
+    expect tops.size == 2 and tops.count(top => center(top).x < 400.0) == 1
   }
 }
 
