@@ -27,9 +27,9 @@ test "a damaged code is refused" {
 }
 
 test "a link may hold an outline far smaller than anyone could draw" (seed: u16, cut: Cut) {
-  shrink = each(100, 1000, 10_000)
+  (narrower, flatter) = (each(100, 1000, 10_000), each(100, 10_000))
   corners = random_outline(seed, 1, 40).corners
-    .map(corner => Point { x: corner.x / shrink, y: corner.y / 10_000 })
+    .map(corner => Point { x: corner.x / narrower, y: corner.y / flatter })
   outline = Outline.of(corners) else panic("shrinking keeps it simple")
   gem = Gem.cut(outline, cut) else return
   expect trace_faces(gem, gem.underside(cut.style), 1.77).size == gem.facets.size

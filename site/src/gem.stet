@@ -44,7 +44,8 @@ pub fn Gem.cut(outline: Outline, cut: Cut) -> Gem? {
   for (nudge, tremor) in nudges_and_tremors {
     plan = Plan { tiers: cut.tiers, top_share: F64(cut.top_percent) / 100.0 + nudge, tremor }
     facets = propose(outline, plan, cut.style) catch _ { continue }
-    if is_tiling(facets.map(facet => facet.corners), outline.corners) {
+    has_top = facets.any(facet => facet.wall is none)
+    if has_top and is_tiling(facets.map(facet => facet.corners), outline.corners) {
       return Gem { outline, facets }
     }
   }

@@ -1,5 +1,5 @@
 import vectors { vec2 }
-import ./grid { Point, Vector, is_simple }
+import ./grid { Edge, Point, Vector, is_simple, sides }
 import ./meeting { never_meets_itself }
 import ./plane { distance_to_segment }
 
@@ -19,13 +19,14 @@ pub fn Outline.of(take corners: List<Point>) -> Outline? {
   Outline { corners }
 }
 
-// Whether a circle fits in the outline, with its center at or near one of some places inside. The
-// center moves by less than half the radius, so it can't pass through a waist.
-pub fn Outline.fits_circle_near(self, places: [Vector], radius: F64) -> Bool {
-  var center = places.max_by(place => @distance_to(place)) else return false
+pub data Circle { center: Vector, radius: F64 }
+
+// The largest circle that fits in the outline, with its center at or near one of some places
+// inside. The center moves by less than half the radius, so it can't pass through a waist.
+pub fn Outline.largest_circle_near(self, places: [Vector]) -> Circle? {
+  var center = try places.max_by(place => @distance_to(place))
   var step = @distance_to(center) / 4.0
   for _ in 0..4 {
-    if @distance_to(center) + 2.0 * step < radius { return false }
     around = List.filled_by(8, i => {
       angle = (F64(i) * 45.0).to_radians()
       center + vec2(angle.cos(), angle.sin()) * step
@@ -35,7 +36,19 @@ pub fn Outline.fits_circle_near(self, places: [Vector], radius: F64) -> Bool {
     step /= 2.0
   }
 
-  @distance_to(center) >= radius
+  Circle { center, radius: @distance_to(center) }
+}
+
+// The radius of the largest circle that can slide straight from one place inside to another.
+pub fn Outline.clearance_between(self, from: Vector, to: Vector) -> F64 {
+  way = Edge { from: Point.near(from), to: Point.near(to) }
+  if sides(@corners).any(side => side.touches(way)) { return 0.0 }
+  var least = min(@distance_to(from), @distance_to(to))
+  for corner in @corners {
+    least = min(least, distance_to_segment(corner.place(), from, to))
+  }
+
+  least
 }
 
 fn Outline.distance_to(self, place: Vector) -> F64 {

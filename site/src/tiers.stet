@@ -1,7 +1,7 @@
 // Decides where the fronts pause for a new tier, and where each one stops to become a flat top.
 import ./front { Front }
-import ./grid { Point, places }
-import ./outline { Outline, max_corners }
+import ./grid { places }
+import ./outline { Circle, Outline, max_corners }
 import ./ridges { Band, Misstep, Ridges }
 
 // A waist is narrow if it's at most this share of the width of the smaller part that it joins.
@@ -84,8 +84,9 @@ fn choose_top_depth(front: Front, outline: Outline, plan: Plan, ridges: Ridges) 
 }
 
 // The depths at which a front would vanish, and at which its last narrow waist would pinch off.
-// `meetings` are the places where its ridges would end.
-type Survey { peak: F64, last_waist: F64, meetings: List<Point> = [] }
+// `widest` is the largest circle near where its ridges would end. Notches outrun their edges, so
+// that can be wider than the peak is deep.
+type Survey { peak: F64, last_waist: F64, widest: Circle? = none }
 
 // Runs a copy of a front to its end, to see what lies ahead of it.
 fn survey(front: Front, outline: Outline, take scratch: Ridges) -> Survey {
@@ -100,7 +101,8 @@ fn run_out(take front: Front, outline: Outline, edit ridges: Ridges) -> Survey f
     parts = front.advance(depth, edit ridges)
     if parts.size != 1 {
       surveys = parts.map(part => run_out(copy part, outline, edit ridges))
-      return Survey { ..combine(surveys, outline, depth), meetings: ridges.ends[known..] }
+      widest = outline.largest_circle_near(places(ridges.ends[known..]))
+      return Survey { ..combine(surveys, outline, depth), widest }
     }
 
     front = parts[0]
@@ -111,7 +113,9 @@ fn run_out(take front: Front, outline: Outline, edit ridges: Ridges) -> Survey f
 
 // The survey of a front that ends at `depth`, from those of the parts that it splits into there.
 fn combine(parts: [Survey], outline: Outline, depth: F64) -> Survey {
-  is_narrow = parts.count(part => part.is_much_wider_than(depth, outline)) >= 2
+  circles = parts.filter_map(part => part.widest)
+  is_narrow =
+    circles.any(one => circles.any(other => is_narrow_between(one, other, outline, depth)))
   var whole = Survey { peak: depth, last_waist: if is_narrow { depth } else { 0.0 } }
   for part in parts {
     whole.peak = max(whole.peak, part.peak)
@@ -121,8 +125,9 @@ fn combine(parts: [Survey], outline: Outline, depth: F64) -> Survey {
   whole
 }
 
-// Notches outrun their edges, so a part that has some is wider than its peak is deep.
-fn Survey.is_much_wider_than(self, waist_depth: F64, outline: Outline) -> Bool {
-  needed = (waist_depth - waist_slack) / narrow_share
-  @peak >= needed or outline.fits_circle_near(places(@meetings), needed)
+// A waist is at least as wide as the depth at which it splits. It's wider where sharp notches
+// outrun their edges, as they do in the middle of a slim star, and a larger circle can then pass.
+fn is_narrow_between(one: Circle, other: Circle, outline: Outline, depth: F64) -> Bool {
+  waist = max(depth, outline.clearance_between(one.center, other.center))
+  one != other and waist - waist_slack <= narrow_share * min(one.radius, other.radius)
 }

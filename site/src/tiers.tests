@@ -1,3 +1,4 @@
+import ./grid { Point }
 import ./helpers { at, box, dumbbell, outline_of, random_blocks, random_outline }
 import ./tiling { is_tiling }
 
