@@ -380,6 +380,14 @@ test "a tapped line that touches itself loses no more than its small curls" (see
     <= enclosed.size
 }
 
+test "a tapped line that goes back over itself becomes a gem" {
+  taps: List<(Int, Int)> = each(
+    [(300, 300), (900, 600), (100, 200), (500, 100)],
+    [(900, 600), (500, 400), (400, 100), (900, 400), (800, 700), (900, 600), (100, 200)],
+  )
+  expect Gem.cut(tapped(polygon(taps)).outline(), Cut {}) is not none
+}
+
 test "nothing, a dot, a straight line and a tiny loop are refused" {
   for path in [
     polygon([]),
