@@ -388,6 +388,32 @@ test "a tapped line that goes back over itself becomes a gem" {
   expect Gem.cut(tapped(polygon(taps)).outline(), Cut {}) is not none
 }
 
+// Taps on pegs, some of which go out to a peg and straight back.
+fn retracing(seed: Int) -> List<Point> {
+  var rng = random.new(seed)
+  var taps = List<Point>()
+  for _ in 0..7 {
+    taps.push(at(100 + 100 * rng.below(9), 100 + 100 * rng.below(9)))
+    if taps.size >= 2 and rng.below(2) == 0 { taps.push(taps[taps.size - 2]) }
+  }
+
+  taps
+}
+
+test "a line that retraces itself leaves no gap too fine for the grid, and is cut" (
+  seed: u16,
+  cut: Cut,
+) {
+  outline = tapped(retracing(seed)).outline() catch :too_small { return }
+  for side in sides(outline.corners) {
+    for corner in outline.corners.filter(corner => corner != side.from and corner != side.to) {
+      expect distance_to_segment(corner.place(), side.from.place(), side.to.place()) > 0.001
+    }
+  }
+
+  expect Gem.cut(outline, cut) is not none
+}
+
 test "nothing, a dot, a straight line and a tiny loop are refused" {
   for path in [
     polygon([]),
