@@ -3,7 +3,7 @@
 import random
 import vectors { vec2 }
 import ./corners { find_corners }
-import ./grid { Edge, Point, Vector, double_area, find_clash, sides }
+import ./grid { Edge, Point, Vector, double_area, find_clash, places, sides }
 import ./meeting { never_meets_itself }
 import ./plane { arc, distance_to_segment }
 
@@ -15,6 +15,9 @@ const waist_reach = 22.0
 
 // Any more, and shaking could carry one side of a very sharp point across the other.
 const hair = 0.0002
+
+// Shaking and rounding can leave a gap this wide where a line touched itself, and no cut fits that.
+const graze = 0.002
 
 // `ring` runs clockwise and never meets itself. It has under three points if the line holds no
 // area. `spared` are the corners and taps beside a waist, which opening it may have blunted.
@@ -69,11 +72,11 @@ fn shake(line: [Vector]) -> List<Vector> {
   line.map(place => place + vec2(rng.float(), rng.float()) * hair)
 }
 
-// A crossing that's a hair from an end of one of its segments is really at that end.
+// A crossing that grazes an end of one of its segments is really at that end.
 fn unshaken(crossing: Vector, line: [Vector], segments: [Int]) -> Vector {
   for segment in segments {
     for end in [line[segment], line[(segment + 1) % line.size]] {
-      if (end - crossing).length() < 3.0 * hair { return end }
+      if (end - crossing).length() < graze { return end }
     }
   }
 
@@ -123,7 +126,7 @@ fn untangle(take ring: List<Point>, deliberate: [Point]) -> Silhouette {
   claim never_meets_itself(result.ring)
 
   var spared = List<Point>()
-  while find_clash(ring) is some((earlier, later)) {
+  while find_touch(ring) is some((earlier, later)) {
     // A point that the ring passes twice is a corner of both loops.
     is_shared = later + 1 - earlier < ring.size and ring[earlier] == ring[(later + 1) % ring.size]
     (one, other) = (arc(ring, earlier + 1, later + Int(is_shared)), arc(ring, later + 1, earlier))
@@ -144,6 +147,31 @@ fn untangle(take ring: List<Point>, deliberate: [Point]) -> Silhouette {
   }
 
   Silhouette { ring, spared }
+}
+
+// The positions of two sides that meet or all but meet, the earlier first.
+fn find_touch(ring: [Point]) -> (Int, Int)? {
+  claim if result is none { never_meets_itself(ring) }
+
+  if find_clash(ring) is some(clash) { return clash }
+  corners = places(ring)
+  for i, corner in corners {
+    (before, after) = ((i - 1).floor_mod(ring.size), (i + 1) % ring.size)
+
+    // The straight sides of a needle come as near as this, and have to be left alone.
+    if distance_to_segment(corner, corners[before], corners[after]) < graze { continue }
+    for edge, start in corners {
+      next = (edge + 1) % ring.size
+      if edge == i or next == i or distance_to_segment(corner, start, corners[next]) >= graze {
+        continue
+      }
+
+      side = if next == before { before } else { i }
+      return (min(edge, side), max(edge, side))
+    }
+  }
+
+  none
 }
 
 // Of the ends of two edges that meet, the one that's nearest to the other edge.
