@@ -360,6 +360,15 @@ test "a figure of eight keeps a drawn corner that's near the crossing" (seed: u1
   expect meant.all(corner => outline.corners.has(Point.near(corner)))
 }
 
+test "a fish keeps its tail, whether it's drawn or tapped" {
+  fish = polygon([(50, 500), (400, 200), (900, 580), (900, 420), (400, 800)])
+  for sketch in [tapped(fish), Sketch { line: places(fish + fish[..1]) }] {
+    outline = sketch.outline()
+    expect fish.all(corner => outline.corners.has(corner))
+    expect Gem.cut(outline, Cut {})?.top_count() == 2
+  }
+}
+
 test "a tap that lands on another edge leaves the shape on both sides of it" {
   square = box(200, 200, 800, 800)
   corners = tapped(square[..3] + [at(each(495..=505), 200)] + square[3..]).outline().corners
