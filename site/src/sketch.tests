@@ -369,6 +369,44 @@ test "a fish keeps its tail, whether it's drawn or tapped" {
   }
 }
 
+// A square of 600 units whose line runs on past one corner, to make a loop of `reach` squared / 2.
+fn looped_square(reach: Int, seed: Int) -> List<Vector> {
+  corners =
+    places(polygon([(200, 200), (800, 200), (800, 800 + reach), (800 + reach, 800), (200, 800)]))
+  turned = corners.map(place => if seed % 2 == 0 { place } else { vec2(1000.0 - place.x, place.y) })
+  arc(turned, seed / 2 % 2, seed / 2 % 2 - 1)
+}
+
+type TappedReach = Int where 3 <= it <= 200
+type DrawnReach = Int where 75 <= it <= 200
+
+test "a loop that's tapped out keeps its taps, however small it is" (reach: TappedReach, seed: u8) {
+  taps = looped_square(reach, seed).map(Point.near)
+  corners = tapped(taps).outline().corners
+  expect taps.all(tap => corners.has(tap))
+}
+
+test "a loop that's big enough to be cut alone is kept, and gets a top" (
+  reach: DrawnReach,
+  seed: u16,
+) {
+  meant = looped_square(reach, seed)
+  outline = drawn(meant + meant[..1], seed: seed).outline()
+  expect meant.all(place => places(outline.corners).any(corner => (corner - place).length() < 9.0))
+  expect Gem.cut(outline, Cut {})?.top_count() == 2
+}
+
+test "however a tapped line crosses itself, the taps that are farthest out are kept" (seed: u16) {
+  var rng = random.new(seed)
+  taps = List.filled_by(4 + seed % 6, _ => Point.near(vec2(rng.float(), rng.float()) * 1000.0))
+  if taps[1..].any(tap => (tap.place() - taps[0].place()).length() <= 30.0) { return }
+  corners = (tapped(taps).outline() catch :too_small { return }).corners
+  for degrees in 0..360 by 10 {
+    outward = vec2(F64(degrees).to_radians().cos(), F64(degrees).to_radians().sin())
+    expect corners.has(taps.max_by(tap => tap.place().dot(outward)) else panic("there are taps"))
+  }
+}
+
 test "a tap that lands on another edge leaves the shape on both sides of it" {
   square = box(200, 200, 800, 800)
   corners = tapped(square[..3] + [at(each(495..=505), 200)] + square[3..]).outline().corners
