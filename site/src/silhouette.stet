@@ -5,9 +5,14 @@ import vectors { vec2 }
 import ./corners { find_corners }
 import ./grid { Edge, Point, Vector, double_area, find_clash, places, sides }
 import ./meeting { never_meets_itself }
-import ./plane { arc, distance_to_segment }
+import ./plane { arc, area, distance_to_segment }
 
-// A loop is a slip of the hand if its area is less than this share of the rest.
+// These are in square units. Any shape with the first area can be cut, so a loop that has it is no
+// slip of the hand. One with less than the second is only a line that was retraced.
+pub const smallest_area = 2500.0
+const sliver_area = 1.0
+
+// A smaller loop is a slip if it has no tap, and less than this share of the area of the rest.
 const stray_share = 0.04
 
 // Where two loops meet at a point, the line is cut back this many units to open a waist.
@@ -26,7 +31,7 @@ pub data Silhouette { ring: List<Point> = [], spared: List<Point> = [] }
 pub fn silhouette(line: [Vector], taps: [Point] = []) -> Silhouette {
   if line.size < 3 { return Silhouette {} }
   deliberate = taps + find_corners(line).map(i => Point.near(line[i]))
-  var found = untangle(walk_outside(line).map(place => Point.near(place)), deliberate)
+  var found = untangle(walk_outside(line).map(place => Point.near(place)), taps, deliberate)
   if double_area(found.ring) < 0 { found.ring.reverse() }
   found
 }
@@ -122,7 +127,7 @@ fn crossing_share(line: [Vector], segment: Int, other: Int) -> F64 {
 
 // Wherever a ring meets itself it makes two loops. If both belong to the shape, this opens a waist
 // between them. Otherwise it drops the smaller, which is a slip of the hand or a hole.
-fn untangle(take ring: List<Point>, deliberate: [Point]) -> Silhouette {
+fn untangle(take ring: List<Point>, taps: [Point], deliberate: [Point]) -> Silhouette {
   claim never_meets_itself(result.ring)
 
   var spared = List<Point>()
@@ -136,9 +141,9 @@ fn untangle(take ring: List<Point>, deliberate: [Point]) -> Silhouette {
       (other, one)
     }
 
-    if F64(double_area(smaller)) / F64(double_area(larger)) > stray_share {
-      edges = sides(ring)
-      pinch = pinch_between(edges[earlier], edges[later])
+    edges = sides(ring)
+    pinch = pinch_between(edges[earlier], edges[later])
+    if is_meant(smaller, larger, taps.filter(tap => tap != pinch)) {
       ring = open_waist(ring, pinch, deliberate)
       spared.append(deliberate.filter(point => distance(point, pinch) <= 2.0 * waist_reach))
     } else {
@@ -172,6 +177,13 @@ fn find_touch(ring: [Point]) -> (Int, Int)? {
   }
 
   none
+}
+
+// Whether a loop is part of the shape. One that runs the other way round from the rest is a hole.
+fn is_meant(curl: [Point], rest: [Point], taps: [Point]) -> Bool {
+  share = F64(double_area(curl)) / F64(double_area(rest))
+  least_area = if taps.any(tap => curl.has(tap)) { sliver_area } else { smallest_area }
+  share > stray_share or (share > 0.0 and area(places(curl)) >= least_area)
 }
 
 // Of the ends of two edges that meet, the one that's nearest to the other edge.

@@ -3,12 +3,11 @@ import ./corners { find_corners }
 import ./grid { Edge, Point, Vector, places }
 import ./outline { Outline }
 import ./plane { area, degrees_between, subdivide }
-import ./silhouette { Silhouette, silhouette }
+import ./silhouette { Silhouette, silhouette, smallest_area }
 import ./simplify { simplify }
 
-// These are all in units, or square units.
+// These are all in units.
 const point_spacing = 5.0
-const smallest_area = 2500.0
 const closing_tap_reach = 30.0
 const closing_line_reach = 70.0
 const retracing_reach = 30.0

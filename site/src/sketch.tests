@@ -396,14 +396,32 @@ test "a loop that's big enough to be cut alone is kept, and gets a top" (
   expect Gem.cut(outline, Cut {})?.top_count() == 2
 }
 
+// How near a corner comes to a side that it isn't on.
+fn least_gap(corners: [Point]) -> F64 {
+  var least = F64.infinity()
+  for side in sides(corners) {
+    for corner in corners.filter(corner => corner != side.from and corner != side.to) {
+      least = min(least, distance_to_segment(corner.place(), side.from.place(), side.to.place()))
+    }
+  }
+
+  least
+}
+
 test "however a tapped line crosses itself, the taps that are farthest out are kept" (seed: u16) {
   var rng = random.new(seed)
   taps = List.filled_by(4 + seed % 6, _ => Point.near(vec2(rng.float(), rng.float()) * 1000.0))
   if taps[1..].any(tap => (tap.place() - taps[0].place()).length() <= 30.0) { return }
-  corners = (tapped(taps).outline() catch :too_small { return }).corners
+  sketch = tapped(taps)
+
+  // A tap that lands on another part of the line gives way.
+  if least_gap(taps) < 1.0 { return }
+  corners = (sketch.outline() catch :too_small { return }).corners
   for degrees in 0..360 by 10 {
     outward = vec2(F64(degrees).to_radians().cos(), F64(degrees).to_radians().sin())
-    expect corners.has(taps.max_by(tap => tap.place().dot(outward)) else panic("there are taps"))
+    expect corners.has(
+      sketch.taps.max_by(tap => tap.place().dot(outward)) else panic("there are taps")
+    )
   }
 }
 
@@ -452,12 +470,7 @@ test "a line that retraces itself leaves no gap too fine for the grid, and is cu
   cut: Cut,
 ) {
   outline = tapped(retracing(seed)).outline() catch :too_small { return }
-  for side in sides(outline.corners) {
-    for corner in outline.corners.filter(corner => corner != side.from and corner != side.to) {
-      expect distance_to_segment(corner.place(), side.from.place(), side.to.place()) > 0.001
-    }
-  }
-
+  expect least_gap(outline.corners) > 0.001
   expect Gem.cut(outline, cut) is not none
 }
 
