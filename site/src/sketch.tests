@@ -240,6 +240,14 @@ test "a line that goes over its beginning again is closed, whatever corners it g
   expect_corners(line, meant)
 }
 
+test "a star that's drawn almost twice over is closed, and keeps its clefts" {
+  meant = spiky(3)
+  lap = subdivide(meant + meant[..1], 5.0)
+  line = lap + lap[1..lap.size * 4 / 5]
+  expect Sketch { line }.is_closed()
+  expect_corners(line, meant)
+}
+
 // Once round a shape and `again` points further, from `early` points before its first corner, by a
 // hand that has drifted by the time that it comes round.
 fn overshooting(corners: [Vector], early: Int, again: Int, drift: Vector) -> List<Vector> {
