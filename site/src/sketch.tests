@@ -227,7 +227,12 @@ test "a line that goes by the ring without touching itself loses its overshoot" 
   expect_corners(sketch.line, places(box(290, 300, 700, 700)))
 }
 
-type Percent = Int where 1 <= it <= 50
+type Percent = Int where 1 <= it <= 200
+
+// A lap that ends where it began, and then some percent of it again.
+fn going_round(lap: [Vector], again: Int) -> List<Vector> {
+  List.filled_by(lap.size + lap.size * again / 100, i => lap[i % (lap.size - 1)])
+}
 
 test "a line that goes over its beginning again is closed, whatever corners it goes round" (
   seed: u16,
@@ -235,7 +240,7 @@ test "a line that goes over its beginning again is closed, whatever corners it g
 ) {
   meant = spiky(seed)
   lap = subdivide(meant + meant[..1], 5.0)
-  line = lap + lap[1..=lap.size * again / 100]
+  line = going_round(lap, again)
   expect Sketch { line }.is_closed()
   expect_corners(line, meant)
 }
@@ -255,6 +260,14 @@ fn overshooting(corners: [Vector], early: Int, again: Int, drift: Vector) -> Lis
   List.filled_by(early + lap.size + again + 1, i => {
     lap[(i - early - 1).floor_mod(lap.size)] + drift * min(F64(i) / F64(lap.size), 1.0)
   })
+}
+
+test "a thin band stays open while its inner side is drawn back along its outer side" (
+  drawn_back: Percent,
+) {
+  outer = spiral(350)
+  inner = outer.reversed().map(place => place.mix(vec2(500.0, 500.0), 0.07))
+  expect not Sketch { line: outer + inner[..100 + drawn_back] }.is_closed()
 }
 
 type Early = Int where 0 <= it <= 15
@@ -318,7 +331,7 @@ test "a line that begins with a tap and runs past it keeps every corner" (
 ) {
   meant = spiky(seed)
   lap = subdivide(meant + meant[..1], 5.0)
-  sketch = Sketch { line: lap + lap[1..=lap.size * again / 100], taps: [Point.near(meant[0])] }
+  sketch = Sketch { line: going_round(lap, again), taps: [Point.near(meant[0])] }
   expect sketch.outline().corners.sorted() == meant.map(Point.near).sorted()
 }
 
