@@ -60,7 +60,46 @@ pub fn Sketch.is_closed(self) -> Bool {
 // The positions at which to join a line's two ends, leaving out any overshoot. A line that stops
 // short has none, so it's joined at its very ends.
 fn find_seam(line: [Vector]) -> (Int, Int) {
-  came_back = line[line.size / 2..].any(place => (place - line[0]).length() <= closing_line_reach)
+  (first, last) = seam_near_ends(line)
+  if (line[last] - line[first]).length() <= closing_line_reach { return (first, last) }
+
+  // Most of a second lap is too much to trim that way, so it's cut short first.
+  passing = find_passing(line) else return (first, last)
+  if not goes_round_again(line, passing) { return (first, last) }
+  seam_near_ends(line[..min(passing + passing / 4, line.size)])
+}
+
+// Where the second half of a line comes nearest to its beginning, if it comes back at all.
+fn find_passing(line: [Vector]) -> Int? {
+  passing = line.size / 2 + nearest_to(line[0], line[line.size / 2..])
+  if (line[passing] - line[0]).length() <= closing_line_reach { passing } else { none }
+}
+
+// Whether all of a line after some position goes over what came before, and the same way.
+fn goes_round_again(line: [Vector], from: Int) -> Bool {
+  var agreement = 0.0
+  for again in from..line.size {
+    nearest = nearest_to(line[again], line[..from])
+    if (line[nearest] - line[again]).length() > retracing_reach { return false }
+    agreement += arriving(line, nearest).dot(arriving(line, again))
+  }
+
+  agreement > 0.0
+}
+
+// The position of a line's nearest point to a place, which is the last if that's as near as any.
+fn nearest_to(place: Vector, line: [Vector]) -> Int {
+  var nearest = line.size - 1
+  for i, point in line {
+    if (point - place).length() < (line[nearest] - place).length() { nearest = i }
+  }
+
+  nearest
+}
+
+// The best seam within a fifth of the line from each end.
+fn seam_near_ends(line: [Vector]) -> (Int, Int) {
+  came_back = find_passing(line) is not none
   is_beyond = doubles_back(line)
   detours = List.filled_by(line.size, i => detour(line, i))
   var seam = (0, line.size - 1)
@@ -190,13 +229,7 @@ fn seam_sparing_taps(line: [Vector], taps: [Point]) -> (Int, Int) {
   seam = find_seam(line)
   if not trims_a_tap(line, seam, taps) { return seam }
 
-  var passing = line.size - 1
-  for i in line.size / 2..line.size {
-    if (line[i] - line[0]).length() < (line[passing] - line[0]).length() { passing = i }
-  }
-
-  came_back = (line[passing] - line[0]).length() <= closing_line_reach
-  if came_back and not trims_a_tap(line, (0, passing), taps) {
+  if find_passing(line) is some(passing) and not trims_a_tap(line, (0, passing), taps) {
     (0, passing)
   } else {
     (0, line.size - 1)
