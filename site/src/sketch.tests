@@ -274,6 +274,18 @@ type Early = Int where 0 <= it <= 15
 type Again = Int where 14 <= it <= 60
 type Drift = Int where -12 <= it <= 12
 
+fn expect_points_kept(seed: Int, early: Int, again: Int, drift: Vector) {
+  meant = spiky(seed)
+  sketch = Sketch { line: overshooting(meant, early, again, drift) }
+  expect sketch.is_closed()
+  corners = places(sketch.outline().corners)
+  for i, tip in meant {
+    // The join makes a turn of its own, and of two within 12 units only the sharper counts.
+    reach = if i == 0 { 12.0 } else { 9.0 }
+    expect corners.any(corner => distance_to_segment(corner, tip, tip + drift) < reach)
+  }
+}
+
 test "a point that's drawn twice is kept, though the two passes cross below its tip" (
   seed: u16,
   early: Early,
@@ -281,13 +293,11 @@ test "a point that's drawn twice is kept, though the two passes cross below its 
   x: Drift,
   y: Drift,
 ) {
-  (meant, drift) = (spiky(seed), vec2(F64(x), F64(y)))
-  sketch = Sketch { line: overshooting(meant, early, again, drift) }
-  expect sketch.is_closed()
-  corners = places(sketch.outline().corners)
-  for tip in meant {
-    expect corners.any(corner => distance_to_segment(corner, tip, tip + drift) < 9.0)
-  }
+  expect_points_kept(seed, early, again, vec2(F64(x), F64(y)))
+}
+
+test "a cleft that's drawn twice is kept, though the passes are joined right beside it" {
+  expect_points_kept(2, 1, 14, vec2(10.0, 10.0))
 }
 
 // A box whose upper side has six narrow teeth, which point in or out.
