@@ -203,6 +203,39 @@ test "Undo brings back the gem that a drawing replaced" {
   expect status(tab) == heart_figures and tab.is_disabled("Undo")
 }
 
+test "Undo brings back a sketch that was discarded, or that a borrowed outline ended" {
+  tab = open_tab("/")
+  tap_at(tab, square[..3])
+  tab.click(each("Discard", "Cat"))
+  tab.press("ctrl+z")
+  expect tab.count(css(".ink .tap")) == 3
+}
+
+test "Undo brings back a drawing that was refused" {
+  tab = open_tab("/")
+  tap_at(tab, [(300, 300), (700, 300), (305, 305)])
+  expect status(tab).starts_with("That’s too small")
+  tab.press("ctrl+z")
+  expect tab.count(css(".ink .line[d='M300 300L700 300L300 300']")) == 1
+}
+
+test "Undo takes back a tap that closed the shape too soon" {
+  tab = open_tab("/")
+  tap_at(tab, square[..3] + [(320, 320)])
+  expect status(tab).starts_with("3 edges")
+  tab.press("ctrl+z")
+  tap_at(tab, square[3..])
+  expect status(tab) == square_figures
+}
+
+test "Redo brings back a gem that was undone" {
+  tab = open_tab("/")
+  drag_along(tab, square)
+  tab.press("ctrl+z")
+  tab.press("ctrl+shift+z")
+  expect status(tab) == square_figures
+}
+
 test "the cut's controls recut the gem that was drawn" {
   tab = open_tab("/")
   drag_along(tab, square)
