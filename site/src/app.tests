@@ -236,6 +236,56 @@ test "Redo brings back a gem that was undone" {
   expect status(tab) == square_figures
 }
 
+type Move = corner | stroke | shape | speck | close | escape | borrow | take_out | stone | style
+
+fn make(tab: BrowserTab, move: Move, turn: Int) {
+  (x, y) = square[turn % 4]
+  match move {
+    :corner => tap_at(tab, [(x + turn, y)])
+    :stroke => drag_along(tab, [(x, y + turn), (x + 150, y + 150)])
+    :shape => drag_along(tab, [(x, y), (x + 250, y + turn), (x, y + 250), (x, y)])
+    :speck => drag_along(tab, [(x, y), (x + 30, y), (x, y + 30), (x, y)])
+    :close => if tab.count(css("button:enabled", text: "Close shape")) == 1 {
+      tab.click("Close shape")
+    }
+    :escape => tab.press("escape")
+    :borrow => tab.click(["Star", "Initial"][turn % 2])
+    :take_out => tab.click("Open gem 1, ruby")
+    :stone => tab.click(["Topaz", "Emerald"][turn % 2])
+    :style => tab.click(["Step", "Scissor"][turn % 2])
+  }
+}
+
+// The gem's stone and facets, and the sketch over it.
+fn work_on(tab: BrowserTab) -> List<Text> {
+  sketch = if tab.count(css(".ink")) == 1 { tab.attribute(css(".ink .line"), "d") } else { none }
+  facet = tab.attribute(css("#tray .facets path:first-child"), "d")
+  tab.texts(css(".chosen")) + [facet else "", sketch else "", "{tab.count(css(".ink .tap"))}"]
+}
+
+type Moves = List<Move> where it.size <= 8
+
+test "whatever is done on the tray, Undo takes it back, and Redo does it again" (moves: Moves) {
+  set_time_limit(2m)
+  tab = open_blank_tab()
+  tab.set_reduced_motion(true)
+  tab.visit("/")
+  tab.click("Keep this gem")
+  for turn, move in [Move.corner, :stroke] + moves {
+    before = work_on(tab)
+    make(tab, move, turn)
+    after = work_on(tab)
+    if after == before { continue }
+
+    // A refusal takes two steps, so that the drawing comes back whole.
+    steps = 1 + tab.count(css(".caption .warning"))
+    for _ in 0..steps { tab.press("ctrl+z") }
+    expect work_on(tab) == before
+    for _ in 0..steps { tab.press("ctrl+shift+z") }
+    expect work_on(tab) == after
+  }
+}
+
 test "the cut's controls recut the gem that was drawn" {
   tab = open_tab("/")
   drag_along(tab, square)
