@@ -7,10 +7,11 @@ import ./pen
 import ./saving { SaveControls }
 import ./tray { Tray }
 
-type Shortcut = undo | discard
+type Shortcut = undo | redo | discard
 
 const commands: List<Command<Shortcut>> = [
   Command { id: :undo, label: "Undo", keys: "mod+z" },
+  Command { id: :redo, label: "Redo", keys: "mod+shift+z" },
   Command { id: :discard, label: "Discard the sketch", keys: "escape" },
 ]
 
@@ -19,7 +20,8 @@ var listener = Listener()
 fn hear_shortcut(event: KeyEvent) {
   shortcut = @listener.press(event, commands) else return
   match shortcut {
-    :undo => caption.undo()
+    :undo => pen.undo()
+    :redo => pen.redo()
     :discard => pen.discard()
   }
 }

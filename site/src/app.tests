@@ -1,3 +1,4 @@
+import random
 import test_tabs { BrowserTab, becomes_true, css, open_blank_tab, open_tab, wait }
 import ./design { Design }
 import ./gem { Cut }
@@ -171,6 +172,8 @@ test "Escape drops a stroke, even while the pointer is down" {
   move_through(tab, square[3..])
   tab.pointer_up()
   expect status(tab) == heart_figures
+  tab.click("Undo")
+  expect tab.attribute(css(".ink .line"), "d") == "M300 300L700 300L700 700"
 }
 
 test "a second finger doesn't draw, and an interrupted stroke is dropped" {
@@ -183,6 +186,8 @@ test "a second finger doesn't draw, and an interrupted stroke is dropped" {
   expect tab.attribute(css(".way-back"), "d") == "M700 300L300 300"
   tab.cancel_touch()
   expect status(tab) == heart_figures
+  tab.click("Redo")
+  expect tab.attribute(css(".way-back"), "d") == "M700 300L300 300"
 }
 
 test "a shape that's too small is refused, and the gem stays" {
@@ -228,6 +233,16 @@ test "Undo takes back a tap that closed the shape too soon" {
   expect status(tab) == square_figures
 }
 
+test "a slider's whole journey is one step for Undo" {
+  tab = open_tab("/")
+  tab.click("Topaz")
+  for percent in ["50", "55", "60"] { tab.type("Flat top", percent) }
+  tab.click("Undo")
+  expect tab.texts(css(".chosen")) == ["Topaz", "2", "45%"]
+  tab.click("Redo")
+  expect tab.texts(css(".chosen")) == ["Topaz", "2", "60%"] and tab.is_disabled("Redo")
+}
+
 test "Redo brings back a gem that was undone" {
   tab = open_tab("/")
   drag_along(tab, square)
@@ -263,10 +278,11 @@ fn work_on(tab: BrowserTab) -> List<Text> {
   tab.texts(css(".chosen")) + [facet else "", sketch else "", "{tab.count(css(".ink .tap"))}"]
 }
 
-type Moves = List<Move> where it.size <= 8
-
-test "whatever is done on the tray, Undo takes it back, and Redo does it again" (moves: Moves) {
-  set_time_limit(2m)
+test "whatever is done on the tray, Undo takes it back, and Redo does it again" {
+  set_time_limit(3m)
+  var moves: List<Move> = Move.all
+  var rng = random.new(each(0..4))
+  rng.shuffle(edit moves)
   tab = open_blank_tab()
   tab.set_reduced_motion(true)
   tab.visit("/")
@@ -278,7 +294,7 @@ test "whatever is done on the tray, Undo takes it back, and Redo does it again" 
     if after == before { continue }
 
     // A refusal takes two steps, so that the drawing comes back whole.
-    steps = 1 + tab.count(css(".caption .warning"))
+    steps = if move is :stone | :style { 1 } else { 1 + tab.count(css(".caption .warning")) }
     for _ in 0..steps { tab.press("ctrl+z") }
     expect work_on(tab) == before
     for _ in 0..steps { tab.press("ctrl+shift+z") }

@@ -1,20 +1,22 @@
-// The gem that's on the tray.
-import extra/undo { History }
+// The gem that's on the tray, and the finished strokes of any sketch.
 import ./design { Design }
-import ./gem { Gem, Tiers, TopPercent }
+import ./gem { Cut, Gem, Tiers, TopPercent }
 import ./optics { Face, trace_faces }
 import ./outline { Outline }
 import ./pattern { Style }
 import ./shapes { Shape }
 import ./sharing
+import ./sketch { Sketch }
 import ./stone { Stone }
+import ./work { Journal, Work }
 
-pub var design = sharing.linked_design() else Design { outline: Shape.heart.outline() }
+var journal =
+  Journal(Work { design: sharing.linked_design() else Design { outline: Shape.heart.outline() } })
 
-// The designs that were on the tray before, so that a new one never costs anyone their drawing.
-var replaced = History<Design>.new(max_steps: 100)
-
-pub live can_undo = @replaced.can_undo()
+pub live can_undo = @journal.can_undo()
+pub live can_redo = @journal.can_redo()
+pub live design = @journal.work.design
+pub live sketch = @journal.work.sketch
 pub live outline = @design.outline
 pub live gem = Gem.cut(@outline, @design.cut)
 
@@ -22,16 +24,25 @@ pub live faces: List<Face> = @gem.map(
   gem => trace_faces(gem, gem.underside(@design.cut.style), @design.stone.refractive_index)
 ) else []
 
-pub fn set_outline(next: Outline) { open(Design { ..@design, outline: next }) }
+pub fn undo() { @journal.undo() }
+pub fn redo() { @journal.redo() }
 
-pub fn open(next: Design) {
-  if next != @design { @replaced.record(@design) }
-  @design = next
+pub fn set_sketch(next: Sketch) { @journal.change(Work { design: @design, sketch: next }) }
+
+// These two end any sketch.
+pub fn set_outline(next: Outline) { open(Design { ..@design, outline: next }) }
+pub fn open(next: Design) { @journal.change(Work { design: next }) }
+
+pub fn set_stone(stone: Stone) { restyle(Design { ..@design, stone }) }
+
+pub fn set_style(style: Style) {
+  restyle(Design { ..@design, cut: Cut { ..@design.cut, style } })
 }
 
-pub fn go_back() { @replaced.undo(edit @design) }
+fn restyle(next: Design) { @journal.change(Work { design: next, sketch: @sketch }) }
 
-pub fn set_stone(stone: Stone) { @design.stone = stone }
-pub fn set_style(style: Style) { @design.cut.style = style }
-pub fn set_tiers(tiers: Tiers) { @design.cut.tiers = tiers }
-pub fn set_top_percent(percent: TopPercent) { @design.cut.top_percent = percent }
+pub fn set_tiers(tiers: Tiers) { @journal.slide_to(Cut { ..@design.cut, tiers }) }
+
+pub fn set_top_percent(top_percent: TopPercent) {
+  @journal.slide_to(Cut { ..@design.cut, top_percent })
+}

@@ -10,18 +10,15 @@ table explain(refusal: Refusal) -> Str {
   :too_intricate => "That has too many corners to cut. Try a simpler shape."
 }
 
-pub fn undo() {
-  if pen.is_sketching { return pen.undo_stroke() }
-  pen.discard()  // This clears any refusal, which would hide the figures.
-  bench.go_back()
-}
-
 pub view Caption() {
   <div class="caption">
     <p role="status"><Status/></p>
     <div class="row">
-      <button class="ghost" disabled={not (pen.is_sketching or bench.can_undo)} on.click={undo()}>
+      <button class="ghost" disabled={not bench.can_undo} on.click={pen.undo()}>
         <Icon name={icons.undo_2}/>"Undo"
+      </button>
+      <button class="ghost" disabled={not bench.can_redo} on.click={pen.redo()}>
+        <Icon name={icons.redo_2}/>"Redo"
       </button>
       if pen.is_sketching {
         <button class="ghost" on.click={pen.discard()}>"Discard"</button>

@@ -10,7 +10,7 @@ import ./shapes { Shape }
 import ./stone { Stone }
 
 fn choose_shape(shape: Shape) {
-  pen.discard()
+  pen.put_down()
   bench.set_outline(shape.outline())
 }
 

@@ -33,7 +33,7 @@ action remove(code: Text, kept_at: Moment) {
 }
 
 fn take_out(design: Design) {
-  pen.discard()
+  pen.put_down()
   bench.open(design)
   Window.scroll_into_view("tray")
 }

@@ -1,5 +1,4 @@
 // The sketch that's being drawn. It may take several strokes, and is cut as soon as it's closed.
-import extra/undo
 import ./bench
 import ./grid { Vector, places }
 import ./plane { line_path }
@@ -8,71 +7,82 @@ import ./sketch { Refusal, Sketch }
 // A press that moves less than this many units is a tap.
 const tap_slack = 12.0
 
-data Stroke { pointer: Int, start: Vector, is_tap: Bool }
+// `sketch` is the bench's, with as much of this stroke as has been drawn.
+data Stroke { pointer: Int, start: Vector, sketch: Sketch, is_tap: Bool = true }
 
-pub var sketch = Sketch {}
 pub var refusal: Refusal? = none
 var stroke: Stroke? = none
-var earlier = undo.History<Sketch>.new()
 
-pub live is_down = @stroke is not none
-pub live is_sketching = @is_down or not @sketch.line.is_empty()
+pub live sketch = @stroke?.sketch else bench.sketch
+pub live is_sketching = @stroke is not none or not bench.sketch.line.is_empty()
 
 pub fn press(pointer: Int, place: Vector) {
-  if @is_down { return }
-  @stroke = Stroke { pointer, start: place, is_tap: true }
-  @earlier.record(@sketch)
+  if @stroke is not none { return }
+  @stroke = Stroke { pointer, start: place, sketch: bench.sketch }
   @refusal = none
 }
 
 pub fn drag(pointer: Int, place: Vector) {
-  held = stroke_of(pointer) else return
-  if held.is_tap {
-    if (place - held.start).length() < tap_slack { return }
-    @stroke = Stroke { ..held, is_tap: false }
-    @sketch.draw_to(held.start)
-  }
+  if edit @stroke is some(held) and held.pointer == pointer {
+    if held.is_tap {
+      if (place - held.start).length() < tap_slack { return }
+      held.is_tap = false
+      held.sketch.draw_to(held.start)
+    }
 
-  @sketch.draw_to(place)
+    held.sketch.draw_to(place)
+  }
 }
 
 pub fn lift(pointer: Int) {
-  held = stroke_of(pointer) else return
-  @stroke = none
-  if held.is_tap { @sketch.tap(held.start) }
-  if @sketch.is_closed() { finish() }
+  if @stroke?.pointer != pointer { return }
+  var held = @stroke.take() else return
+  if held.is_tap { held.sketch.tap(held.start) }
+  if held.sketch.is_closed() { cut(held.sketch) } else { bench.set_sketch(held.sketch) }
 }
 
 // The browser has taken the pointer away, so its stroke wasn't finished on purpose.
 pub fn interrupt(pointer: Int) {
-  if stroke_of(pointer) is not none { undo_stroke() }
+  if @stroke?.pointer == pointer { undo() }
 }
 
-fn stroke_of(pointer: Int) -> Stroke? {
-  if @stroke?.pointer == pointer { @stroke } else { none }
+// Ends any stroke where it has got to, so that it's not lost to whatever comes next.
+pub fn put_down() {
+  if @stroke.take() is some(held) { bench.set_sketch(held.sketch) }
+  @refusal = none
 }
 
-pub fn undo_stroke() {
-  @stroke = none
-  @earlier.undo(edit @sketch)
+pub fn undo() {
+  has_left_no_mark = @stroke?.is_tap == true
+  put_down()
+  if not has_left_no_mark { bench.undo() }
+}
+
+pub fn redo() {
+  put_down()
+  bench.redo()
+}
+
+pub fn discard() {
+  put_down()
+  bench.set_sketch(Sketch {})
 }
 
 pub fn finish() {
-  drawn = copy @sketch
-  discard()
+  put_down()
+  cut(bench.sketch)
+}
+
+fn cut(take drawn: Sketch) {
   outline = drawn.outline() catch reason {
+    // It's a step of its own, so that Undo brings back all of it.
+    bench.set_sketch(drawn)
+    discard()
     @refusal = reason
     return
   }
 
   bench.set_outline(outline)
-}
-
-pub fn discard() {
-  @sketch = Sketch {}
-  @stroke = none
-  @refusal = none
-  @earlier.clear()
 }
 
 // A refusal is shown in place of the gem's figures, so it doesn't stay for good.
