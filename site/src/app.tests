@@ -508,6 +508,13 @@ test "kept gems outlast a reload, newest first, and open as they were kept" {
   expect status(tab) == square_figures
 }
 
+test "a drawn gem outlasts a reload, though it wasn't kept" {
+  tab = open_tab("/")
+  drag_along(tab, square)
+  tab.reload()
+  expect status(tab) == square_figures
+}
+
 test "a gem that's removed can be put back" {
   tab = open_tab("/")
   tab.click("Keep this gem")
