@@ -278,16 +278,26 @@ fn work_on(tab: BrowserTab) -> List<Text> {
   tab.texts(css(".chosen")) + [facet else "", sketch else "", "{tab.count(css(".ink .tap"))}"]
 }
 
-test "whatever is done on the tray, Undo takes it back, and Redo does it again" {
-  set_time_limit(3m)
+// A sketch is begun, and then each kind of move is made once.
+fn every_move(seed: Int) -> List<Move> {
   var moves: List<Move> = Move.all
-  var rng = random.new(each(0..4))
+  var rng = random.new(seed)
   rng.shuffle(edit moves)
+  [Move.corner, :stroke] + moves
+}
+
+fn still_tab(address: Str) -> BrowserTab {
   tab = open_blank_tab()
   tab.set_reduced_motion(true)
-  tab.visit("/")
+  tab.visit(address)
+  tab
+}
+
+test "whatever is done on the tray, Undo takes it back, and Redo does it again" {
+  set_time_limit(3m)
+  tab = still_tab("/")
   tab.click("Keep this gem")
-  for turn, move in [Move.corner, :stroke] + moves {
+  for turn, move in every_move(each(0..4)) {
     before = work_on(tab)
     make(tab, move, turn)
     after = work_on(tab)
@@ -513,6 +523,18 @@ test "a drawn gem outlasts a reload, though it wasn't kept" {
   drag_along(tab, square)
   tab.reload()
   expect status(tab) == square_figures
+}
+
+test "whatever is on the tray outlasts a reload, even if it began as a link" {
+  set_time_limit(3m)
+  tab = still_tab(each("/", "/?gem={Design { outline: outline_of(star) }.code()}"))
+  tab.click("Keep this gem")
+  for turn, move in every_move(each(4, 5)) {
+    make(tab, move, turn)
+    before = work_on(tab)
+    tab.reload()
+    expect work_on(tab) == before
+  }
 }
 
 test "a gem that's removed can be put back" {
