@@ -537,6 +537,26 @@ test "whatever is on the tray outlasts a reload, even if it began as a link" {
   }
 }
 
+test "a link shows its own gem, and Undo brings back the one that the tab had" {
+  tab = open_tab("/")
+  drag_along(tab, square)
+  link = "/?gem={Design { outline: outline_of(star) }.code()}"
+  tab.visit(link)
+  expect status(tab).starts_with("10 edges") and tab.address() == link
+  tab.click("Undo")
+  expect status(tab) == square_figures and tab.address() == "/"
+}
+
+test "each tab has a tray of its own, which starts afresh if what it kept is damaged" {
+  (one, other) = (open_tab("/"), open_tab("/"))
+  one.click("Star")
+  other.reload()
+  expect status(other) == heart_figures
+  one.store(:tab, "tray", `{"code":"ruby.step"}`, is_heard: false)
+  one.reload()
+  expect status(one) == heart_figures
+}
+
 test "a gem that's removed can be put back" {
   tab = open_tab("/")
   tab.click("Keep this gem")

@@ -8,10 +8,26 @@ import ./shapes { Shape }
 import ./sharing
 import ./sketch { Sketch }
 import ./stone { Stone }
+import ./tab_memory
 import ./work { Journal, Work }
 
-var journal =
-  Journal(Work { design: sharing.linked_design() else Design { outline: Shape.heart.outline() } })
+var journal = first_journal()
+
+// A link comes first, and Undo brings back whatever this tab had on its tray before that.
+fn first_journal() -> Journal {
+  linked = sharing.linked_design().map(opened => Work { design: opened })
+  heart = Work { design: Design { outline: Shape.heart.outline() } }
+  var first = Journal(tab_memory.recall() else (linked else heart))
+  if linked is some(work) { first.change(work) }
+  first
+}
+
+task outlast_a_reload {
+  restart on @journal.work
+
+  tab_memory.remember(@journal.work)
+  sharing.leave_link_unless_showing(@journal.work)
+}
 
 pub live can_undo = @journal.can_undo()
 pub live can_redo = @journal.can_redo()
