@@ -557,6 +557,18 @@ test "each tab has a tray of its own, which starts afresh if what it kept is dam
   expect status(one) == heart_figures
 }
 
+test "a gem that couldn't be stored isn't said to be kept, and can be tried again" {
+  tab = open_tab("/")
+  tab.set_storage_full(true)
+  tab.click("Keep this gem")
+  expect becomes_true(1s, () => tab.is_visible("Your changes couldn't be saved on this device."))
+  tab.set_storage_full(false)
+  tab.click("Keep this gem")
+  expect becomes_true(1s, () => tab.is_visible("In the jewel box"))
+  tab.reload()
+  expect tab.count(css(".box li")) == 1
+}
+
 test "a gem that's removed can be put back" {
   tab = open_tab("/")
   tab.click("Keep this gem")
