@@ -569,6 +569,29 @@ test "a gem that couldn't be stored isn't said to be kept, and can be tried agai
   expect tab.count(css(".box li")) == 1
 }
 
+test "whichever saves fail, each gem that's said to be in the jewel box is there after a reload" {
+  tab = open_tab("/")
+  tab.set_frame_rate(1)
+  stones = ["Topaz", "Emerald", "Diamond"]
+  for stone in stones {
+    tab.click(stone)
+    tab.set_storage_full(each(false, true))
+    tab.click("Keep this gem")
+    wait(1s)
+  }
+
+  said_to_be_kept = stones.filter(stone => {
+    tab.click(stone)
+    tab.is_visible("In the jewel box")
+  })
+
+  tab.reload()
+  for stone in said_to_be_kept {
+    tab.click(stone)
+    expect tab.is_visible("In the jewel box")
+  }
+}
+
 test "a gem that's removed can be put back" {
   tab = open_tab("/")
   tab.click("Keep this gem")
