@@ -19,7 +19,8 @@ Entry is Json
 live entries = storage.records<Entry>("jewel-box")
 live newest_first = @entries.all.map((code, entry) => (entry.kept_at, code)).sorted().reversed()
 
-pub fn has(design: Design) -> Bool { @entries.all.has(design.code()) }
+// A gem shows in the box before it's stored, and still does if storing it failed.
+pub fn has(design: Design) -> Bool { @entries.all.has(design.code()) and not @entries.has_failed }
 
 pub fn keep(design: Design) { @entries.set(design.code(), Entry { kept_at: Clock.now() }) }
 
