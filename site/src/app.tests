@@ -36,6 +36,12 @@ test "the lamp follows a drag until it's let go, and stays on the tray" {
   expect lamp_place(tab) == "translate(960 400)"
 }
 
+test "the lamp can be dragged by the words that say to drag it" {
+  tab = still_tab("/")
+  drag_along(tab, [(190, 192), (400, 462)])
+  expect lamp_place(tab) == "translate(400 400)"
+}
+
 test "the arrow keys move the lamp" {
   tab = open_tab("/")
   for key in ["right", "right", "left", "down", "down", "down", "up"] {
