@@ -42,6 +42,19 @@ test "the lamp can be dragged by the words that say to drag it" {
   expect lamp_place(tab) == "translate(400 400)"
 }
 
+test "any part of the lamp's label takes hold of it, whether that's below the lamp or above" {
+  tab = open_tab("/")
+  tab.set_frame_rate(10)
+  if each(false, true) { wait(14s) }
+  tab.click("Circle the gem")
+  (label, tray) = (tab.bounding_box(css(".lamp text")), tab.bounding_box(css("#tray")))
+  x = label.x + label.width * each(0.02, 0.98) - tray.x
+  y = label.y + label.height * each(0.05, 0.95) - tray.y
+  tab.point_at(css("#tray"), x * 1000.0 / tray.width, y * 1000.0 / tray.width)
+  tab.pointer_down()
+  expect tab.count(css(".lamp.held")) == 1
+}
+
 test "the arrow keys move the lamp" {
   tab = open_tab("/")
   for key in ["right", "right", "left", "down", "down", "down", "up"] {
