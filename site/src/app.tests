@@ -43,6 +43,7 @@ test "the lamp can be dragged by the words that say to drag it" {
 }
 
 test "any part of the lamp's label takes hold of it, whether that's below the lamp or above" {
+  set_time_limit(2m)
   tab = open_tab("/")
   tab.set_frame_rate(10)
   if each(false, true) { wait(14s) }

@@ -7,6 +7,7 @@ import ./replay
 // These are in units.
 const rim_margin = 40.0
 const grab_radius = 60.0
+const label_reach: Vector = vec2(60.0, 20.0)
 const key_step = 25.0
 const orbit_radius = 440.0
 
@@ -22,7 +23,14 @@ data Grip { pointer: Int, offset: Vector }
 var grip: Grip? = none
 pub live is_held = @grip is not none
 
-pub fn is_under(pointer_place: Vector) -> Bool { (pointer_place - @place).length() <= grab_radius }
+// How far the middle of the label is below the lamp. It's on the side that has more room.
+live label_drop = if @place.y < tray_size / 2.0 { 56.0 } else { -56.0 }
+
+pub fn is_under(pointer_place: Vector) -> Bool {
+  offset = pointer_place - @place
+  is_on_label = offset.x.abs() <= label_reach.x and (offset.y - @label_drop).abs() <= label_reach.y
+  offset.length() <= grab_radius or (is_on_label and not @has_been_moved)
+}
 
 pub fn grab(pointer: Int, at: Vector) {
   take_by_hand()
@@ -94,9 +102,7 @@ pub view Lamp() {
     <circle class="lamp-ring" r="32"/>
     <circle r="15" fill="#fffaf0"/>
     if not @has_been_moved {
-      <text y={if @place.y < tray_size / 2.0 { 64 } else { -48 }}>
-        "drag me"
-      </text>
+      <text y={@label_drop + 8.0}>"drag me"</text>
     }
   </g>
 }
