@@ -175,6 +175,21 @@ test "a shape can be made of several strokes and taps, and a wrong one undone" {
   expect status(tab) == square_figures
 }
 
+// Presses each key some number of times.
+fn press_keys(tab: BrowserTab, keys: [(Text, Int)]) {
+  for (key, times) in keys {
+    for _ in 0..times { tab.press(key) }
+  }
+}
+
+test "a shape can be tapped out with the keyboard alone" {
+  tab = still_tab("/")
+  press_keys(tab, [("tab", 2), ("enter", 1)])
+  for way in ["right", "down", "left", "up"] { press_keys(tab, [(way, 8), ("enter", 1)]) }
+  expect status(tab) == square_figures
+  expect_gem(tab, [(500, 500), (700, 500), (700, 700), (500, 700)])
+}
+
 test "an open shape can be closed by its button, once it has three corners" {
   tab = open_tab("/")
   tap_at(tab, square[..2])
