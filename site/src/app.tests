@@ -190,6 +190,23 @@ test "a shape can be tapped out with the keyboard alone" {
   expect_gem(tab, [(500, 500), (700, 500), (700, 700), (500, 700)])
 }
 
+test "the keys put a corner wherever they lead on the tray, and leave the lamp alone" {
+  set_time_limit(2m)
+  var rng = random.new(each(0..3))
+  tab = still_tab("/")
+  tab.focus(css(".nib"))
+  var x = 500, y = 500
+  for (key, right, down) in [("left", -1, 0), ("down", 0, 1), ("right", 1, 0), ("up", 0, -1)] {
+    (steps, fine_steps) = (rng.between(8, 28), rng.below(3))
+    press_keys(tab, [(key, steps), ("shift+{key}", fine_steps), (["enter", "space"][steps % 2], 1)])
+    distance = 25 * steps + 5 * fine_steps
+    (x, y) = ((x + right * distance).clamp(0, 1000), (y + down * distance).clamp(0, 1000))
+    expect tab.count(css(".ink .tap[cx='{x}'][cy='{y}']")) == 1
+  }
+
+  expect lamp_place(tab) == "translate(190 130)"
+}
+
 test "an open shape can be closed by its button, once it has three corners" {
   tab = open_tab("/")
   tap_at(tab, square[..2])
