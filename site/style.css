@@ -66,9 +66,13 @@ h1 em { white-space: nowrap; color: #ff3d62 }
 
 .lamp { cursor: grab; outline: none }
 .lamp.held { cursor: grabbing }
-.lamp text { fill: #ffedc9; font: italic 26px var(--font-heading); text-anchor: middle }
+:is(.lamp, .nib) text { fill: #ffedc9; font: italic 26px var(--font-heading); text-anchor: middle }
 .lamp-ring { fill: none; stroke: var(--gold); stroke-width: 2; stroke-dasharray: 2 6.4; stroke-linecap: round }
 .lamp:is(:hover, :focus-visible, .held) .lamp-ring { stroke: white; stroke-dasharray: none }
+
+.nib { opacity: 0; outline: none; pointer-events: none }
+.nib:focus-visible { opacity: 1 }
+.nib path { stroke: white; stroke-width: 3; stroke-linecap: round }
 
 .glow { filter: blur(var(--blur)) }
 

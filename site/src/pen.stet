@@ -35,10 +35,22 @@ pub fn drag(pointer: Int, place: Vector) {
 }
 
 pub fn lift(pointer: Int) {
-  if @stroke?.pointer != pointer { return }
-  var held = @stroke.take() else return
-  if held.is_tap { held.sketch.tap(held.start) }
-  if held.sketch.is_closed() { cut(held.sketch) } else { bench.set_sketch(held.sketch) }
+  held = @stroke else return
+  if held.pointer != pointer { return }
+  if held.is_tap { return tap(held.start) }
+  @stroke = none
+  cut_if_closed(held.sketch)
+}
+
+pub fn tap(place: Vector) {
+  put_down()
+  var tapped = copy bench.sketch
+  tapped.tap(place)
+  cut_if_closed(tapped)
+}
+
+fn cut_if_closed(drawn: Sketch) {
+  if drawn.is_closed() { cut(drawn) } else { bench.set_sketch(drawn) }
 }
 
 // The browser has taken the pointer away, so its stroke wasn't finished on purpose.
@@ -73,7 +85,7 @@ pub fn finish() {
   cut(bench.sketch)
 }
 
-fn cut(take drawn: Sketch) {
+fn cut(drawn: Sketch) {
   outline = drawn.outline() catch reason {
     // It's a step of its own, so that Undo brings back all of it.
     bench.set_sketch(drawn)

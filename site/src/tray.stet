@@ -4,6 +4,7 @@ import ./bench
 import ./grid { Vector, tray_size }
 import ./jewel { Jewel }
 import ./lamp { Lamp, LampLight }
+import ./nib { Nib }
 import ./pen { Ink }
 import ./replay { Replay }
 
@@ -54,5 +55,6 @@ pub view Tray() {
     <Jewel design={bench.design} faces={bench.faces} lamp={lamp.place}/>
     <Lamp/>
     <Ink/>
+    <Nib/>
   </svg>
 }
