@@ -107,6 +107,22 @@ fn star_at(middle: Vector, points: Int, inner: Int, degrees: Int) -> List<Point>
   })
 }
 
+// A star with no flaw but the grid's, as a link can hold, so that all of its notches meet at once.
+fn flawless_star(points: Int, inner: Int, degrees: Int) -> Outline {
+  corners = List.filled_by(2 * points, i => {
+    angle = (F64(degrees) + F64(i) * 180.0 / F64(points)).to_radians()
+    Point.near(
+      vec2(angle.cos(), angle.sin()) * (if i % 2 == 0 { 400.0 } else { F64(inner) }) + 500.0
+    )
+  })
+
+  Outline.of(corners) else panic("a star is simple")
+}
+
+test "a flawless star has an underside to flash from" {
+  expect not gem_of(flawless_star(19, 80, 14), Cut {}).underside(:brilliant).is_empty()
+}
+
 type StarPoints = Int where 3 <= it <= 12
 
 test "a star has no waist, so it has just one top, which is in its middle" (
