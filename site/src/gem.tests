@@ -14,7 +14,7 @@ test "each style divides a square's eight bands in its own way, and leaves the t
 
 // This shares nothing with the proved check, and asks for some things that it doesn't.
 fn expect_well_cut(gem: Gem) {
-  expect gem.top_count() >= 1
+  expect gem.top_count() >= 1 and not gem.underside(:scissor).is_empty()
   expect gem.facets.sum(facet => double_area(facet.corners)) == double_area(gem.outline.corners)
   for facet in gem.facets {
     expect is_simple(facet.corners)
@@ -121,6 +121,11 @@ fn flawless_star(points: Int, inner: Int, degrees: Int) -> Outline {
 
 test "a flawless star has an underside to flash from" {
   expect not gem_of(flawless_star(19, 80, 14), Cut {}).underside(:brilliant).is_empty()
+}
+
+test "a star with many points has an underside, at any angle" (degrees: Degrees, style: Style) {
+  star = flawless_star(13 + degrees % 8, 80, degrees)
+  expect not gem_of(star, Cut {}).underside(style).is_empty()
 }
 
 type StarPoints = Int where 3 <= it <= 12
