@@ -75,10 +75,14 @@ fn tilt_of(facet: [Point], band: Band, plan: Plan) -> Vector {
 }
 
 // The back of the stone, which is only ever seen through the front. It's cut in the same way,
-// almost to a point. If that cut goes astray there's none, and the stone looks flatter.
+// almost to a point. If every try goes astray there's none, and the stone looks flatter.
 pub fn Gem.underside(self, style: Style) -> List<Facet> {
-  plan = Plan { tiers: if style == :step { 5 } else { 2 }, top_share: 0.03 }
-  propose(@outline, plan, style) catch _ { [] }
+  for (nudge, tremor) in nudges_and_tremors {
+    plan = Plan { tiers: if style == :step { 5 } else { 2 }, top_share: 0.03 + nudge, tremor }
+    return propose(@outline, plan, style) catch _ { continue }
+  }
+
+  []
 }
 
 pub fn Gem.top_count(self) -> Int { @facets.count(facet => facet.wall is none) }
