@@ -9,26 +9,28 @@ A web page that cuts any shape you draw into a faceted gem. Its ridges follow yo
 
 ## Using it
 
-- **Draw** on the velvet, in one stroke or several, or tap out corners. The shape is cut when you come back to the ring where you began, or press Close shape. Escape discards a sketch. Undo (Ctrl+Z) takes back a stroke, or brings back the gem that a new outline replaced. Drawing needs a pointer, but there are six outlines to borrow.
+- **Draw** on the velvet, in one stroke or several, or tap out corners. The shape is cut when you come back to the ring where you began, or press Close shape. Escape discards a sketch. With a keyboard, Tab to the pen, move it with the arrow keys (Shift for small steps), and press Enter to tap. There are also six outlines to borrow.
+- **Undo** (Ctrl+Z) takes back any of the last thousand changes to the gem or the sketch, and **Redo** (Ctrl+Shift+Z) makes it again. So a sketch that was discarded or refused can be got back. A new change drops whatever could have been redone.
 - **Drag the lamp,** or give it the focus and use the arrow keys. Until then it circles by itself, unless you've asked your device for less motion.
 - **Choose** the stone, the style of cut, the number of tiers and the width of the flat top.
-- **Save** the gem in the jewel box, which lives in your browser, or as a PNG, an SVG or a link. A gem that isn't saved is gone after a reload.
+- **Save** the gem in the jewel box, which lives in your browser, or as a PNG, an SVG or a link. What's on the tray outlasts a reload, but Undo's steps don't, and a gem that isn't saved goes when its tab is closed.
 
 ## The rules that it keeps
 
 **The facets cover the outline without gaps or overlaps, and every inner edge belongs to exactly two facets.** This is checked on every cut, in whole numbers, and the check is proved sound. It's proved that:
 
 - A `Gem` can't be made that breaks either rule. Each point is either inside the outline and in just one facet, or outside it and in none. The points are those of a grid with ten million steps across the tray, and a point is inside a polygon that winds round it.
+- A `Gem` has at least one flat top. That too is checked on every cut.
 - An outline never crosses, touches or retraces itself, even between the grid's points, and the test for that never finds a crossing that isn't there.
 
 These are only tested:
 
-- That a cut which passes is found. It's tried up to twelve times, with changes too slight to see. In a trial of 3,000 scribbles and 60,000 slanting dumbbells, one was found for each that was big enough to cut. If none passed, the page would say so and draw no gem.
+- That a cut which passes is found. It's tried up to twelve times, with changes too slight to see. In a trial of 96,000 lines that were tapped on pegs, and so often retraced themselves, one was found for each that was big enough to cut. If none passed, the page would say so and draw no gem.
 - That the page draws those facets. Tests read back every facet of ten gems from the tray and from the SVG file, and of three from the jewel box, and check both rules again. The page rounds corners to a ten-thousandth of the tray's width. The PNG is painted from the same shapes, but only its size is tested.
 
-**Where a narrow waist pinches off, each side gets its own top.** This is only tested. A waist that's at most 60% as wide as its smaller side always pinches off, even if the tops then have to be narrower than was asked. A broader one does if the edges reach it first. A speck that's under a two-thousandth of the tray across gets no top.
+**Where a narrow waist pinches off, each side gets its own top.** This is only tested. A waist that's at most 60% as wide as its smaller side always pinches off, even if the tops then have to be narrower than was asked. A broader one does if the edges reach it first. A speck that's under a two-thousandth of the tray across gets no top, and a linked outline that's all speck isn't cut.
 
-A side is as wide as the largest circle that fits in it, which the cut finds by a short search from where its ridges meet. Exactly 60% is tested on dumbbells, of many sizes and at many angles. Generated outlines and scribbles are held to a slow model, which only counts a waist that's narrow with some 11 units to spare. Beads that are drawn by a shaky hand have to get one top each.
+A side is as wide as the largest circle that fits in it, which the cut finds by a short search from where its ridges meet. A waist is at least as wide as the circle that can slide straight from one side to the other, so a slim star has none. Exactly 60% is tested on dumbbells, of many sizes and at many angles. Generated outlines and scribbles are held to a slow model, which only counts a waist that's narrow with some 11 units to spare. Beads that are drawn by a shaky hand have to get one top each.
 
 **Simplifying keeps the deliberate corners.** A corner is a turn of 35° or more, measured over 2% of the tray's width on each side, and of two within 12 units only the sharper counts. A drawing goes through these steps:
 
@@ -36,23 +38,24 @@ A side is as wide as the largest circle that fits in it, which the cut finds by 
 |-|-|-|
 | Joining the ends | No tap that's on the line is lost. | Drawn corners are kept, even a point that two passes go round. |
 | Walking round the outside | Nothing. | No corner on the outside is lost. |
-| Opening waists, and dropping curls | What's left never meets itself. Opening a waist keeps every tap, and every corner that was found on the line, but for one at the point where the two loops meet. | Finding those corners and that point, and handing them to this step. Only small curls and holes are dropped. |
+| Opening waists, and dropping curls | What's left never meets itself. Opening a waist keeps every tap, and every corner that was found on the line, but for one at the point where the two loops meet. | Finding those corners and that point, and handing them to this step. Only curls, holes and retraced lines are dropped. |
 | Straightening | Every corner that was found on the silhouette, and every tap that lies on it, is a corner of the outline. The outline has no corner that's off the silhouette. | Finding the corners, and putting each at its tip. |
 
 From end to end, generated tests tap out jagged outlines and figures of eight, and draw stars, combs, blocks and an L. The shaky L has been run with all 65,536 of its seeds, and always has just its six corners.
 
 **A line that stops short is joined straight to its beginning, and nothing is trimmed from it.** So a corner is kept even where the drawing begins or ends. Such a line closes by itself only if it ends within 70 units of where it began, on a tray that's 1000 wide. Otherwise it waits for another stroke or for Close shape, however near it is to another part of the line. A line that has run past its beginning closes, and loses its overshoot. This is only tested.
 
-The light, the controls and saving are only tested.
+The light, the controls, Undo and saving are only tested.
 
 ## Choices that the brief left open
 
 - **Stopped short, or ran past?** A line that comes back and goes over its beginning again, the same way and within 30 units, has run past. Where it only goes by within 70 units of where it began, or its last fifth crosses or touches its first fifth, the dashed line decides. If following that from the end into the beginning takes more than a U-turn, the line has run past. Every other line has stopped short.
   - The limit is that an unfinished shape can look just like an overshoot. If you let go while heading away from the ring, just after passing it or crossing your first edge, the shape may be cut there without that last stretch. Keep the pen down until you're heading for the ring, or tap out that part.
-- A line that crosses itself is cut by its silhouette, so a gem has no holes. A figure of eight gets a waist, and an overshoot or a small curl is dropped. A curl is a loop with under 4% of the area of the rest, and it goes even if it was tapped. A shake that carries one side of a sharp point across the other makes one, and so shortens the point.
+- A line that crosses itself is cut by its silhouette, so a gem has no holes. A figure of eight gets a waist, and an overshoot or a small curl is dropped. A curl is a loop that has no tap, is too small to be cut alone, and has under 4% of the area of the rest. A line that goes out and straight back holds no area, and goes even if it was tapped. A shake that carries one side of a sharp point across the other makes one, and so shortens the point.
 - A corner or a tap that lands right on another part of the line gives way to the waist there, since an outline can't touch itself.
+- Each stroke is joined straight to the end of the one before, wherever it begins.
 - A tap within 30 units of the first point counts as a tap on it. If a line that began with a tap runs past it, the tap stays, and the line ends where it came nearest.
-- Where a line goes over its beginning again, the two passes are joined away from any corner, if they can be. Among narrow teeth, a second pass that strays by about half a tooth's width can still cost one.
+- Where a line goes over its beginning again, the two passes are joined away from any corner, if they can be. Among narrow teeth, a second pass that strays by about half a tooth's width can still move a corner, or rarely cost one.
 - A shape is refused if it has less area than a square a twentieth of the tray wide, or needs over 120 corners.
 - A cleft that's sharper than 70° is blunted to a right angle as it moves in. Otherwise its tip would split a hand-drawn heart in two.
 - A part that's too thin for all the tiers gets fewer.
@@ -68,7 +71,7 @@ It's all in site/src. Only the last row has vars or views.
 | From an outline to facets | front (the straight skeleton), ridges, tiers, pattern, gem |
 | The proved checks | tiling, triangles, winding, meeting, and the lemmas in proofs/ |
 | Light and color | optics, stone, picture, svg_file, png_file |
-| Shared by those | grid, plane, design, shapes |
-| The page | app, bench, tray, pen, lamp, replay, jewel, caption, controls, saving, sharing, jewel_box |
+| Shared by those | grid, plane, design, work (the steps for Undo), shapes |
+| The page | app, bench, tray, pen, nib, lamp, replay, jewel, caption, controls, saving, sharing, tab_memory, jewel_box |
 
 The page uses Stet's look, icons, shortcuts, toasts and extra/undo. It has no table, dialog, menu or tabs.
