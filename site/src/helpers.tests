@@ -39,16 +39,14 @@ pub fn is_inside(place: Vector, polygon: [Vector]) -> Bool {
   winding != 0
 }
 
-// A line through some places, by a hand that shakes and a mouse that reports whole units.
-pub fn drawn(path: [Vector], seed: Int = 0) -> Sketch {
+// A stroke through some places, by a hand that shakes and a mouse that reports whole units.
+pub fn shaky(path: [Vector], seed: Int) -> List<Vector> {
   var rng = random.new(seed)
-  var sketch = Sketch {}
-  for place in subdivide(path, 3.0) {
-    sketch.draw_to((place + vec2(rng.float() - 0.5, rng.float() - 0.5) * 3.0).map(n => n.round()))
-  }
-
-  sketch
+  subdivide(path, 3.0)
+    .map(place => (place + vec2(rng.float() - 0.5, rng.float() - 0.5) * 3.0).map(n => n.round()))
 }
+
+pub fn drawn(path: [Vector], seed: Int = 0) -> Sketch { Sketch {}.with_stroke(shaky(path, seed)) }
 
 // Two squares, 300 and `small` units wide, joined by a bar that's `waist` units wide.
 pub fn dumbbell(small: Int, waist: Int) -> Outline {

@@ -7,39 +7,41 @@ import ./sketch { Refusal, Sketch }
 // A press that moves less than this many units is a tap.
 const tap_slack = 12.0
 
-// `sketch` is the bench's, with as much of this stroke as has been drawn.
-data Stroke { pointer: Int, start: Vector, sketch: Sketch, is_tap: Bool = true }
+// `path` is empty until the press has moved too far to be a tap.
+data Stroke { pointer: Int, start: Vector, path: List<Vector> = [] }
+
+fn Stroke.is_tap(self) -> Bool { @path.is_empty() }
 
 pub var refusal: Refusal? = none
 var stroke: Stroke? = none
 
-pub live sketch = @stroke?.sketch else bench.sketch
+// The bench's sketch, with as much of any stroke as has been drawn.
+pub live sketch = bench.sketch.with_stroke(@stroke?.path else [])
 pub live is_sketching = @stroke is not none or not bench.sketch.line.is_empty()
 
 pub fn press(pointer: Int, place: Vector) {
   if @stroke is not none { return }
-  @stroke = Stroke { pointer, start: place, sketch: bench.sketch }
+  @stroke = Stroke { pointer, start: place }
   @refusal = none
 }
 
 pub fn drag(pointer: Int, place: Vector) {
   if edit @stroke is some(held) and held.pointer == pointer {
-    if held.is_tap {
+    if held.is_tap() {
       if (place - held.start).length() < tap_slack { return }
-      held.is_tap = false
-      held.sketch.draw_to(held.start)
+      held.path.push(held.start)
     }
 
-    held.sketch.draw_to(place)
+    held.path.push(place)
   }
 }
 
 pub fn lift(pointer: Int) {
   held = @stroke else return
   if held.pointer != pointer { return }
-  if held.is_tap { return tap(held.start) }
+  if held.is_tap() { return tap(held.start) }
   @stroke = none
-  cut_if_closed(held.sketch)
+  cut_if_closed(bench.sketch.with_stroke(held.path))
 }
 
 pub fn tap(place: Vector) {
@@ -60,12 +62,12 @@ pub fn interrupt(pointer: Int) {
 
 // Ends any stroke where it has got to, so that it's not lost to whatever comes next.
 pub fn put_down() {
-  if @stroke.take() is some(held) { bench.set_sketch(held.sketch) }
+  if @stroke.take() is some(held) { bench.set_sketch(bench.sketch.with_stroke(held.path)) }
   @refusal = none
 }
 
 pub fn undo() {
-  has_left_no_mark = @stroke?.is_tap == true
+  has_left_no_mark = @stroke?.is_tap() == true
   put_down()
   if not has_left_no_mark { bench.undo() }
 }

@@ -37,6 +37,12 @@ pub fn Sketch.draw_to(edit self, place: Vector) {
   @line.push(place)
 }
 
+pub fn Sketch.with_stroke(self, stroke: [Vector]) -> Sketch {
+  var joined = copy self
+  for place in stroke { joined.draw_to(place) }
+  joined
+}
+
 // A tap beside the first point closes the shape.
 pub fn Sketch.tap(edit self, place: Vector) {
   is_closing = @line.first() is some(first) and (place - first).length() <= closing_tap_reach
