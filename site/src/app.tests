@@ -118,11 +118,12 @@ test "a triangle that's let go short keeps its first corner" {
   expect_gem(tab, triangle)
 }
 
+const heart: List<(Int, Int)> = [
+  (500, 400), (560, 290), (700, 260), (810, 380), (760, 580),
+  (500, 860), (240, 580), (190, 380), (300, 260), (440, 290),
+]
+
 test "a heart that's begun at its cleft and let go short keeps the cleft" {
-  heart: List<(Int, Int)> = [
-    (500, 400), (560, 290), (700, 260), (810, 380), (760, 580),
-    (500, 860), (240, 580), (190, 380), (300, 260), (440, 290),
-  ]
   tab = open_tab("/")
   drag_along(tab, heart + [(478, 360)])
   expect_gem(tab, heart)
@@ -173,6 +174,76 @@ test "a shape can be made of several strokes and taps, and a wrong one undone" {
   tab.click("Undo")
   tap_at(tab, [(300, 700), (310, 310)])
   expect status(tab) == square_figures
+}
+
+test "a heart that's drawn in two halves, each from its cleft, is cut as the pen lifts" {
+  tab = open_tab("/")
+  drag_along(tab, heart[..6])
+  drag_along(tab, [(490, 408), (440, 290), (300, 260), (190, 380), (240, 580), (488, 850)])
+  expect status(tab).starts_with("10 edges") and status(tab).ends_with("· 1 top")
+}
+
+test "a triangle whose sides are both drawn down from its apex is cut with its base" {
+  tab = open_tab("/")
+  drag_along(tab, [(500, 250), (200, 800)])
+  drag_along(tab, [(500, 250), (800, 800)])
+  drag_along(tab, [(200, 800), (800, 800)])
+  expect_gem(tab, [(500, 250), (200, 800), (800, 800)])
+  expect status(tab).ends_with("· 1 top")
+}
+
+test "a crown keeps its notches, though one stroke is drawn toward the loose end" {
+  tab = open_tab("/")
+  drag_along(tab, [(300, 400), (300, 700), (700, 700)])
+  drag_along(tab, [(700, 400), (620, 550), (700, 700)])
+  drag_along(tab, [(300, 400), (400, 500), (500, 350), (600, 460), (700, 400)])
+  expect_gem(tab, [
+    (300, 400), (300, 700), (700, 700), (620, 550), (700, 400), (600, 460), (500, 350), (400, 500),
+  ])
+  expect status(tab).ends_with("· 1 top")
+}
+
+// The ink goes through these places, the ring is at the first, and the dashes lead back to it.
+fn expect_ink(tab: BrowserTab, line: [(Int, Int)]) {
+  steps = line.map(((x, y)) => "{x} {y}")
+  expect tab.attribute(css(".ink .line"), "d") == "M{steps.join("L")}"
+  expect tab.count(css(".ink .start[cx='{line[0].0}'][cy='{line[0].1}']")) == 1
+  expect tab.attribute(css(".ink .way-back"), "d") == "M{steps[steps.size - 1]}L{steps[0]}"
+}
+
+test "a stroke from the ring moves the ring, and Undo, Redo and a reload keep track of it" {
+  left_lobe = heart[7..].reversed()
+  joined = heart[..6].reversed() + left_lobe
+  tab = open_tab("/")
+  drag_along(tab, heart[..6])
+  drag_along(tab, heart[..1] + left_lobe)
+  expect status(tab) == still_open
+  expect_ink(tab, joined)
+  tab.click("Undo")
+  expect_ink(tab, heart[..6])
+  tab.click("Redo")
+  expect_ink(tab, joined)
+  tab.reload()
+  expect_ink(tab, joined)
+  tab.click("Close shape")
+  expect_gem(tab, joined)
+  expect status(tab).ends_with("· 1 top")
+}
+
+test "a last dash into the ring closes the shape" {
+  tab = open_tab("/")
+  drag_along(tab, square[..4] + [(300, 450)])
+  drag_along(tab, [(300, 360), (300, 305)])
+  expect_gem(tab, square[..4])
+}
+
+test "a stroke that's far from both ends is joined straight to the loose one" {
+  tab = open_tab("/")
+  drag_along(tab, square[..2])
+  drag_along(tab, square[2..4])
+  expect_ink(tab, square[..4])
+  tab.click("Close shape")
+  expect_gem(tab, square[..4])
 }
 
 // Presses each key some number of times.
