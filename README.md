@@ -9,7 +9,11 @@ A web page that cuts any shape you draw into a faceted gem. Its ridges follow yo
 
 ## Using it
 
-- **Draw** on the velvet, in one stroke or several, or tap out corners. The shape is cut when you come back to the ring where you began, or press Close shape. Escape discards a sketch. With a keyboard, Tab to the pen, move it with the arrow keys (Shift for small steps), and press Enter to tap. There are also six outlines to borrow.
+- **Draw** on the velvet, in one stroke or several, or tap out corners. The shape is cut when you come back to the ring, which marks one end of the line, or press Close shape. Escape discards a sketch. With a keyboard, Tab to the pen, move it with the arrow keys (Shift for small steps), and press Enter to tap. There are also six outlines to borrow.
+- **Carry on from either end** of an unfinished line. The ink shows how a stroke will be joined if you lift the pen now:
+  1. One that begins within 70 units of the ring, on a tray that's 1000 wide, and nearer to the ring than to the loose end, carries on from there. The ring moves to what was the loose end. But one that never goes over 70 units from the ring is just a last dash into it, and falls under 3.
+  2. One that begins over 70 units from both ends, and finishes within 70 of the loose end and nearer to that than to the ring, is joined as though it had been drawn the other way.
+  3. Any other stroke, any tie and every tap is joined straight to the loose end.
 - **Undo** (Ctrl+Z) takes back any of the last thousand changes to the gem or the sketch, and **Redo** (Ctrl+Shift+Z) makes it again. So a sketch that was discarded or refused can be got back. A new change drops whatever could have been redone.
 - **Drag the lamp,** or give it the focus and use the arrow keys. Until then it circles by itself, unless you've asked your device for less motion.
 - **Choose** the stone, the style of cut, the number of tiers and the width of the flat top.
@@ -36,25 +40,26 @@ A side is as wide as the largest circle that fits in it, which the cut finds by 
 
 | Step | Proved | Only tested |
 |-|-|-|
+| Joining a stroke | Nothing. | Which end it's joined to, and which way round. |
 | Joining the ends | No tap that's on the line is lost. | Drawn corners are kept, even a point that two passes go round. |
 | Walking round the outside | Nothing. | No corner on the outside is lost. |
 | Opening waists, and dropping curls | What's left never meets itself. Opening a waist keeps every tap, and every corner that was found on the line, but for one at the point where the two loops meet. | Finding those corners and that point, and handing them to this step. Only curls, holes and retraced lines are dropped. |
 | Straightening | Every corner that was found on the silhouette, and every tap that lies on it, is a corner of the outline. The outline has no corner that's off the silhouette. | Finding the corners, and putting each at its tip. |
 
-From end to end, generated tests tap out jagged outlines and figures of eight, and draw stars, combs, blocks and an L. The shaky L has been run with all 65,536 of its seeds, and always has just its six corners.
+From end to end, generated tests tap out jagged outlines and figures of eight, and draw stars, combs, blocks and an L. The shaky L has been run with all 65,536 of its seeds, and always has just its six corners. Stars, a triangle and a heart are also drawn in up to six strokes, each begun at either end of the line.
 
-**A line that stops short is joined straight to its beginning, and nothing is trimmed from it.** So a corner is kept even where the drawing begins or ends. Such a line closes by itself only if it ends within 70 units of where it began, on a tray that's 1000 wide. Otherwise it waits for another stroke or for Close shape, however near it is to another part of the line. A line that has run past its beginning closes, and loses its overshoot. This is only tested.
+**A line that stops short is joined straight to its beginning, and nothing is trimmed from it.** So a corner is kept even where the drawing begins or ends. Here and below, a line's beginning is the ring, wherever that now is. Such a line closes by itself only if it ends within 70 units of the ring. Otherwise it waits for another stroke or for Close shape, however near it is to another part of the line. A line that has run past its beginning closes, and loses its overshoot. This is only tested.
 
 The light, the controls, Undo and saving are only tested.
 
 ## Choices that the brief left open
 
-- **Stopped short, or ran past?** A line that comes back and goes over its beginning again, the same way and within 30 units, has run past. Where it only goes by within 70 units of where it began, or its last fifth crosses or touches its first fifth, the dashed line decides. If following that from the end into the beginning takes more than a U-turn, the line has run past. Every other line has stopped short.
+- **Stopped short, or ran past?** A line that comes back and goes over its beginning again, the same way and within 30 units, has run past. Where it only goes by within 70 units of the ring, or its last fifth crosses or touches its first fifth, the dashed line decides. If following that from the end into the beginning takes more than a U-turn, the line has run past. Every other line has stopped short.
   - The limit is that an unfinished shape can look just like an overshoot. If you let go while heading away from the ring, just after passing it or crossing your first edge, the shape may be cut there without that last stretch. Keep the pen down until you're heading for the ring, or tap out that part.
+  - That goes for each stroke of a shape, even if they all meet. A stroke from the ring that stays within 70 units of it cuts the shape too, since it counts as a last dash. Undo takes back the whole of a stroke that closed a shape.
 - A line that crosses itself is cut by its silhouette, so a gem has no holes. A figure of eight gets a waist, and an overshoot or a small curl is dropped. A curl is a loop that has no tap, is too small to be cut alone, and has under 4% of the area of the rest. A line that goes out and straight back holds no area, and goes even if it was tapped. A shake that carries one side of a sharp point across the other makes one, and so shortens the point.
 - A corner or a tap that lands right on another part of the line gives way to the waist there, since an outline can't touch itself.
-- Each stroke is joined straight to the end of the one before, wherever it begins.
-- A tap within 30 units of the first point counts as a tap on it. If a line that began with a tap runs past it, the tap stays, and the line ends where it came nearest.
+- A tap within 30 units of the ring counts as a tap on it. If a line that began with a tap runs past it, the tap stays, and the line ends where it came nearest.
 - Where a line goes over its beginning again, the two passes are joined away from any corner, if they can be. Among narrow teeth, a second pass that strays by about half a tooth's width can still move a corner, or rarely cost one.
 - A shape is refused if it has less area than a square a twentieth of the tray wide, or needs over 120 corners.
 - A cleft that's sharper than 70° is blunted to a right angle as it moves in. Otherwise its tip would split a hand-drawn heart in two.

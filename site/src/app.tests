@@ -230,6 +230,18 @@ test "a stroke from the ring moves the ring, and Undo, Redo and a reload keep tr
   expect status(tab).ends_with("· 1 top")
 }
 
+test "a stroke is shown as it will be joined, and Escape keeps it that way for Undo" {
+  tab = open_tab("/")
+  drag_along(tab, square[..2])
+  press_at(tab, 300, 300)
+  move_through(tab, [(300, 700)])
+  expect_ink(tab, [(700, 300), (300, 300), (300, 700)])
+  tab.press("escape")
+  tab.pointer_up()
+  tab.click("Undo")
+  expect_ink(tab, [(700, 300), (300, 300), (300, 700)])
+}
+
 test "a last dash into the ring closes the shape" {
   tab = open_tab("/")
   drag_along(tab, square[..4] + [(300, 450)])

@@ -27,7 +27,8 @@ const same_way_degrees = 45.0
 // are for a shape that would otherwise have too many corners.
 const tolerance_shares = [0.013, 0.02, 0.035]
 
-// `taps` are the points of the line that were placed one at a time. Each is a deliberate corner.
+// `line` runs from the ring to the loose end. `taps` are those of its points that were placed one
+// at a time. Each is a deliberate corner.
 pub data Sketch { line: List<Vector> = [], taps: List<Point> = [] }
 
 pub type Refusal = too_small | too_intricate
@@ -37,13 +38,40 @@ pub fn Sketch.draw_to(edit self, place: Vector) {
   @line.push(place)
 }
 
-pub fn Sketch.with_stroke(self, stroke: [Vector]) -> Sketch {
+// A line only grows at its loose end, so it or the stroke may have to be turned round first.
+pub fn Sketch.with_stroke(self, take stroke: List<Vector>) -> Sketch {
   var joined = copy self
+  match join_between(@line, stroke) {
+    :from_ring => joined.line.reverse()
+    :into_loose_end => stroke.reverse()
+    :straight_on => {}
+  }
+
   for place in stroke { joined.draw_to(place) }
   joined
 }
 
-// A tap beside the first point closes the shape.
+type Join = from_ring | into_loose_end | straight_on
+
+fn join_between(line: [Vector], stroke: [Vector]) -> Join {
+  if line.is_empty() or stroke.is_empty() { return :straight_on }
+  (ring, loose_end) = (line[0], line[line.size - 1])
+  (start, finish) = (stroke[0], stroke[stroke.size - 1])
+  is_last_dash = stroke.all(place => is_in_reach(place, ring))
+  if is_at(start, ring, loose_end) and not is_last_dash { return :from_ring }
+
+  starts_afar = not is_in_reach(start, ring) and not is_in_reach(start, loose_end)
+  if starts_afar and is_at(finish, loose_end, ring) { :into_loose_end } else { :straight_on }
+}
+
+// Whether a place is within reach of one end of the line, and nearer to that than to the other.
+fn is_at(place: Vector, end: Vector, other_end: Vector) -> Bool {
+  is_in_reach(place, end) and (place - end).length() < (place - other_end).length()
+}
+
+fn is_in_reach(place: Vector, end: Vector) -> Bool { (place - end).length() <= closing_line_reach }
+
+// A tap beside the ring closes the shape.
 pub fn Sketch.tap(edit self, place: Vector) {
   is_closing = @line.first() is some(first) and (place - first).length() <= closing_tap_reach
   corner = if is_closing { @line[0] } else { place }
