@@ -40,7 +40,7 @@ A side is as wide as the largest circle that fits in it, which the cut finds by 
 
 | Step | Proved | Only tested |
 |-|-|-|
-| Joining a stroke | Nothing. | Which end it's joined to, and which way round. |
+| Joining a stroke | The line so far is kept whole, one way round or the other, and so are its taps. The line comes within 2.5 units of every point of the stroke. | Which end it's joined to, which way round, and that nothing else is added. |
 | Joining the ends | No tap that's on the line is lost. | Drawn corners are kept, even a point that two passes go round. |
 | Walking round the outside | Nothing. | No corner on the outside is lost. |
 | Opening waists, and dropping curls | What's left never meets itself. Opening a waist keeps every tap, and every corner that was found on the line, but for one at the point where the two loops meet. | Finding those corners and that point, and handing them to this step. Only curls, holes and retraced lines are dropped. |

@@ -40,6 +40,14 @@ pub fn Sketch.draw_to(edit self, place: Vector) {
 
 // A line only grows at its loose end, so it or the stroke may have to be turned round first.
 pub fn Sketch.with_stroke(self, take stroke: List<Vector>) -> Sketch {
+  // The line so far is kept whole, one way round or the other, and so are its taps.
+  spec kept = result.line[..@line.size]
+  claim result.line.size >= @line.size and result.taps == @taps
+  claim identical(kept, @line) or identical(kept, @line.reversed())
+
+  // None of the stroke is left out, but for a place that's right beside another.
+  claim every place in stroke { is_inked(result.line, place) }
+
   var joined = copy self
   match join_between(@line, stroke) {
     :from_ring => joined.line.reverse()
@@ -47,8 +55,17 @@ pub fn Sketch.with_stroke(self, take stroke: List<Vector>) -> Sketch {
     :straight_on => {}
   }
 
-  for place in stroke { joined.draw_to(place) }
+  for i, place in stroke {
+    invariant every earlier in stroke[..i] { is_inked(joined.line, earlier) }
+
+    joined.draw_to(place)
+  }
+
   joined
+}
+
+spec fn is_inked(line: [Vector], place: Vector) -> Bool {
+  any point in line { identical(point, place) or (place - point).length() < 2.5 }
 }
 
 type Join = from_ring | into_loose_end | straight_on
