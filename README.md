@@ -30,7 +30,8 @@ A web page that cuts any shape you draw into a faceted gem. Its ridges follow yo
 These are only tested:
 
 - That a cut which passes is found. It's tried up to twelve times, with changes too slight to see. In a trial of 96,000 lines that were tapped on pegs, and so often retraced themselves, one was found for each that was big enough to cut. If none passed, the page would say so and draw no gem.
-- That the page draws those facets. Tests read back every facet of ten gems from the tray and from the SVG file, and of three from the jewel box, and check both rules again. The page rounds corners to a ten-thousandth of the tray's width. The PNG is painted from the same shapes, but only its size is tested.
+- That the page draws those facets. Tests read back every facet of ten gems from the tray and from the SVG file, and of three from the jewel box, and check both rules again. The page rounds corners to a ten-thousandth of the tray's width.
+- That the PNG shows the gem that's on the tray. Tests read the pixels of two saved files. A square ruby has to be in the right place, and glow on velvet. A lopsided emerald has to match the tray's colors, within 2 levels in 255, at over 500 places that are clear of any edge, and to have each glint and a white line along each side of each facet. The width and strength of those lines, and the exact color of the glow, aren't compared.
 
 **Where a narrow waist pinches off, each side gets its own top.** This is only tested. A waist that's at most 60% as wide as its smaller side always pinches off, even if the tops then have to be narrower than was asked. A broader one does if the edges reach it first. A speck that's under a two-thousandth of the tray across gets no top, and a linked outline that's all speck isn't cut.
 

@@ -2,11 +2,16 @@ import random
 import test_tabs { BrowserTab, becomes_true, css, open_blank_tab, open_tab, wait }
 import ./design { Design }
 import ./gem { Cut }
+import ./grid { places }
 import ./helpers { outline_of, random_outline }
 import ./outline { Outline }
 import ./pattern { Style }
-import ./read_back { expect_tiling, paths_in }
+import ./picture { Frame, Mark }
+import ./plane { center }
+import ./read_back { Photo, expect_tiling, paths_in, polygon_in }
+import ./read_png { Image, read_png }
 import ./shapes { Shape }
+import ./stone { Color }
 
 with test_tabs
 
@@ -459,11 +464,13 @@ test "the cut's controls recut the gem that was drawn" {
   expect corners_of(tab, ".facets path:first-child") == ["300 300", "320 320", "680 320", "700 300"]
 }
 
-// The red, green and blue of the first facet.
-fn first_color(tab: BrowserTab) -> List<Int> {
-  fill = tab.attribute(css(".shards path:first-child"), "fill") else panic("it has no fill")
+// The red, green and blue of a shape.
+fn color_of(tab: BrowserTab, shape: Str) -> List<Int> {
+  fill = tab.attribute(shape, "fill") else panic("it has no fill")
   fill[4..fill.size - 1].words().list().filter_map(word => word.to_int())
 }
+
+fn first_color(tab: BrowserTab) -> List<Int> { color_of(tab, css(".shards path:first-child")) }
 
 test "a ruby is red and an emerald is green, whatever the outline" {
   tab = open_tab("/")
@@ -607,6 +614,78 @@ test "the PNG file is a picture 1600 pixels square" {
   file = tab.downloads()[0]
   expect file.name == "ruby.png" and file.body[1..4] == "PNG"
   expect file.body.be32(16) == 1600 and file.body.be32(20) == 1600
+}
+
+fn saved_png(tab: BrowserTab) -> Image {
+  tab.click("PNG")
+  expect becomes_true(5s, () => tab.downloads().size == 1)
+  read_png(tab.downloads()[0].body)
+}
+
+// The first and last places where a row of pixels changes sharply. The glow never does.
+fn span_of(row: [Color]) -> (Int, Int) {
+  var edges = List<Int>()
+  for i in 1..row.size {
+    if (row[i].green - row[i - 1].green).abs() > 10 { edges.push(i) }
+  }
+
+  (edges.first() else panic("the row is empty"), edges[edges.size - 1])
+}
+
+test "a square ruby is in the middle of its PNG, and glows on velvet" {
+  set_time_limit(2m)
+  tab = still_tab("/")
+  tap_at(tab, square)
+  image = saved_png(tab)
+  across = List.filled_by(1600, x => image.color_at(x, 800))
+  down = List.filled_by(1600, y => image.color_at(800, y))
+  for row in [across, down] {
+    // The white line round the rim sticks out by a pixel or two.
+    (first, last) = span_of(row)
+    expect 282 <= first <= 284 and 1316 <= last <= 1318
+
+    // The glow falls down and to the right, away from the lamp, and fades out.
+    expect row[1330].red > row[270].red + 20
+    expect row[1330].red > row[1400].red > row[1470].red
+  }
+
+  Color { red, green, blue } = image.color_at(800, 800)
+  expect red > 100 and red > 3 * max(green, blue)
+  for (x, y) in [(0, 0), (1599, 0), (0, 1599), (1599, 1599)] {
+    expect image.color_at(x, y).hex() == "#130d17"
+  }
+}
+
+// Each shape in a layer of the gem that's on the tray.
+fn marks_on(tab: BrowserTab, layer: Str) -> List<Mark> {
+  var marks = List<Mark>()
+  for i, path in paths_on(tab, "#tray", layer) {
+    shape = css("#tray .{layer} path:nth-child({i + 1})")
+    [red, green, blue] = color_of(tab, shape) else panic("it isn't a color")
+    opacity = tab.attribute(shape, "fill-opacity")?.to_float() else panic("it has no opacity")
+    marks.push(Mark { path, color: Color { red, green, blue }, opacity })
+  }
+
+  marks
+}
+
+test "the PNG file has the facets that are on the tray, in the same stone and light" {
+  set_time_limit(2m)
+  tab = still_tab("/")
+  tap_at(tab, [(520, 380), (900, 330), (840, 560), (700, 520), (560, 640), (520, 380)])
+  tab.click("Emerald")
+  tab.click("Step")
+  drag_along(tab, [(190, 130), (760, 620)])
+
+  // The gem is 380 units wide and 310 high, and has a margin of 110 round its longer side.
+  photo = Photo { image: saved_png(tab), frame: Frame { left: 410.0, top: 185.0, size: 600.0 } }
+  (facets, glints) = (marks_on(tab, "facets") + marks_on(tab, "tops"), marks_on(tab, "glints"))
+  photo.expect_fills(marks_on(tab, "shards") + facets + glints)
+  photo.expect_edges(facets)
+  expect not glints.is_empty()
+  for glint in glints {
+    expect photo.color_at(center(places(polygon_in(glint.path)))).red > 240
+  }
 }
 
 test "the old gem can't be saved by mistake for an unfinished sketch" {

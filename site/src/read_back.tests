@@ -1,8 +1,12 @@
 // Checks facets as they were drawn or saved, with nothing from the proved check.
-import vectors { vec2 }
-import ./grid { Edge, Point, double_area, places, sides }
+import vectors { Vec3, vec2, vec3 }
+import ./grid { Edge, Point, Vector, double_area, places, sides }
 import ./helpers { is_inside, samples }
 import ./outline { Outline }
+import ./picture { Frame, Mark }
+import ./plane { distance_to_segment }
+import ./read_png { Image }
+import ./stone { Color }
 
 pub fn polygon_in(path: Str) -> List<Point> {
   expect path.starts_with("M") and path.ends_with("Z")
@@ -39,4 +43,52 @@ pub fn expect_tiling(paths: [Text], outline: Outline) {
   for place in samples(25) {
     expect shapes.count(shape => is_inside(place, shape)) == Int(is_inside(place, places(rim)))
   }
+}
+
+// A saved picture, and the part of the tray that it should show.
+pub data Photo { image: Image, frame: Frame }
+
+pub fn Photo.color_at(self, place: Vector) -> Color {
+  pixel = (place - vec2(@frame.left, @frame.top)) * (F64(@image.width) / @frame.size)
+  @image.color_at(pixel.x.floor().to_int_clamped(), pixel.y.floor().to_int_clamped())
+}
+
+// Wherever it's clear of their edges, the picture has the color that these shapes make together.
+pub fn Photo.expect_fills(self, marks: [Mark]) {
+  shapes = marks.map(mark => polygons_in(mark.path))
+  edges = shapes.flat_map(shape => shape.flat_map(polygon => sides(polygon)))
+  var compared = 0
+  for place in samples(8) {
+    var mixed = vec3(0.0, 0.0, 0.0), is_in_gem = false
+    for i, mark in marks {
+      if not shapes[i].any(polygon => is_inside(place, places(polygon))) { continue }
+      mixed = mixed.mix(channels(mark.color), mark.opacity)
+      is_in_gem = true
+    }
+
+    if not is_in_gem or edges.any(edge => is_beside(place, edge)) { continue }
+    expect (channels(@color_at(place)) - mixed).max_abs_component() <= 2.0
+    compared += 1
+  }
+
+  expect compared > 500
+}
+
+// Each side of each facet has a white line along it, which lightens even the darkest channel.
+pub fn Photo.expect_edges(self, facets: [Mark]) {
+  for side in facets.flat_map(facet => sides(polygon_in(facet.path))) {
+    Color { red, green, blue } = @color_at(side.from.place().mix(side.to.place(), 0.5))
+    expect min(red, min(green, blue)) > 55
+  }
+}
+
+// A shard may be in several pieces.
+fn polygons_in(path: Str) -> List<List<Point>> {
+  path.split('M').list()[1..].map(piece => polygon_in("M{piece}"))
+}
+
+fn channels(color: Color) -> Vec3<F64> { vec3(F64(color.red), F64(color.green), F64(color.blue)) }
+
+fn is_beside(place: Vector, edge: Edge) -> Bool {
+  distance_to_segment(place, edge.from.place(), edge.to.place()) < 2.5
 }
