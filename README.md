@@ -57,7 +57,7 @@ The light, the controls, Undo and saving are only tested.
 
 - **Stopped short, or ran past?** A line that comes back and goes over its beginning again, the same way and within 30 units, has run past. Where it only goes by within 70 units of the ring, or its last fifth crosses or touches its first fifth, the dashed line decides. If following that from the end into the beginning takes more than a U-turn, the line has run past. Every other line has stopped short.
   - The limit is that an unfinished shape can look just like an overshoot. If you let go while heading away from the ring, just after passing it or crossing your first edge, the shape may be cut there without that last stretch. Keep the pen down until you're heading for the ring, or tap out that part.
-  - That goes for each stroke of a shape, even if they all meet. A stroke from the ring that stays within 70 units of it cuts the shape too, since it counts as a last dash. Undo takes back the whole of a stroke that closed a shape.
+  - That goes for each stroke of a shape, even if they all meet. A stroke from the ring that stays within 70 units of it counts as a last dash, so that can cut a shape early too. Undo takes back the whole of a stroke that closed a shape.
 - A line that crosses itself is cut by its silhouette, so a gem has no holes. A figure of eight gets a waist, and an overshoot or a small curl is dropped. A curl is a loop that has no tap, is too small to be cut alone, and has under 4% of the area of the rest. A line that goes out and straight back holds no area, and goes even if it was tapped. A shake that carries one side of a sharp point across the other makes one, and so shortens the point.
 - A corner or a tap that lands right on another part of the line gives way to the waist there, since an outline can't touch itself.
 - A tap within 30 units of the ring counts as a tap on it. If a line that began with a tap runs past it, the tap stays, and the line ends where it came nearest.
