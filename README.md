@@ -14,10 +14,14 @@ A web page that cuts any shape you draw into a faceted gem. Its ridges follow yo
   1. One that begins within 70 units of the ring, on a tray that's 1000 wide, and nearer to the ring than to the loose end, carries on from there. The ring moves to what was the loose end. But one that never goes over 70 units from the ring is just a last dash into it, and falls under 3.
   2. One that begins over 70 units from both ends, and finishes within 70 of the loose end and nearer to that than to the ring, is joined as though it had been drawn the other way.
   3. Any other stroke, any tie and every tap is joined straight to the loose end.
-- **Undo** (Ctrl+Z) takes back any of the last thousand changes to the gem or the sketch, and **Redo** (Ctrl+Shift+Z) makes it again. So a sketch that was discarded or refused can be got back. A new change drops whatever could have been redone.
+- **Cut a hole** by pressing that button, which can be turned on whenever there's a gem and no sketch. The next shape that you close becomes a hole, and is drawn and simplified just as an outline is. A tap inside a hole, before anything is drawn, fills that hole in instead. Either turns the button off, and so do Discard, Escape and pressing it again. Without the button a new shape replaces the gem, holes and all, and a borrowed outline always does. A hole is refused for the first of these that applies:
+  1. It's too small to cut, by the same measure as an outline.
+  2. The rim and the holes would need over 120 corners in all.
+  3. Once simplified, it isn't wholly in the stone, at least 10 units from the rim and from every other hole.
+- **Undo** (Ctrl+Z) takes back any of the last thousand changes to the gem or the sketch, and **Redo** (Ctrl+Shift+Z) makes it again. So a sketch that was discarded or refused can be got back. A new change drops whatever could have been redone. Turning Cut a hole on is no step, and an unfinished hole comes back as a hole.
 - **Drag the lamp,** or give it the focus and use the arrow keys. Until then it circles by itself, unless you've asked your device for less motion.
 - **Choose** the stone, the style of cut, the number of tiers and the width of the flat top.
-- **Save** the gem in the jewel box, which lives in your browser, or as a PNG, an SVG or a link. What's on the tray outlasts a reload, but Undo's steps don't, and a gem that isn't saved goes when its tab is closed.
+- **Save** the gem in the jewel box, which lives in your browser, or as a PNG, an SVG or a link. What's on the tray outlasts a reload, but Undo's steps don't, and a gem that isn't saved goes when its tab is closed. Holes go with the gem, and a link whose holes break rule 2 or 3 is reported as unreadable.
 
 ## The rules that it keeps
 
@@ -33,7 +37,9 @@ These are only tested:
 - That the page draws those facets. Tests read back every facet of ten gems from the tray and from the SVG file, and of three from the jewel box, and check both rules again. The page rounds corners to a ten-thousandth of the tray's width.
 - That the PNG shows the gem that's on the tray. Tests read the pixels of two saved files. A square ruby has to be in the right place, and glow on velvet. A lopsided emerald has to match the tray's colors, within 2 levels in 255, at over 500 places that are clear of any edge, and to have each glint and a white line along each side of each facet. The width and strength of those lines, and the exact color of the glow, aren't compared.
 
-**Where a narrow waist pinches off, each side gets its own top.** This is only tested. A waist that's at most 60% as wide as its smaller side always pinches off, even if the tops then have to be narrower than was asked. A broader one does if the edges reach it first. A speck that's under a two-thousandth of the tray across gets no top, and a linked outline that's all speck isn't cut.
+**Every hole is wholly in the stone, at least 10 units from the rim and from any other, and no facet covers any of it.** The facets cover all the rest. Cutting or filling a hole never moves the rim or another hole. A hole's edges move into the stone as the rim's do, and a top that runs right round a hole is one facet.
+
+**Where a narrow waist pinches off, each side gets its own top.** This is only tested. A waist that's at most 60% as wide as its smaller side always pinches off, even if the tops then have to be narrower than was asked. A broader one does if the edges reach it first. Beside a hole, two parts pinch off when every way between them is narrow. A speck that's under a two-thousandth of the tray across gets no top, and a linked outline that's all speck isn't cut.
 
 A side is as wide as the largest circle that fits in it, which the cut finds by a short search from where its ridges meet. A waist is at least as wide as the circle that can slide straight from one side to the other, so a slim star has none. Exactly 60% is tested on dumbbells, of many sizes and at many angles. Generated outlines and scribbles are held to a slow model, which only counts a waist that's narrow with some 11 units to spare. Beads that are drawn by a shaky hand have to get one top each.
 
@@ -58,7 +64,7 @@ The light, the controls, Undo and saving are only tested.
 - **Stopped short, or ran past?** A line that comes back and goes over its beginning again, the same way and within 30 units, has run past. Where it only goes by within 70 units of the ring, or its last fifth crosses or touches its first fifth, the dashed line decides. If following that from the end into the beginning takes more than a U-turn, the line has run past. Every other line has stopped short.
   - The limit is that an unfinished shape can look just like an overshoot. If you let go while heading away from the ring, just after passing it or crossing your first edge, the shape may be cut there without that last stretch. Keep the pen down until you're heading for the ring, or tap out that part.
   - That goes for each stroke of a shape, even if they all meet. A stroke from the ring that stays within 70 units of it counts as a last dash, so that can cut a shape early too. Undo takes back the whole of a stroke that closed a shape.
-- A line that crosses itself is cut by its silhouette, so a gem has no holes. A figure of eight gets a waist, and an overshoot or a small curl is dropped. A curl is a loop that has no tap, is too small to be cut alone, and has under 4% of the area of the rest. A line that goes out and straight back holds no area, and goes even if it was tapped. A shake that carries one side of a sharp point across the other makes one, and so shortens the point.
+- A line that crosses itself is cut by its silhouette, so it never makes a hole. A figure of eight gets a waist, and an overshoot or a small curl is dropped. A curl is a loop that has no tap, is too small to be cut alone, and has under 4% of the area of the rest. A line that goes out and straight back holds no area, and goes even if it was tapped. A shake that carries one side of a sharp point across the other makes one, and so shortens the point.
 - A corner or a tap that lands right on another part of the line gives way to the waist there, since an outline can't touch itself.
 - A tap within 30 units of the ring counts as a tap on it. If a line that began with a tap runs past it, the tap stays, and the line ends where it came nearest.
 - Where a line goes over its beginning again, the two passes are joined away from any corner, if they can be. Among narrow teeth, a second pass that strays by about half a tooth's width can still move a corner, or rarely cost one.
