@@ -1,7 +1,12 @@
+import codec
+import sha256
 import vectors { vec2 }
 import ./gem { Cut, Gem }
-import ./helpers { outline_of }
+import ./helpers { outline_of, random_blocks, random_outline }
 import ./optics { trace_faces }
+import ./pattern { Style }
+import ./shapes { Shape }
+import ./svg_file
 
 // A layer of a plain square stone in the middle of the tray, with the lamp level with it.
 fn marks_of(layer: Layer, lamp_x: F64) -> List<Mark> {
@@ -34,4 +39,23 @@ test "the glints cross the stone as the lamp does" {
 
 test "the glow falls away from the lamp" {
   expect marks_of(:glow, 0.0).map(mark => mark.path) == ["M435 400L635 400L635 600L435 600Z"]
+}
+
+// Every shape and color in the SVG file of a gem, boiled down to a few digits.
+fn fingerprint(design: Design) -> Text {
+  gem = Gem.cut(design.outline, design.cut) else panic("it wasn't cut")
+  faces = trace_faces(gem, gem.underside(design.cut.style), design.stone.refractive_index)
+  codec.hex(sha256.sha256(svg_file.draw(design, faces, vec2(190.0, 130.0)))[..4])
+}
+
+test "a gem with no holes is drawn exactly as it was before there were any" {
+  outlines = Shape.all.map(shape => shape.outline())
+    + [random_blocks(1), random_blocks(2), random_outline(3, 100, 60), random_outline(4, 1, 60)]
+  prints = List.filled_by(outlines.size, i => {
+    cut = Cut { style: Style.all[i % 3], tiers: 1 + i % 4, top_percent: 20 + 5 * i }
+    fingerprint(Design { outline: outlines[i], cut })
+  })
+
+  expect prints.join(" ")
+    == "1b11cf04 7e84cf6b 939c0d2f ec433dd7 6b74c97a aae91021 e3138540 5bfe6d66 ce8b8f78 7e6ad742"
 }
