@@ -2,6 +2,7 @@
 // rounding.
 import vectors { Vec2, vec2 }
 import ./meeting { meet, meet_only_at_corner, never_meets_itself, sides_stay_apart }
+import ./winding { winding }
 
 // The tray is a square this many units wide. Its y axis points down, as SVG's does.
 pub const tray_size = 1000.0
@@ -58,7 +59,7 @@ fn Edge.has_to_one_side(self, other: Edge) -> Bool {
   (first > 0 and second > 0) or (first < 0 and second < 0)
 }
 
-fn Edge.holds(self, point: Point) -> Bool { @touches(Edge { from: point, to: point }) }
+pub fn Edge.holds(self, point: Point) -> Bool { @touches(Edge { from: point, to: point }) }
 
 // A polygon's sides, of which the last leads back to the first corner.
 pub fn sides(polygon: [Point]) -> List<Edge> {
@@ -68,6 +69,17 @@ pub fn sides(polygon: [Point]) -> List<Edge> {
 // Twice a polygon's area, in the grid's steps. It's positive if the corners run clockwise.
 pub fn double_area(polygon: [Point]) -> Int {
   sides(polygon).sum(side => turn(polygon[0], side.from, side.to))
+}
+
+// Whether a polygon winds round a point.
+pub fn encloses(polygon: [Point], point: Point) -> Bool {
+  claim result == (winding(polygon, point) != 0)
+
+  0 != sides(polygon).sum(side => {
+    area = turn(side.from, side.to, point)
+    Int(side.from.y <= point.y < side.to.y and area > 0)
+      - Int(side.to.y <= point.y < side.from.y and area < 0)
+  })
 }
 
 // The positions of two sides that cross, touch or fold back over each other, the earlier first.

@@ -18,6 +18,26 @@ pub fn outline_of(corners: [(Int, Int)]) -> Outline {
   Outline.of(polygon(corners)) else panic("the test's outline isn't simple")
 }
 
+pub fn pierced(rim: [Point], holes: [List<Point>]) -> Outline {
+  var outline = Outline.of(rim) else panic("the test's outline isn't simple")
+  for hole in holes {
+    outline = outline.with_hole(hole) else panic("the test's hole isn't clear in the stone")
+  }
+
+  outline
+}
+
+// A box with a square hole in its middle, which leaves 200 units all round.
+pub fn frame() -> Outline { pierced(box(200, 200, 800, 800), [box(400, 400, 600, 600)]) }
+
+// A polygon with equal sides, which runs clockwise.
+pub fn regular(corners: Int, middle: Vector, radius: F64, degrees: Int = 0) -> List<Point> {
+  List.filled_by(corners, i => {
+    angle = (F64(degrees) + F64(i) * 360.0 / F64(corners)).to_radians()
+    Point.near(middle + vec2(angle.cos(), angle.sin()) * radius)
+  })
+}
+
 // Places all over the tray, this many units apart, and clear of any line between round numbers.
 pub fn samples(spacing: Int) -> List<Vector> {
   across = 1000 / spacing
