@@ -32,7 +32,7 @@ test "the four notches of a cross meet at one point" {
     (0, 20), (20, 20),
   ])
   faces = skeleton(cross)
-  expect is_tiling(faces, cross.corners)
+  expect is_tiling(faces.map(face => [face]), cross)
   expect faces.count(face => face.has(at(30, 30))) == 8
 }
 
@@ -41,5 +41,5 @@ test "a front splits when it has moved half the width of a waist" {
   front = Front.start(dumbbell(200, 40), edit ridges)
   expect front.next_meeting() == 20.0
   expect front.advance(20.0, edit ridges).size == 2
-  expect is_tiling(skeleton(dumbbell(200, 40)), dumbbell(200, 40).corners)
+  expect is_tiling(skeleton(dumbbell(200, 40)).map(face => [face]), dumbbell(200, 40))
 }

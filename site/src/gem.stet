@@ -26,8 +26,8 @@ pub data Cut { style: Style = :brilliant, tiers: Tiers = 2, top_percent: TopPerc
 pub data Facet { corners: List<Point>, wall: Wall?, tilt: Vector }
 
 pub type Gem { pub readonly outline: Outline, pub readonly facets: List<Facet> }
-  claim covers_exactly(@facets.map(facet => facet.corners), @outline.corners)
-  claim shares_inner_edges(@facets.map(facet => facet.corners), @outline.corners)
+  claim covers_exactly(@facets.map(facet => [facet.corners]), @outline)
+  claim shares_inner_edges(@facets.map(facet => [facet.corners]), @outline)
   claim @facets.any(facet => facet.wall is none)  // It has a flat top.
 
 // Rounding can turn a sliver of a facet inside out. So a cut that's refused is tried again, with a
@@ -45,7 +45,7 @@ pub fn Gem.cut(outline: Outline, cut: Cut) -> Gem? {
     plan = Plan { tiers: cut.tiers, top_share: F64(cut.top_percent) / 100.0 + nudge, tremor }
     facets = propose(outline, plan, cut.style) catch _ { continue }
     has_top = facets.any(facet => facet.wall is none)
-    if has_top and is_tiling(facets.map(facet => facet.corners), outline.corners) {
+    if has_top and is_tiling(facets.map(facet => [facet.corners]), outline) {
       return Gem { outline, facets }
     }
   }

@@ -21,6 +21,10 @@ pub Point is Ordered
 pub data Edge { from: Point, to: Point }
 pub Edge is Ordered
 
+// A shape that may have holes. Its first ring runs clockwise round it, and any others run the other
+// way round its holes.
+pub type Rings = List<List<Point>>
+
 // The nearest point of the grid. A place that's off the tray is brought to its rim.
 pub fn Point.near(place: Vector) -> Point {
   Point { x: nearest_step(place.x), y: nearest_step(place.y) }

@@ -76,7 +76,7 @@ fn total_area(pieces: [List<Vector>]) -> F64 { math.sum_of(pieces, piece => area
 fn convex_parts(polygon: [Point]) -> List<List<Vector>> {
   for i, corner in polygon {
     if turn(corner, polygon[(i + 1) % polygon.size], polygon[(i + 2) % polygon.size]) < 0 {
-      return triangulate(polygon).map(triangle => places(triangle))
+      return triangulate([polygon]).map(triangle => places(triangle))
     }
   }
 

@@ -48,7 +48,7 @@ test "a sharp cleft, like a heart's, is no waist unless it nearly cuts the stone
 
 fn is_tiled(outline: Outline, plan: Plan) -> Bool {
   bands = cut_bands(outline, plan) catch _ { return false }
-  is_tiling(bands.map(band => band.corners), outline.corners)
+  is_tiling(bands.map(band => [band.corners]), outline)
 }
 
 fn plan_for(seed: Int) -> Plan {

@@ -23,9 +23,18 @@ pub spec fn winding(polygon: [Point], point: Point) -> Int {
   sides_of(polygon).sum(side => crossing(side, point))
 }
 
+// The same for a shape with holes, whose rings round those take their windings away.
+pub spec fn winding_of_all(rings: [List<Point>], point: Point) -> Int {
+  rings.sum(ring => winding(ring, point))
+}
+
+pub spec fn sides_of_all(rings: [List<Point>]) -> List<Edge> {
+  rings.flat_map(ring => sides_of(ring))
+}
+
 // The sides of all the pieces, and those of the space round the whole, which run the other way.
-pub spec fn seams(pieces: [List<Point>], whole: [Point]) -> List<Edge> {
-  pieces.flat_map(piece => sides_of(piece)) + sides_of(whole).map(side => side.reversed())
+pub spec fn seams(pieces: [List<Point>], whole: [List<Point>]) -> List<Edge> {
+  sides_of_all(pieces) + sides_of_all(whole).map(side => side.reversed())
 }
 
 pub spec fn pair_up(edges: [Edge]) -> Bool {
@@ -33,15 +42,16 @@ pub spec fn pair_up(edges: [Edge]) -> Bool {
 }
 
 // Where the seams pair up, their crossings cancel, and the pieces' windings add up to the whole's.
-pub proof fn windings_add_up(pieces: [List<Point>], whole: [Point], point: Point) {
+pub proof fn windings_add_up(pieces: [List<Point>], whole: [List<Point>], point: Point) {
   require pair_up(seams(pieces, whole))
-  claim pieces.sum(piece => winding(piece, point)) == winding(whole, point)
+  claim winding_of_all(pieces, point) == winding_of_all(whole, point)
 
   // Reversing every seam both keeps the sum of the crossings and negates it, so that sum is zero.
   edges = seams(pieces, whole)
   permutation_sum(edges, edges.map(edge => edge.reversed()), edge => crossing(edge, point))
   reversing_negates(edges, point)
   crossings_by_piece(pieces, point)
+  crossings_by_piece(whole, point)
 }
 
 proof fn reversing_negates(edges: [Edge], point: Point) {
@@ -52,8 +62,7 @@ proof fn reversing_negates(edges: [Edge], point: Point) {
 }
 
 proof fn crossings_by_piece(pieces: [List<Point>], point: Point) {
-  claim pieces.flat_map(piece => sides_of(piece)).sum(edge => crossing(edge, point))
-    == pieces.sum(piece => winding(piece, point))
+  claim sides_of_all(pieces).sum(edge => crossing(edge, point)) == winding_of_all(pieces, point)
 
   if pieces.size > 0 { crossings_by_piece(pieces[..pieces.size - 1], point) }
 }
