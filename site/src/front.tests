@@ -1,8 +1,9 @@
 import ./helpers { at, dumbbell, outline_of, polygon }
 import ./tiling { is_tiling }
+import ./grid
 
 // What each edge sweeps if the fronts run until nothing is left.
-fn skeleton(outline: Outline) -> List<List<Point>> {
+fn skeleton(outline: Outline) -> List<List<grid.Point>> {
   var ridges = Ridges()
   var fronts: List<Front> = [Front.start(outline, edit ridges)]
   while fronts.pop() is some(front) {
