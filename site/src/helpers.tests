@@ -122,3 +122,23 @@ fn without_spurs(take ring: List<Point>) -> List<Point> {
 
   ring
 }
+
+// The same outline with whichever fit of some holes on a lattice: boxes, diamonds and jagged ones.
+pub fn with_random_holes(take outline: Outline, seed: Int, spacing: Int) -> Outline {
+  var rng = random.new(seed)
+  (places_across, longest) = (1000 / spacing, max(200 / spacing, 2))
+  for _ in 0..[20, 100, 400][seed % 3] {
+    (x, y) = (rng.between(0, places_across), rng.between(0, places_across))
+    (width, height) = (rng.between(1, longest), rng.between(1, longest))
+    steps: List<(Int, Int)> = match rng.below(3) {
+      0 => [(0, 0), (width, 0), (width, height), (0, height)]
+      1 => [(0, -height), (width, 0), (0, height), (-width, 0)]
+      else => List.filled_by(rng.between(3, 7), _ => (rng.between(0, longest), rng.between(0, longest)))
+    }
+
+    hole = steps.map(((right, down)) => at((x + right) * spacing, (y + down) * spacing))
+    if outline.with_hole(hole) is some(more) { outline = more }
+  }
+
+  outline
+}

@@ -1,6 +1,6 @@
 import vectors { vec2 }
 import ./clearance { keep_apart }
-import ./grid { Edge, Point, Vector, encloses, is_simple, sides }
+import ./grid { Edge, Point, Rings, Vector, encloses, is_simple, sides }
 import ./meeting { never_meets_itself }
 import ./plane { distance_to_segment }
 
@@ -37,6 +37,8 @@ pub fn Outline.of(take corners: List<Point>) -> Outline? {
 
 // The rim's and the holes' together.
 pub fn Outline.corner_count(self) -> Int { @corners.size + @holes.sum(hole => hole.size) }
+
+pub fn Outline.rings(self) -> Rings { [@corners] + @holes.map(hole => hole.reversed()) }
 
 pub fn Outline.with_hole(self, hole: List<Point>) -> Outline? {
   spec fits = is_simple(hole) and @corner_count() + hole.size <= max_corners
@@ -98,9 +100,10 @@ pub fn Outline.largest_circle_near(self, places: [Vector]) -> Circle? {
 // The radius of the largest circle that can slide straight from one place inside to another.
 pub fn Outline.clearance_between(self, from: Vector, to: Vector) -> F64 {
   way = Edge { from: Point.near(from), to: Point.near(to) }
-  if sides(@corners).any(side => side.touches(way)) { return 0.0 }
+  rings = @rings()
+  if rings.any(ring => sides(ring).any(side => side.touches(way))) { return 0.0 }
   var least = min(@distance_to(from), @distance_to(to))
-  for corner in @corners {
+  for corner in rings.flat_map(ring => ring) {
     least = min(least, distance_to_segment(corner.place(), from, to))
   }
 
@@ -108,9 +111,15 @@ pub fn Outline.clearance_between(self, from: Vector, to: Vector) -> F64 {
 }
 
 fn Outline.distance_to(self, place: Vector) -> F64 {
+  var least = distance_to_sides(place, @corners)
+  for hole in @holes { least = min(least, distance_to_sides(place, hole)) }
+  least
+}
+
+fn distance_to_sides(place: Vector, polygon: [Point]) -> F64 {
   var least = F64.infinity()
-  for i, corner in @corners {
-    next = @corners[(i + 1) % @corners.size]
+  for i, corner in polygon {
+    next = polygon[(i + 1) % polygon.size]
     least = min(least, distance_to_segment(place, corner.place(), next.place()))
   }
 

@@ -22,10 +22,23 @@ pub fn center(places: [Vector]) -> Vector {
 }
 
 // A polygon's area, whichever way it runs.
-pub fn area(polygon: [Vector]) -> F64 {
+pub fn area(polygon: [Vector]) -> F64 { signed_area(polygon).abs() }
+
+// It's positive if the polygon runs clockwise.
+pub fn signed_area(polygon: [Vector]) -> F64 {
   var doubled = 0.0
   for i, place in polygon { doubled += place.cross(polygon[(i + 1) % polygon.size]) }
-  doubled.abs() / 2.0
+  doubled / 2.0
+}
+
+// Whether a place is inside a polygon that doesn't cross itself.
+pub fn winds_round(polygon: [Vector], place: Vector) -> Bool {
+  var degrees = 0.0
+  for i, corner in polygon {
+    degrees += degrees_between(corner - place, polygon[(i + 1) % polygon.size] - place)
+  }
+
+  degrees.abs() > 180.0
 }
 
 // The same open line, with points added so that none is more than `step` from the next.

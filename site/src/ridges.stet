@@ -1,6 +1,6 @@
 // The record of a cut. As the edges move inward their corners leave ridges, and the ridges enclose
 // bands. A band is the ground that one edge swept during one tier, or else a flat top.
-import ./grid { Edge, Point, Vector }
+import ./grid { Edge, Point, Rings, Vector }
 
 // Ridges that end within this many units of each other end at the same point.
 const weld_distance = 0.002
@@ -18,13 +18,15 @@ pub fn Wall.inward(self) -> Vector { @along.perpendicular() }
 pub fn Wall.depth_of(self, place: Vector) -> F64 { (place - @start).dot(@inward()) }
 
 // A top has no wall. Any other band's first side is the one that its edge set out from, unless that
-// had no length.
-pub data Band { corners: List<Point>, wall: Wall?, tier: Int }
+// had no length. Only a top can have `inner_rings`, which run counterclockwise round its holes.
+pub data Band { corners: List<Point>, inner_rings: List<List<Point>>, wall: Wall?, tier: Int }
+
+pub fn Band.rings(self) -> Rings { [@corners] + @inner_rings }
 
 // Rounding has led the cut astray.
 pub data Misstep {}
 
-type Draft { sides: List<Edge>, wall: Wall?, tier: Int }
+type Draft { sides: List<Edge> = [], inner_rings: List<List<Edge>> = [], wall: Wall?, tier: Int }
 
 pub type Ridges { pub readonly ends: List<Point>, drafts: List<Draft> }
 
@@ -43,14 +45,21 @@ pub fn Ridges.weld(edit self, place: Vector) -> Point {
 // Returns the new band's number.
 pub fn Ridges.begin_band(edit self, sides: [Edge], wall: Wall?, tier: Int) -> Int {
   band = @drafts.size
-  @drafts.push(Draft { sides: [], wall, tier })
+  @drafts.push(Draft { wall, tier })
   for side in sides { @add_side(band, side) }
   band
 }
 
+pub fn Ridges.add_side(edit self, band: Int, side: Edge) { add_to(edit @drafts[band].sides, side) }
+
+pub fn Ridges.add_inner_ring(edit self, band: Int, sides: [Edge]) {
+  var ring = List<Edge>()
+  for side in sides { add_to(edit ring, side) }
+  @drafts[band].inner_rings.push(ring)
+}
+
 // Welding can shrink a side to a point, or press two sides together. Those enclose nothing.
-pub fn Ridges.add_side(edit self, band: Int, side: Edge) {
-  edit sides = @drafts[band].sides
+fn add_to(edit sides: List<Edge>, side: Edge) {
   if sides.find(side.reversed()) is some(opposite) {
     _ = sides.remove(opposite)
   } else if side.from != side.to {
@@ -61,14 +70,19 @@ pub fn Ridges.add_side(edit self, band: Int, side: Edge) {
 pub fn Ridges.bands(self) -> List<Band> {
   @drafts
     .filter(draft => not draft.sides.is_empty())
-    .map(draft => Band { corners: join(draft.sides), wall: draft.wall, tier: draft.tier })
+    .map(draft => Band {
+      corners: join(draft.sides),
+      inner_rings: draft.inner_rings.map(ring => join(ring)),
+      wall: draft.wall,
+      tier: draft.tier,
+    })
 }
 
 // Puts sides end to end, to make one polygon.
 fn join(sides: [Edge]) -> List<Point> {
   var rest: List<Edge> = sides
   var corners = List<Point>()
-  var here = sides[0].from
+  var here = sides.first()?.from else fail Misstep {}
   while not rest.is_empty() {
     corners.push(here)
     next = rest.find_where(side => side.from == here) else fail Misstep {}

@@ -1,7 +1,7 @@
 // One closed chain of a front's edges, with the stone that's still to be cut on its right.
 import vectors { vec2 }
 import ./grid { Edge, Point, Vector, sides }
-import ./plane { arc, degrees_between, distance_to_segment }
+import ./plane { arc, degrees_between, distance_to_segment, signed_area, winds_round }
 import ./ridges { Ridges, Wall }
 
 // Things this close together, in units, have met.
@@ -80,20 +80,28 @@ fn Ring.is_notch(self, i: Int) -> Bool {
   @corners[@before(i)].wall.along.cross(@corners[i].wall.along) < 0.0
 }
 
-// How far the edges can move before something meets.
-pub fn Ring.time_to_meeting(self) -> F64 {
-  velocities = List.filled_by(@corners.size, i => @velocity(i))
+// How far the edges of some rings can move before something meets.
+pub fn time_to_meeting(rings: [Ring]) -> F64 {
+  velocities = rings.map(ring => List.filled_by(ring.corners.size, i => ring.velocity(i)))
   var soonest = F64.infinity()
-  for i in 0..@corners.size {
-    if @time_to_vanish(i, velocities) is some(time) { soonest = min(soonest, time) }
-    if not @is_notch(i) { continue }
-    for edge in 0..@corners.size {
-      if @time_to_strike(i, edge, velocities) is some(time) { soonest = min(soonest, time) }
+  for own, ring in rings {
+    for i, corner in ring.corners {
+      if ring.time_to_vanish(i, velocities[own]) is some(time) { soonest = min(soonest, time) }
+      if not ring.is_notch(i) { continue }
+      for other, target in rings {
+        for edge in 0..target.corners.size {
+          if other == own and ring.is_end_of(i, edge) { continue }
+          time = target.time_to_strike(corner.place, velocities[own][i], edge, velocities[other])
+          soonest = min(soonest, time else continue)
+        }
+      }
     }
   }
 
   soonest
 }
+
+fn Ring.is_end_of(self, corner: Int, edge: Int) -> Bool { corner == edge or corner == @after(edge) }
 
 fn Ring.time_to_vanish(self, edge: Int, velocities: [Vector]) -> F64? {
   along = @corners[edge].wall.along
@@ -102,15 +110,15 @@ fn Ring.time_to_vanish(self, edge: Int, velocities: [Vector]) -> F64? {
   (@corners[@after(edge)].place - @corners[edge].place).dot(along) / shrinking
 }
 
-fn Ring.time_to_strike(self, notch: Int, edge: Int, velocities: [Vector]) -> F64? {
-  if notch == edge or notch == @after(edge) { return none }
+// How soon a notch, from this ring or another, runs into an edge.
+fn Ring.time_to_strike(self, notch: Vector, heading: Vector, edge: Int, velocities: [Vector]) -> F64? {
   wall = @corners[edge].wall
-  gap = (@corners[notch].place - @corners[edge].place).dot(wall.inward())
-  closing = 1.0 - velocities[notch].dot(wall.inward())
+  gap = (notch - @corners[edge].place).dot(wall.inward())
+  closing = 1.0 - heading.dot(wall.inward())
   if gap <= rounding_error or closing <= 0.0 { return none }
 
   time = gap / closing
-  hit = @corners[notch].place + velocities[notch] * time
+  hit = notch + heading * time
   start = @corners[edge].place + velocities[edge] * time
   end = @corners[@after(edge)].place + velocities[@after(edge)] * time
   if min((hit - start).dot(wall.along), (end - hit).dot(wall.along)) < -touching { return none }
@@ -134,26 +142,81 @@ pub fn Ring.drop_vanished_edges(edit self, edit ridges: Ridges) {
   }
 }
 
-// A corner, and an edge that it touches but isn't an end of.
-pub fn Ring.find_contact(self) -> (Int, Int)? {
-  for edge, start in @corners {
-    end = @corners[@after(edge)]
+// A corner, and an edge of `target` that it has run into. `is_own` says that's this same ring.
+// Rings that have been joined touch where they were, and `has_joins` says to pass over such places.
+pub fn Ring.find_contact(self, target: Ring, is_own: Bool, has_joins: Bool) -> (Int, Int)? {
+  for edge, start in target.corners {
+    end = target.corners[target.after(edge)]
     for i, corner in @corners {
-      if i == edge or i == @after(edge) { continue }
-      if distance_to_segment(corner.place, start.place, end.place) <= touching { return (i, edge) }
+      if is_own and @is_end_of(i, edge) { continue }
+      if distance_to_segment(corner.place, start.place, end.place) <= touching
+          and (not has_joins or collide(@bend_at(i), target.bend_on(edge, corner.place))) {
+        return (i, edge)
+      }
     }
   }
 
   none
 }
 
-pub fn Ring.split(take self, corner: Int, edge: Int, edit ridges: Ridges) -> List<Ring> {
-  @end_ridge(corner, ridges.weld(@corners[corner].place), edit ridges)
-  twin = Corner { ..@corners[corner], wall: @corners[edge].wall, band: @corners[edge].band }
+// The ways in which a ring comes to a place and goes on from it.
+data Bend { arriving: Vector, leaving: Vector }
+
+fn Ring.bend_at(self, i: Int) -> Bend {
+  Bend { arriving: @corners[@before(i)].wall.along, leaving: @corners[i].wall.along }
+}
+
+fn Ring.bend_on(self, edge: Int, place: Vector) -> Bend {
+  for end in [edge, @after(edge)] {
+    if (@corners[end].place - place).length() <= touching { return @bend_at(end) }
+  }
+
+  Bend { arriving: @corners[edge].wall.along, leaving: @corners[edge].wall.along }
+}
+
+// Two bends at one place have run into each other if the stone that each holds overlaps the
+// other's. Swapping the edges that leave them then takes a whole turn from the sum of their angles.
+fn collide(one: Bend, other: Bend) -> Bool {
+  swapped = Bend { ..one, leaving: other.leaving }.degrees()
+    + Bend { ..other, leaving: one.leaving }.degrees()
+  swapped < one.degrees() + other.degrees() - 180.0
+}
+
+// The angle on the stone's side. Sharp clefts are blunted, so what seems to be nearly a whole turn
+// is two edges that lie against each other.
+fn Bend.degrees(self) -> F64 {
+  inside = 180.0 - degrees_between(@arriving, @leaving)
+  if inside > 360.0 - sharp_cleft_degrees / 2.0 { inside - 360.0 } else { inside }
+}
+
+pub fn Ring.split(take self, corner: Int, edge: Int, edit ridges: Ridges) -> (Ring, Ring) {
+  twin = @strike(corner, @corners[edge], edit ridges)
   var far_side = arc(@corners, @after(edge), @before(corner))
   far_side.push(twin)
-  [Ring { corners: arc(@corners, corner, edge) }, Ring { corners: far_side }]
+  (Ring { corners: arc(@corners, corner, edge) }, Ring { corners: far_side })
 }
+
+// Makes one ring of two, where a corner of this one has run into an edge of the other.
+pub fn Ring.join(edit self, corner: Int, other: Ring, edge: Int, edit ridges: Ridges) {
+  twin = @strike(corner, other.corners[edge], edit ridges)
+  @corners =
+    arc(@corners, corner, @before(corner)) + [twin] + arc(other.corners, other.after(edge), edge)
+}
+
+// Ends a corner's ridge on the edge that leaves `start`. Returns the corner's twin, from which the
+// rest of that edge goes on.
+fn Ring.strike(edit self, corner: Int, take start: Corner, edit ridges: Ridges) -> Corner {
+  @end_ridge(corner, ridges.weld(@corners[corner].place), edit ridges)
+  Corner { ..@corners[corner], wall: start.wall, band: start.band }
+}
+
+// It's negative for a ring that goes round a hole.
+pub fn Ring.signed_area(self) -> F64 { signed_area(@places()) }
+
+// The other ring mustn't cross this one.
+pub fn Ring.surrounds(self, other: Ring) -> Bool { winds_round(@places(), other.corners[0].place) }
+
+fn Ring.places(self) -> List<Vector> { @corners.map(corner => corner.place) }
 
 // Gives the ridge behind a corner to the bands on both sides of it.
 fn Ring.end_ridge(edit self, i: Int, end: Point, edit ridges: Ridges) {

@@ -1,5 +1,8 @@
 import ./grid { Point }
-import ./helpers { at, box, dumbbell, outline_of, random_blocks, random_outline }
+import ./helpers {
+  at, box, dumbbell, frame, outline_of, pierced, polygon, random_blocks, random_outline,
+  with_random_holes,
+}
 import ./tiling { is_tiling }
 
 // Each top's corners, with everything in order from the left.
@@ -48,7 +51,7 @@ test "a sharp cleft, like a heart's, is no waist unless it nearly cuts the stone
 
 fn is_tiled(outline: Outline, plan: Plan) -> Bool {
   bands = cut_bands(outline, plan) catch _ { return false }
-  is_tiling(bands.map(band => [band.corners]), outline)
+  is_tiling(bands.map(band => band.rings()), outline)
 }
 
 fn plan_for(seed: Int) -> Plan {
@@ -66,4 +69,34 @@ test "the bands of jagged and of blocky outlines tile them" {
 test "a band that's too thin for the grid is left out" {
   (spacing, seed) = each((1, 1647), (20, 426), (20, 1075), (20, 1746), (20, 1822), (100, 1687))
   expect is_tiled(random_outline(seed, spacing, 20 + seed % 30 * 30), plan_for(seed))
+}
+
+test "a top runs right round a hole" {
+  [top] = cut_bands(frame(), Plan { tiers: 1, top_share: 0.45 }).filter(band => band.wall is none)
+    else panic("there isn't just one top")
+  expect top.rings().map(ring => ring.sorted())
+    == [box(255, 255, 745, 745).sorted(), box(345, 345, 655, 655).sorted()]
+}
+
+test "a hole that curls round some stone gives that its own top, which may have a hole too" {
+  curl = polygon([
+    (300, 300), (700, 300), (700, 490), (660, 490), (660, 340), (340, 340), (340, 660), (660, 660),
+    (660, 510), (700, 510), (700, 700), (300, 700),
+  ])
+  outline = pierced(box(100, 100, 900, 900), [curl, box(480, 480, 520, 520)])
+  plan = Plan { tiers: 2, top_share: 0.5 }
+  found = cut_bands(outline, plan).filter(band => band.wall is none)
+  expect is_tiled(outline, plan) and found.map(top => top.inner_rings.size) == [1, 1]
+  expect found.any(top => top.corners.has(at(375, 375)) and top.inner_rings[0].has(at(445, 445)))
+  expect found.any(top => top.corners.has(at(150, 150)) and top.inner_rings[0].has(at(250, 250)))
+}
+
+test "the bands round many holes tile the stone" {
+  seed = each(0..30)
+  for spacing in [1, 20, 50, 100] {
+    expect is_tiled(
+      with_random_holes(random_outline(seed, spacing, seed), seed, spacing),
+      plan_for(seed),
+    )
+  }
 }
