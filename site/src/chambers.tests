@@ -14,7 +14,8 @@ const sampling_error = 0.71 * F64(spacing)
 // The middle of each part that's cut off from every wider part by a waist of at most 60%.
 pub fn chambers(outline: Outline) -> List<Vector> {
   (cells, rim) = (samples(spacing), places(outline.corners))
-  radii = cells.map(place => clearance(place, rim))
+  holes = outline.holes.map(hole => places(hole))
+  radii = cells.map(place => clearance(place, rim, holes))
   inside = List.filled_by(cells.size, i => i).filter(i => radii[i] > 0.0)
 
   // As the circle shrinks, the pools that it can move in grow, and join at the waists.
@@ -45,11 +46,13 @@ fn middle_of(pools: Map<Int, Int>, cell: Int) -> Int {
   here
 }
 
-fn clearance(place: Vector, rim: [Vector]) -> F64 {
-  if not is_inside(place, rim) { return 0.0 }
+fn clearance(place: Vector, rim: List<Vector>, holes: List<List<Vector>>) -> F64 {
+  if not is_inside(place, rim) or holes.any(hole => is_inside(place, hole)) { return 0.0 }
   var least = F64.infinity()
-  for i, corner in rim {
-    least = min(least, distance_to_segment(place, corner, rim[(i + 1) % rim.size]))
+  for ring in holes + [rim] {
+    for i, corner in ring {
+      least = min(least, distance_to_segment(place, corner, ring[(i + 1) % ring.size]))
+    }
   }
 
   least

@@ -1,6 +1,6 @@
 // A cut stone, as it's seen from above.
 import vectors { vec2 }
-import ./grid { Point, Vector, places }
+import ./grid { Point, Rings, Vector, places }
 import ./outline { Outline }
 import ./pattern { Style, divide }
 import ./plane { center, clip }
@@ -21,13 +21,17 @@ pub type TopPercent = Int where min_top_percent <= it <= max_top_percent
 
 pub data Cut { style: Style = :brilliant, tiers: Tiers = 2, top_percent: TopPercent = 45 }
 
-// `wall` is the edge of the outline that a facet slopes down to. A top has none. `tilt` points
-// down the facet's slope, and is as long as that slope is steep.
-pub data Facet { corners: List<Point>, wall: Wall?, tilt: Vector }
+// `wall` is the edge of the outline that a facet slopes down to. A top has none, and is the only
+// facet that can have more than one ring. `tilt` points down the facet's slope, and is as long as
+// that slope is steep.
+pub data Facet { rings: Rings, wall: Wall?, tilt: Vector }
+
+// Those of its outer ring.
+pub fn Facet.corners(self) -> [Point] { @rings[0] }
 
 pub type Gem { pub readonly outline: Outline, pub readonly facets: List<Facet> }
-  claim covers_exactly(@facets.map(facet => [facet.corners]), @outline)
-  claim shares_inner_edges(@facets.map(facet => [facet.corners]), @outline)
+  claim covers_exactly(@facets.map(facet => facet.rings), @outline)
+  claim shares_inner_edges(@facets.map(facet => facet.rings), @outline)
   claim @facets.any(facet => facet.wall is none)  // It has a flat top.
 
 // Rounding can turn a sliver of a facet inside out. So a cut that's refused is tried again, with a
@@ -45,7 +49,7 @@ pub fn Gem.cut(outline: Outline, cut: Cut) -> Gem? {
     plan = Plan { tiers: cut.tiers, top_share: F64(cut.top_percent) / 100.0 + nudge, tremor }
     facets = propose(outline, plan, cut.style) catch _ { continue }
     has_top = facets.any(facet => facet.wall is none)
-    if has_top and is_tiling(facets.map(facet => [facet.corners]), outline) {
+    if has_top and is_tiling(facets.map(facet => facet.rings), outline) {
       return Gem { outline, facets }
     }
   }
@@ -57,8 +61,8 @@ fn propose(outline: Outline, plan: Plan, style: Style) -> List<Facet> {
   bands = cut_bands(outline, plan)
   var facets = List<Facet>()
   for i, pieces in divide(bands, style) {
-    for corners in pieces {
-      facets.push(Facet { corners, wall: bands[i].wall, tilt: tilt_of(corners, bands[i], plan) })
+    for rings in pieces {
+      facets.push(Facet { rings, wall: bands[i].wall, tilt: tilt_of(rings[0], bands[i], plan) })
     }
   }
 
@@ -92,7 +96,7 @@ pub fn Gem.depth(self) -> F64 {
   var deepest = 0.0
   for facet in @facets {
     wall = facet.wall else continue
-    for corner in facet.corners { deepest = max(deepest, wall.depth_of(corner.place())) }
+    for corner in facet.corners() { deepest = max(deepest, wall.depth_of(corner.place())) }
   }
 
   deepest
@@ -102,6 +106,6 @@ pub fn Gem.depth(self) -> F64 {
 pub fn Gem.swept(self, depth: F64) -> List<List<Vector>> {
   @facets.filter_map(facet => {
     wall = try facet.wall
-    clip(places(facet.corners), place => depth - wall.depth_of(place))
+    clip(places(facet.corners()), place => depth - wall.depth_of(place))
   })
 }

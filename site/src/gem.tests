@@ -1,7 +1,10 @@
 import random
 import ./chambers { chambers }
 import ./grid { double_area, is_simple }
-import ./helpers { drawn, dumbbell, is_inside, outline_of, polygon, random_blocks, random_outline }
+import ./helpers {
+  box, drawn, dumbbell, frame, is_in_shape, is_inside, outline_of, pierced, polygon, random_blocks,
+  random_outline, regular, samples, with_random_holes,
+}
 
 fn gem_of(outline: Outline, cut: Cut) -> Gem { Gem.cut(outline, cut) else panic("it wasn't cut") }
 
@@ -15,11 +18,13 @@ test "each style divides a square's eight bands in its own way, and leaves the t
 // This shares nothing with the proved check, and asks for some things that it doesn't.
 fn expect_well_cut(gem: Gem) {
   expect gem.top_count() >= 1 and not gem.underside(:scissor).is_empty()
-  expect gem.facets.sum(facet => double_area(facet.corners)) == double_area(gem.outline.corners)
+  expect gem.facets.flat_map(facet => facet.rings).sum(ring => double_area(ring))
+    == double_area(gem.outline.corners) - gem.outline.holes.sum(hole => double_area(hole))
   for facet in gem.facets {
-    expect is_simple(facet.corners)
+    expect is_simple(facet.corners())
+    expect facet.rings[1..].all(ring => facet.wall is none and is_simple(ring.reversed()))
     wall = facet.wall else continue
-    expect facet.corners.all(corner => wall.depth_of(corner.place()) > -0.01)
+    expect facet.corners().all(corner => wall.depth_of(corner.place()) > -0.01)
   }
 }
 
@@ -45,7 +50,7 @@ test "the edges move together, so facets that meet agree on how far in they are"
   var depths = Map<Point, F64>()
   for facet in gem_of(outline_on(lattice, seed), Cut {}).facets {
     wall = facet.wall else continue
-    for corner in facet.corners {
+    for corner in facet.corners() {
       depth = wall.depth_of(corner.place())
       expect (depths.get_or_insert(corner, depth) - depth).abs() < 0.01
     }
@@ -53,7 +58,7 @@ test "the edges move together, so facets that meet agree on how far in they are"
 }
 
 fn tops_of(gem: Gem) -> List<List<Vector>> {
-  gem.facets.filter(facet => facet.wall is none).map(top => places(top.corners))
+  gem.facets.filter(facet => facet.wall is none).map(top => places(top.corners()))
 }
 
 // Turned about the middle of the tray.
@@ -144,9 +149,10 @@ test "a star has no waist, so it has just one top, which is in its middle" (
 
 // There are tops enough to go round, and none of them spans a narrow waist.
 fn expect_a_top_for_each_chamber(outline: Outline, cut: Cut) {
-  (middles, tops) = (chambers(outline), tops_of(gem_of(outline, cut)))
+  middles = chambers(outline)
+  tops = gem_of(outline, cut).facets.filter(facet => facet.wall is none)
   expect tops.size >= middles.size
-  expect tops.all(top => middles.count(middle => is_inside(middle, top)) <= 1)
+  expect tops.all(top => middles.count(middle => is_in_shape(middle, top.rings)) <= 1)
 }
 
 test "the model finds the chambers of a dumbbell" {
@@ -243,4 +249,75 @@ test "a scribble gets a top on each side of each narrow waist" (seed: u16) {
   path = List.filled_by(4 + seed % 6, _ => vec2(rng.float(), rng.float()) * 800.0 + 100.0)
   outline = drawn(path, seed: seed).outline() catch :too_small { return }
   expect_a_top_for_each_chamber(outline, Cut { top_percent: 80 })
+}
+
+// A stone that's roomy or jagged, with holes on the same lattice as its rim.
+fn pierced_on(lattice: Lattice, seed: Int) -> Outline {
+  spacing = [100, 50, 20, 1][Int(lattice)]
+  rim = match seed % 4 {
+    0 => pierced(box(0, 0, 1000, 1000), [])
+    1 => pierced(regular(3 + seed / 4 % 20, vec2(500.0, 500.0), 480.0), [])
+    else => if lattice is :blocks {
+      random_blocks(seed)
+    } else {
+      random_outline(seed, spacing, seed % 24)
+    }
+  }
+
+  with_random_holes(rim, seed, if lattice is :blocks and seed % 4 > 1 { 25 } else { spacing })
+}
+
+test "a stone with holes can be given any cut, and no facet covers any of a hole" (
+  lattice: Lattice,
+  seed: u16,
+  cut: Cut,
+) {
+  outline = pierced_on(lattice, seed)
+  gem = gem_of(outline, cut)
+  expect_well_cut(gem)
+  for place in samples(100) + outline.holes.map(hole => center(places(hole)) + vec2(0.03, 0.07)) {
+    expect gem.facets.count(facet => is_in_shape(place, facet.rings))
+      == Int(is_in_shape(place, [outline.corners] + outline.holes))
+  }
+}
+
+test "a frame has one top, which runs right round its hole, in every cut" {
+  cut = Cut { style: each(Style.all), tiers: each(1, 2, 3, 4), top_percent: each(20, 45, 80) }
+  tops = gem_of(frame(), cut).facets.filter(facet => facet.wall is none)
+  expect tops.map(top => top.rings.size) == [2]
+}
+
+test "a hole's edges get the same tiers and style as the rim's" {
+  (style, facets_per_band) = each((Style.step, 1), (Style.brilliant, 3), (Style.scissor, 4))
+  expect gem_of(frame(), Cut { style, tiers: 3 }).facets.size == 8 * 3 * facets_per_band + 1
+}
+
+// A bar 300 units wide, with a hole that leaves a way of each of these widths past it.
+fn bar_with_ways(upper: Int, lower: Int, degrees: Int) -> Outline {
+  rings = [box(100, 350, 900, 650), box(400, 350 + upper, 600, 650 - lower)].map(
+    ring => ring.map(corner => Point.near(turned(corner.place(), degrees)))
+  )
+  pierced(rings[0], [rings[1]])
+}
+
+test "two parts get a top each if every way past a hole is narrow" (degrees: Degrees, cut: Cut) {
+  for (upper, lower) in [(30, 30), (30, 180), (180, 100)] {
+    tops = tops_of(gem_of(bar_with_ways(upper, lower, degrees), cut))
+    spans = tops.map(top => top.map(corner => turned(corner, -degrees).x).sorted()).sorted()
+    expect spans.size == 2
+    expect spans[0].all(x => x < 400.0) and spans[1].all(x => x > 600.0)
+  }
+}
+
+test "one broad way past a hole keeps two parts under one top" (degrees: Degrees) {
+  expect gem_of(bar_with_ways(30, 220, degrees), Cut { top_percent: 45 }).top_count() == 1
+  expect gem_of(bar_with_ways(30, 186, degrees), Cut { top_percent: 80 }).top_count() == 1
+}
+
+test "a stone with holes gets a top on each side of each narrow waist" (
+  lattice: Lattice,
+  seed: u16,
+  cut: Cut,
+) {
+  expect_a_top_for_each_chamber(pierced_on(lattice, seed), Cut { ..cut, top_percent: 80 })
 }

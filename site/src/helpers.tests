@@ -1,6 +1,6 @@
 import random
 import vectors { vec2 }
-import ./grid { Point, Vector }
+import ./grid { Point, Vector, places }
 import ./outline { Outline }
 import ./plane { arc, subdivide }
 import ./sketch { Sketch }
@@ -57,6 +57,11 @@ pub fn is_inside(place: Vector, polygon: [Vector]) -> Bool {
   }
 
   winding != 0
+}
+
+// Whether a place is inside the first of some rings, and in none of the others.
+pub fn is_in_shape(place: Vector, rings: [List<Point>]) -> Bool {
+  is_inside(place, places(rings[0])) and not rings[1..].any(ring => is_inside(place, places(ring)))
 }
 
 // A stroke through some places, by a hand that shakes and a mouse that reports whole units.

@@ -32,7 +32,7 @@ const gaze: Direction = vec3(0.0, 0.0, -1.0)
 
 pub fn trace_faces(gem: Gem, underside: [Facet], refractive_index: F64) -> List<Face> {
   mirrors = underside.map(facet => {
-    corners = places(facet.corners)
+    corners = places(facet.corners())
     Mirror {
       bounds: Bounds.of(corners),
       corners,
@@ -48,9 +48,9 @@ fn trace_face(facet: Facet, mirrors: [Mirror], thickness: F64, refractive_index:
   normal = normal_of(facet.tilt)
   ray = refract(gaze, normal, refractive_index)
   drift = ray.xy() * (thickness / -ray.z)
-  corners = places(facet.corners)
+  corners = places(facet.corners())
   seen = Bounds.of(corners.map(corner => corner + drift))
-  windows = convex_parts(facet.corners)
+  windows = convex_parts(facet.corners())
 
   var shards = List<Shard>()
   for mirror in mirrors {

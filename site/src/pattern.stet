@@ -1,5 +1,5 @@
 // Divides bands into the facets of a style of cut.
-import ./grid { Edge, Point, is_simple, places, sides }
+import ./grid { Edge, Point, Rings, is_simple, places, sides }
 import ./plane { arc, center }
 import ./ridges { Band }
 
@@ -13,7 +13,7 @@ pub table Style | title: Str {
 const shortest_halved = 6.0
 
 // The facets of each band, in the bands' order.
-pub fn divide(bands: [Band], style: Style) -> List<List<List<Point>>> {
+pub fn divide(bands: [Band], style: Style) -> List<List<Rings>> {
   match style {
     :brilliant => brilliant(bands)
     :step => bands.map(band => whole(band))
@@ -21,37 +21,42 @@ pub fn divide(bands: [Band], style: Style) -> List<List<List<Point>>> {
   }
 }
 
-fn whole(band: Band) -> List<List<Point>> { [band.corners] }
+fn whole(band: Band) -> List<Rings> { [band.rings()] }
 
 // Triangles that meet in the middle of the band, if all of it can be seen from there.
-fn scissor(band: Band) -> List<List<Point>> {
+fn scissor(band: Band) -> List<Rings> {
   if band.wall is none or band.corners.size == 3 { return whole(band) }
   hub = Point.near(center(places(band.corners)))
   fan: List<List<Point>> = sides(band.corners).map(side => [side.from, side.to, hub])
-  if fan.all(triangle => is_simple(triangle)) { fan } else { whole(band) }
+  if fan.all(triangle => is_simple(triangle)) { fan.map(triangle => [triangle]) } else { whole(band) }
 }
 
 // The edges of every other ring are halved, and triangles point at each middle from both sides.
 // That leaves a kite along each ridge, as on a round brilliant.
-fn brilliant(bands: [Band]) -> List<List<List<Point>>> {
+fn brilliant(bands: [Band]) -> List<List<Rings>> {
   middles = ring_middles(bands)
   bands.map(band => {
-    var corners = List<Point>()
-    var tips = List<Point>()
-    for side in sides(band.corners) {
-      corners.push(side.from)
-      middle = middles.get(side) else continue
-      corners.push(middle)
-      tips.push(middle)
-    }
+    rings = band.rings().map(ring => with_middles(ring, middles))
+    if band.wall is none { return [rings] }
 
-    var facets: List<List<Point>> = [corners]
-    for tip in tips {
+    var facets = rings
+    for side in sides(band.corners) {
+      tip = middles.get(side) else continue
       for corner in corners_across(band, tip) { cut_along(edit facets, tip, corner) }
     }
 
-    facets
+    facets.map(facet => [facet])
   })
+}
+
+fn with_middles(ring: [Point], middles: Map<Edge, Point>) -> List<Point> {
+  var corners = List<Point>()
+  for side in sides(ring) {
+    corners.push(side.from)
+    if middles.get(side) is some(middle) { corners.push(middle) }
+  }
+
+  corners
 }
 
 // The middle of each edge that's halved, under both of that edge's directions.
@@ -59,7 +64,7 @@ fn ring_middles(bands: [Band]) -> Map<Edge, Point> {
   var middles = Map<Edge, Point>()
   for band in bands {
     if band.tier % 2 == 0 { continue }
-    edges = sides(band.corners)
+    edges = band.rings().flat_map(ring => sides(ring))
     for edge in edges[..if band.wall is none { edges.size } else { 1 }] {
       (from, to) = (edge.from.place(), edge.to.place())
       if (to - from).length() < shortest_halved { continue }
