@@ -321,3 +321,15 @@ test "a stone with holes gets a top on each side of each narrow waist" (
 ) {
   expect_a_top_for_each_chamber(pierced_on(lattice, seed), Cut { ..cut, top_percent: 80 })
 }
+
+test "a part among holes is as wide as its widest place, though its ridges are as high elsewhere" {
+  outline = pierced(box(0, 0, 1000, 1000), [
+    box(300, 600, 500, 700),
+    box(100, 600, 200, 700),
+    box(600, 600, 800, 700),
+    box(300, 300, 400, 400),
+    box(400, 100, 500, 200),
+  ])
+  expect chambers(outline).size == 2
+  expect_a_top_for_each_chamber(outline, Cut { top_percent: 80 })
+}
