@@ -47,7 +47,9 @@ pub fn samples(spacing: Int) -> List<Vector> {
 }
 
 // Whether a polygon winds round a place, which is how SVG decides what to fill.
-pub fn is_inside(place: Vector, polygon: [Vector]) -> Bool {
+pub fn is_inside(place: Vector, polygon: [Vector]) -> Bool { turns_round(place, polygon) != 0 }
+
+pub fn turns_round(place: Vector, polygon: [Vector]) -> Int {
   var winding = 0
   for i, from in polygon {
     to = polygon[(i + 1) % polygon.size]
@@ -56,7 +58,7 @@ pub fn is_inside(place: Vector, polygon: [Vector]) -> Bool {
     if to.y <= place.y < from.y and side < 0.0 { winding -= 1 }
   }
 
-  winding != 0
+  winding
 }
 
 // Whether a place is inside the first of some rings, and in none of the others.

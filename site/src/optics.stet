@@ -6,9 +6,9 @@
 import math
 import vectors { Vec3, vec2, vec3 }
 import ./gem { Facet, Gem }
-import ./grid { Point, Vector, places, turn }
-import ./plane { Bounds, area, center, clip, polygon_path }
-import ./triangles { triangulate }
+import ./grid { Rings, Vector, places, turn }
+import ./plane { Bounds, area, center, clip, polygon_path, polygons_path }
+import ./triangles { bridged, triangulate }
 
 // z points up from the tray, toward the eye.
 type Direction = Vec3<F64>
@@ -32,7 +32,7 @@ const gaze: Direction = vec3(0.0, 0.0, -1.0)
 
 pub fn trace_faces(gem: Gem, underside: [Facet], refractive_index: F64) -> List<Face> {
   mirrors = underside.map(facet => {
-    corners = places(facet.corners())
+    corners = places(bridged(facet.rings))
     Mirror {
       bounds: Bounds.of(corners),
       corners,
@@ -48,9 +48,9 @@ fn trace_face(facet: Facet, mirrors: [Mirror], thickness: F64, refractive_index:
   normal = normal_of(facet.tilt)
   ray = refract(gaze, normal, refractive_index)
   drift = ray.xy() * (thickness / -ray.z)
-  corners = places(facet.corners())
-  seen = Bounds.of(corners.map(corner => corner + drift))
-  windows = convex_parts(facet.corners())
+  rings = facet.rings.map(ring => places(ring))
+  seen = Bounds.of(rings[0].map(corner => corner + drift))
+  windows = convex_parts(facet.rings)
 
   var shards = List<Shard>()
   for mirror in mirrors {
@@ -62,22 +62,21 @@ fn trace_face(facet: Facet, mirrors: [Mirror], thickness: F64, refractive_index:
     }
   }
 
-  backing = shard_of([corners], reflect(ray, -gaze))
+  backing = Shard { ..shard_of(rings, reflect(ray, -gaze)), area: total_area(windows) }
   Face { backing, shards, mirrored: reflect(gaze, normal), is_top: facet.wall is none }
 }
 
 fn shard_of(pieces: [List<Vector>], exit: Direction) -> Shard {
-  path = pieces.map(piece => polygon_path(piece)).join("")
-  Shard { path, center: center(pieces[0]), area: total_area(pieces), exit }
+  Shard { path: polygons_path(pieces), center: center(pieces[0]), area: total_area(pieces), exit }
 }
 
 fn total_area(pieces: [List<Vector>]) -> F64 { math.sum_of(pieces, piece => area(piece)) }
 
-fn convex_parts(polygon: [Point]) -> List<List<Vector>> {
+fn convex_parts(shape: Rings) -> List<List<Vector>> {
+  polygon = shape[0]
   for i, corner in polygon {
-    if turn(corner, polygon[(i + 1) % polygon.size], polygon[(i + 2) % polygon.size]) < 0 {
-      return triangulate([polygon]).map(triangle => places(triangle))
-    }
+    turned = turn(corner, polygon[(i + 1) % polygon.size], polygon[(i + 2) % polygon.size])
+    if shape.size > 1 or turned < 0 { return triangulate(shape).map(triangle => places(triangle)) }
   }
 
   [places(polygon)]

@@ -1,5 +1,5 @@
 import ./gem { Cut }
-import ./helpers { outline_of }
+import ./helpers { frame, outline_of }
 
 fn square_faces() -> List<Face> {
   square = outline_of([(400, 400), (600, 400), (600, 600), (400, 600)])
@@ -36,4 +36,12 @@ test "a shard is brightest when its ray meets the lamp" {
     expect shard.flash(lamp) > 0.999 and shard.brightness(lamp) > 0.9
     expect shard.flash(lamp + 400.0) < 0.01 and shard.brightness(lamp + 400.0) < 0.7
   }
+}
+
+test "the shards of a top that runs round a hole fill it, and no more" {
+  gem = Gem.cut(frame(), Cut { style: :step, tiers: 1 }) else panic("it wasn't cut")
+  top = trace_faces(gem, gem.underside(:step), 1.77)[8]
+  ring_area = 490.0 * 490.0 - 310.0 * 310.0
+  expect top.is_top and top.backing.area.is_near(ring_area, 0.1)
+  expect math.sum_of(top.shards, shard => shard.area).is_near(ring_area, 0.1)
 }

@@ -3,7 +3,7 @@ import ./design { Design }
 import ./grid { Vector, places }
 import ./optics { Face, Shard, glints }
 import ./outline { Outline }
-import ./plane { Bounds, center, polygon_path }
+import ./plane { Bounds, center, polygons_path }
 import ./stone { Color, Stone }
 
 // The layers, from the bottom up. Edges are white, and widths and blurs are in units.
@@ -31,10 +31,10 @@ pub fn Layer.marks(self, design: Design, faces: [Face], lamp: Vector) -> List<Ma
 
 // The light that passes through the stone stains the tray, on the side away from the lamp.
 fn glow(design: Design, lamp: Vector) -> Mark {
-  rim = places(design.outline.corners)
-  cast = (center(rim) - lamp) * 0.07
+  rings = design.outline.rings().map(ring => places(ring))
+  cast = (center(rings[0]) - lamp) * 0.07
   Mark {
-    path: polygon_path(rim.map(corner => corner + cast)),
+    path: polygons_path(rings.map(ring => ring.map(corner => corner + cast))),
     color: design.stone.color(0.4),
     opacity: 0.45,
   }

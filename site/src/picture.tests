@@ -2,9 +2,13 @@ import codec
 import sha256
 import vectors { vec2 }
 import ./gem { Cut, Gem }
-import ./helpers { outline_of, random_blocks, random_outline }
+import ./helpers {
+  box, frame, is_in_shape, outline_of, pierced, random_blocks, random_outline, samples,
+  with_random_holes,
+}
 import ./optics { trace_faces }
 import ./pattern { Style }
+import ./read_back { expect_tiling, fills, paths_in, polygons_in }
 import ./shapes { Shape }
 import ./svg_file
 
@@ -41,12 +45,14 @@ test "the glow falls away from the lamp" {
   expect marks_of(:glow, 0.0).map(mark => mark.path) == ["M435 400L635 400L635 600L435 600Z"]
 }
 
-// Every shape and color in the SVG file of a gem, boiled down to a few digits.
-fn fingerprint(design: Design) -> Text {
+fn file_of(design: Design) -> Text {
   gem = Gem.cut(design.outline, design.cut) else panic("it wasn't cut")
   faces = trace_faces(gem, gem.underside(design.cut.style), design.stone.refractive_index)
-  codec.hex(sha256.sha256(svg_file.draw(design, faces, vec2(190.0, 130.0)))[..4])
+  svg_file.draw(design, faces, vec2(190.0, 130.0))
 }
+
+// Every shape and color in the SVG file of a gem, boiled down to a few digits.
+fn fingerprint(design: Design) -> Text { codec.hex(sha256.sha256(file_of(design))[..4]) }
 
 test "a gem with no holes is drawn exactly as it was before there were any" {
   outlines = Shape.all.map(shape => shape.outline())
@@ -58,4 +64,24 @@ test "a gem with no holes is drawn exactly as it was before there were any" {
 
   expect prints.join(" ")
     == "1b11cf04 7e84cf6b 939c0d2f ec433dd7 6b74c97a aae91021 e3138540 5bfe6d66 ce8b8f78 7e6ad742"
+}
+
+test "a hole lets no light through to make a glow" {
+  expect Layer.glow.marks(Design { outline: frame() }, [], vec2(0.0, 500.0)).map(mark => mark.path)
+    == ["M235 200L835 200L835 800L235 800ZM435 600L635 600L635 400L435 400Z"]
+}
+
+test "the facets in a file go round its holes, and no shard is drawn in one" {
+  seed = each(0..9)
+  square = pierced(box(100, 100, 900, 900), [])
+  outline = if seed < 3 { frame() } else { with_random_holes(square, 3 * seed, 50) }
+  cut = Cut { style: Style.all[seed % 3], tiers: 1, top_percent: 80 }
+  file = file_of(Design { outline, cut })
+  expect not outline.holes.is_empty()
+  expect_tiling(paths_in(file, "facets") + paths_in(file, "tops"), outline)
+
+  shards = paths_in(file, "shards").map(path => polygons_in(path))
+  for place in samples(25).filter(place => not is_in_shape(place, outline.rings())) {
+    expect not shards.any(shard => fills(shard, place))
+  }
 }

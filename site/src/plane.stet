@@ -101,6 +101,11 @@ pub fn polygon_path(polygon: [Vector]) -> Text {
   if polygon.is_empty() { "" } else { line_path(polygon) + "Z" }
 }
 
+// One that's inside another and runs the other way is drawn as a hole in it.
+pub fn polygons_path(polygons: [List<Vector>]) -> Text {
+  polygons.map(polygon => polygon_path(polygon)).join("")
+}
+
 // How far one direction has to turn clockwise to become another, from -180 to 180.
 pub fn degrees_between(from: Vector, to: Vector) -> F64 {
   from.cross(to).atan2(from.dot(to)).to_degrees()

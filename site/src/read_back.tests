@@ -1,7 +1,7 @@
 // Checks facets as they were drawn or saved, with nothing from the proved check.
 import vectors { Vec3, vec2, vec3 }
 import ./grid { Edge, Point, Vector, double_area, places, sides }
-import ./helpers { is_inside, samples }
+import ./helpers { is_in_shape, samples, turns_round }
 import ./outline { Outline }
 import ./picture { Frame, Mark }
 import ./plane { distance_to_segment }
@@ -16,6 +16,16 @@ pub fn polygon_in(path: Str) -> List<Point> {
   })
 }
 
+// A shard may be in several pieces, and a top may have holes.
+pub fn polygons_in(path: Str) -> List<List<Point>> {
+  path.split('M').list()[1..].map(piece => polygon_in("M{piece}"))
+}
+
+// Whether a place is painted by a path that has these polygons.
+pub fn fills(polygons: [List<Point>], place: Vector) -> Bool {
+  polygons.sum(polygon => turns_round(place, places(polygon))) != 0
+}
+
 // The path of each shape in one layer of an SVG file.
 pub fn paths_in(file: Str, layer: Str) -> List<Text> {
   group =
@@ -24,24 +34,30 @@ pub fn paths_in(file: Str, layer: Str) -> List<Text> {
 }
 
 // Rounding can shrink a side to a point, or press two sides of one facet together.
-fn visible_sides(facet: [Point]) -> List<Edge> {
-  sides(facet).filter(side => not sides(facet).has(side.reversed()))
+fn visible_sides(facet: [List<Point>]) -> List<Edge> {
+  edges = facet.flat_map(ring => sides(ring))
+  edges.filter(side => not edges.has(side.reversed()))
+}
+
+fn as_drawn(polygon: [Point]) -> List<Point> {
+  polygon.map(corner => Point.near(corner.place().map(n => n.round_to(1))))
 }
 
 pub fn expect_tiling(paths: [Text], outline: Outline) {
-  facets = paths.map(path => polygon_in(path))
-  rim = outline.corners.map(corner => Point.near(corner.place().map(n => n.round_to(1))))
-  expect facets.sum(facet => double_area(facet)) == double_area(rim)
+  facets = paths.map(path => polygons_in(path))
+  (rim, holes) = (as_drawn(outline.corners), outline.holes.map(hole => as_drawn(hole)))
+  expect facets.flat_map(facet => facet).sum(ring => double_area(ring))
+    == double_area(rim) - holes.sum(hole => double_area(hole))
 
   // A side of the outline belongs to one facet, and any other to one on each side of it.
   var owners = Map<Edge, Int>()
   for side in facets.flat_map(facet => visible_sides(facet)) { owners.get_or_insert(side, 0) += 1 }
   for side in sides(rim) { owners.get_or_insert(side.reversed(), 0) += 1 }
+  for side in holes.flat_map(hole => sides(hole)) { owners.get_or_insert(side, 0) += 1 }
   for side, count in owners { expect count == 1 and owners.get(side.reversed()) == 1 }
 
-  shapes = facets.map(facet => places(facet))
   for place in samples(25) {
-    expect shapes.count(shape => is_inside(place, shape)) == Int(is_inside(place, places(rim)))
+    expect facets.count(facet => fills(facet, place)) == Int(is_in_shape(place, [rim] + holes))
   }
 }
 
@@ -61,7 +77,7 @@ pub fn Photo.expect_fills(self, marks: [Mark]) {
   for place in samples(8) {
     var mixed = vec3(0.0, 0.0, 0.0), is_in_gem = false
     for i, mark in marks {
-      if not shapes[i].any(polygon => is_inside(place, places(polygon))) { continue }
+      if not fills(shapes[i], place) { continue }
       mixed = mixed.mix(channels(mark.color), mark.opacity)
       is_in_gem = true
     }
@@ -80,11 +96,6 @@ pub fn Photo.expect_edges(self, facets: [Mark]) {
     Color { red, green, blue } = @color_at(side.from.place().mix(side.to.place(), 0.5))
     expect min(red, min(green, blue)) > 55
   }
-}
-
-// A shard may be in several pieces.
-fn polygons_in(path: Str) -> List<List<Point>> {
-  path.split('M').list()[1..].map(piece => polygon_in("M{piece}"))
 }
 
 fn channels(color: Color) -> Vec3<F64> { vec3(F64(color.red), F64(color.green), F64(color.blue)) }
