@@ -1,7 +1,7 @@
 // What someone has drawn so far, and the outline that it becomes.
 import ./corners { find_corners }
 import ./grid { Edge, Point, Vector, places }
-import ./outline { Outline }
+import ./outline { Outline, max_corners }
 import ./plane { area, degrees_between, subdivide }
 import ./silhouette { Silhouette, silhouette, smallest_area }
 import ./simplify { simplify }
@@ -31,7 +31,8 @@ const tolerance_shares = [0.013, 0.02, 0.035]
 // at a time. Each is a deliberate corner.
 pub data Sketch { line: List<Vector> = [], taps: List<Point> = [] }
 
-pub type Refusal = too_small | too_intricate
+// The last two are only for a hole.
+pub type Refusal = too_small | too_intricate | too_many_in_all | not_in_stone
 
 pub fn Sketch.draw_to(edit self, place: Vector) {
   if @line.last() is some(last) and (place - last).length() < point_spacing / 2.0 { return }
@@ -225,8 +226,25 @@ fn edges_beside(line: [Vector], at: Int) -> List<Edge> {
   List.filled_by(points.size - 1, i => Edge { from: points[i], to: points[i + 1] })
 }
 
-// Joins the ends of the line, however far apart they are, and straightens it.
-pub fn Sketch.outline(self) -> Outline fails Refusal {
+// A stone with this shape cut out of it.
+pub fn Sketch.hole_in(self, stone: Outline) -> Outline fails Refusal {
+  // The hole is the shape's own outline, and nothing else moves.
+  claim if succeeds {
+    identical(result.corners, stone.corners)
+      and @outline(room: max_corners - stone.corner_count()) returns shape
+      and identical(result.holes, stone.holes + [shape.corners])
+  }
+
+  shape = @outline(room: max_corners - stone.corner_count()) catch reason {
+    fail if reason is :too_intricate { Refusal.too_many_in_all } else { reason }
+  }
+
+  stone.with_hole(shape.corners) else fail Refusal.not_in_stone
+}
+
+// Joins the ends of the line, however far apart they are, and straightens it to at most `room`
+// corners.
+pub fn Sketch.outline(self, room: Int = max_corners) -> Outline fails Refusal {
   // The outline has each corner that's found on the silhouette, and each tap that lies on it.
   claim if succeeds and @silhouette() returns found {
     every i, point in found.ring {
@@ -243,7 +261,7 @@ pub fn Sketch.outline(self) -> Outline fails Refusal {
 
   Silhouette { ring, spared } = @silhouette()
   if area(places(ring)) < smallest_area { fail Refusal.too_small }
-  straighten(ring, find_corners(places(ring)), @taps + spared) else fail Refusal.too_intricate
+  straighten(ring, find_corners(places(ring)), @taps + spared, room) else fail Refusal.too_intricate
 }
 
 fn Sketch.silhouette(self) -> Silhouette { silhouette(@closed_line(), taps: @taps) }
@@ -291,7 +309,7 @@ fn trims_a_tap(line: [Vector], seam: (Int, Int), taps: [Point]) -> Bool {
   (line[..seam.0] + line[seam.1 + 1..]).any(place => taps.has(Point.near(place)))
 }
 
-fn straighten(ring: [Point], sharp_turns: [Int], taps: [Point]) -> Outline? {
+fn straighten(ring: [Point], sharp_turns: [Int], taps: [Point], room: Int) -> Outline? {
   // Every sharp turn of the ring, and every tap that's on it, is a corner of the outline.
   claim if result is some(outline) {
     every i, point in ring {
@@ -315,7 +333,8 @@ fn straighten(ring: [Point], sharp_turns: [Int], taps: [Point]) -> Outline? {
 
   size = area(places(ring)).sqrt()
   for share in tolerance_shares {
-    if Outline.of(simplify(ring, corners, size * share)) is some(outline) { return outline }
+    outline = Outline.of(simplify(ring, corners, size * share)) else continue
+    if outline.corners.size <= room { return outline }
   }
 
   none

@@ -3,7 +3,8 @@ import vectors { vec2 }
 import ./gem { Cut, Gem }
 import ./grid { sides }
 import ./helpers {
-  at, box, drawn, is_inside, polygon, random_blocks, random_outline, samples, shaky,
+  at, box, drawn, frame, is_inside, pierced, polygon, random_blocks, random_outline, regular,
+  samples, shaky,
 }
 import ./plane { arc, distance_to_segment }
 
@@ -679,4 +680,37 @@ test "a scribble that holds some area becomes a gem" (seed: u16, cut: Cut) {
 
 test "a scribble in which two ridges meet at a hair's angle becomes a gem" {
   expect Gem.cut(scribble(5595).outline(), Cut { tiers: 4 }) is not none
+}
+
+test "a hole is simplified just as an outline is, whichever way round it's drawn" (seed: u16) {
+  stone = pierced(box(0, 0, 1000, 1000), [])
+  star = places(List.filled_by(10, i => {
+    regular(10, vec2(500.0, 500.0), if i % 2 == 0 { 300.0 } else { 130.0 }, degrees: seed)[i]
+  }))
+
+  for path in [star + star[..1], star[..1] + star.reversed(), spiral(400)] {
+    sketch = drawn(path, seed: seed)
+    expect sketch.hole_in(stone) == pierced(stone.corners, [sketch.outline().corners])
+  }
+}
+
+test "a tapped hole keeps a corner, however gentle it is" {
+  corners = polygon([(250, 250), (500, 248), (750, 250), (750, 350), (250, 350)])
+  expect tapped(corners).hole_in(frame()).holes[1].sorted() == corners.sorted()
+}
+
+fn round_stone(corners: Int) -> Outline { pierced(regular(corners, vec2(500.0, 500.0), 400.0), []) }
+
+test "a hole is refused for the first reason that applies" {
+  (speck, outside) = (tapped(box(0, 0, 40, 40)), tapped(box(0, 0, 100, 100)))
+  expect speck.hole_in(round_stone(117)) fails Refusal.too_small
+  expect outside.hole_in(round_stone(117)) fails Refusal.too_many_in_all
+  expect outside.hole_in(round_stone(116)) fails Refusal.not_in_stone
+}
+
+test "a round hole gets longer edges before it's refused for its corners, as an outline does" {
+  sketch = drawn(spiral(360))
+  room = sketch.outline().corners.size - 1
+  expect sketch.hole_in(round_stone(max_corners - room)).holes[0].size <= room
+  expect sketch.hole_in(round_stone(max_corners - 4)) fails Refusal.too_many_in_all
 }
