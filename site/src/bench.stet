@@ -33,6 +33,7 @@ pub live can_undo = @journal.can_undo()
 pub live can_redo = @journal.can_redo()
 pub live design = @journal.work.design
 pub live sketch = @journal.work.sketch
+pub live is_cutting_hole = @journal.is_cutting_hole()
 pub live outline = @design.outline
 pub live gem = Gem.cut(@outline, @design.cut)
 
@@ -43,11 +44,13 @@ pub live faces: List<Face> = @gem.map(
 pub fn undo() { @journal.undo() }
 pub fn redo() { @journal.redo() }
 
-pub fn set_sketch(next: Sketch) { @journal.change(Work { design: @design, sketch: next }) }
+pub fn begin_hole() { @journal.begin_hole() }
+pub fn set_sketch(next: Sketch) { @journal.draw(next) }
 
-// These two end any sketch.
+// These three end any sketch, and turn off Cut a hole.
+pub fn discard() { open(@design) }
 pub fn set_outline(next: Outline) { open(Design { ..@design, outline: next }) }
-pub fn open(next: Design) { @journal.change(Work { design: next }) }
+pub fn open(next: Design) { @journal.open(next) }
 
 pub fn set_stone(stone: Stone) { restyle(Design { ..@design, stone }) }
 
@@ -55,7 +58,7 @@ pub fn set_style(style: Style) {
   restyle(Design { ..@design, cut: Cut { ..@design.cut, style } })
 }
 
-fn restyle(next: Design) { @journal.change(Work { design: next, sketch: @sketch }) }
+fn restyle(next: Design) { @journal.change(Work { ..@journal.work, design: next }) }
 
 pub fn set_tiers(tiers: Tiers) { @journal.slide_to(Cut { ..@design.cut, tiers }) }
 

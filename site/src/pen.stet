@@ -79,7 +79,7 @@ pub fn redo() {
 
 pub fn discard() {
   put_down()
-  bench.set_sketch(Sketch {})
+  bench.discard()
 }
 
 pub fn finish() {

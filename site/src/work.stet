@@ -4,11 +4,18 @@ import ./design { Design }
 import ./gem { Cut }
 import ./sketch { Sketch }
 
-// A gem, and whatever has been sketched over it.
-pub data Work { design: Design, sketch: Sketch = Sketch {} }
+// A gem, and whatever has been sketched over it. `is_hole` says that the sketch is of a hole.
+pub data Work { design: Design, sketch: Sketch = Sketch {}, is_hole: Bool = false }
 
 // The work can only be changed by these methods, so there's no change that Undo can't take back.
-pub type Journal { pub readonly work: Work, history: History<Work>, is_sliding: Bool = false }
+// `awaits_hole` says what the next sketch will be of. It's no part of the work, so it makes no
+// step.
+pub type Journal {
+  pub readonly work: Work,
+  history: History<Work>,
+  is_sliding: Bool = false,
+  awaits_hole: Bool = false,
+}
 
 pub fn Journal.new(take work: Work) -> Journal { Journal { work, history: History<Work>.new() } }
 
@@ -16,6 +23,23 @@ pub fn Journal.change(edit self, take next: Work) {
   if next == @work { return }
   @history.record(replace(edit @work, next))
   @is_sliding = false
+}
+
+pub fn Journal.is_cutting_hole(self) -> Bool {
+  if @work.sketch.line.is_empty() { @awaits_hole } else { @work.is_hole }
+}
+
+pub fn Journal.begin_hole(edit self) { @awaits_hole = true }
+
+pub fn Journal.draw(edit self, take sketch: Sketch) {
+  is_hole = @is_cutting_hole() and not sketch.line.is_empty()
+  @change(Work { design: @work.design, sketch, is_hole })
+}
+
+// Ends any sketch, and any wait for a hole.
+pub fn Journal.open(edit self, take design: Design) {
+  @change(Work { design })
+  @awaits_hole = false
 }
 
 // A slider reports each value that it passes, and all of those make one step.
@@ -29,9 +53,17 @@ pub fn Journal.slide_to(edit self, cut: Cut) {
 pub fn Journal.can_undo(self) -> Bool { @history.can_undo() }
 pub fn Journal.can_redo(self) -> Bool { @history.can_redo() }
 
+// Someone who takes back a hole's first stroke still means to draw a hole, and not a new gem.
 pub fn Journal.undo(edit self) {
+  (was_cutting_hole, outline) = (@is_cutting_hole(), copy @work.design.outline)
   @history.undo(edit @work)
   @is_sliding = false
+  @awaits_hole = was_cutting_hole and @work.design.outline == outline
 }
 
-pub fn Journal.redo(edit self) { @history.redo(edit @work) }
+pub fn Journal.redo(edit self) {
+  before = copy @work
+  was_waiting = @awaits_hole and before.sketch.line.is_empty()
+  @history.redo(edit @work)
+  @awaits_hole = was_waiting and @work.design.outline == before.design.outline
+}

@@ -1,5 +1,6 @@
 import vectors { vec2 }
 import ./gem { Tiers }
+import ./helpers { frame }
 import ./shapes { Shape }
 
 type Step = draw(u8) | slide(Tiers) | undo | redo
@@ -34,5 +35,70 @@ test "a journal agrees with a plain list of every state, and a place in it" (ste
 
     expect journal.work == states[here]
     expect journal.can_undo() == (here > 0) and journal.can_redo() == (here < states.size - 1)
+  }
+}
+
+const stroke = Sketch { line: [vec2(400.0, 400.0), vec2(600.0, 400.0)] }
+
+// A star has replaced a heart, and a hole is about to be drawn in it.
+fn awaiting_hole() -> Journal {
+  var journal = Journal(Work { design: Design { outline: Shape.heart.outline() } })
+  journal.open(Design { outline: Shape.star.outline() })
+  journal.begin_hole()
+  journal
+}
+
+test "asking for a hole is no step, and drops nothing that could be redone" {
+  var journal = awaiting_hole()
+  journal.undo()
+  expect not journal.can_undo() and not journal.is_cutting_hole()
+  journal.begin_hole()
+  journal.draw(Sketch {})
+  expect journal.is_cutting_hole() and not journal.can_undo() and journal.can_redo()
+  journal.redo()
+  expect journal.work.design.outline == Shape.star.outline() and not journal.is_cutting_hole()
+}
+
+test "taking back a hole's first stroke leaves the next to be a hole too" {
+  var journal = awaiting_hole()
+  journal.draw(stroke)
+  journal.undo()
+  expect journal.is_cutting_hole() and journal.work.sketch.line.is_empty()
+}
+
+test "a hole that's discarded or cut comes back as a hole, and Redo ends it again" {
+  var journal = awaiting_hole()
+  journal.draw(stroke)
+  journal.open(each(journal.work.design, Design { outline: frame() }))
+  expect not journal.is_cutting_hole()
+  journal.undo()
+  expect journal.is_cutting_hole() and journal.work.sketch == stroke
+  journal.redo()
+  expect not journal.is_cutting_hole()
+}
+
+type Move = begin_hole | draw | discard | undo | redo
+
+test "a sketch is of a hole for good if it was begun as one, and otherwise never" (
+  moves: List<Move>,
+) {
+  var journal = awaiting_hole()
+  var begun_as_hole = Map<Int, Bool>()
+  for turn, move in moves {
+    var sketch = copy journal.work.sketch
+    match move {
+      :begin_hole => journal.begin_hole()
+      :draw => {
+        if sketch.line.is_empty() { begun_as_hole[turn] = journal.is_cutting_hole() }
+        sketch.line.push(vec2(F64(turn), 0.0))
+        journal.draw(sketch)
+      }
+      :discard => journal.open(copy journal.work.design)
+      :undo => journal.undo()
+      :redo => journal.redo()
+    }
+
+    start = journal.work.sketch.line.first() else continue
+    expect begun_as_hole.get(start.x.to_int_clamped()) == journal.is_cutting_hole()
   }
 }
