@@ -39,7 +39,7 @@ body, .workshop { background: #0d0a0e }
       "title tray controls" auto
       "shapes tray controls" auto
       "box tray controls" 1fr
-      / 14rem minmax(0, max(24rem, 100dvh - 7rem)) 15rem;
+      / 14rem minmax(0, max(24rem, 100dvh - 8rem)) 15rem;
   }
 }
 
@@ -86,23 +86,23 @@ h1 em { white-space: nowrap; color: #ff3d62 }
 .sketching .replay { opacity: 0; transition: none }
 .sketching :is(.jewel, .lamp) { opacity: 0.08; transition-duration: 0.2s; pointer-events: none }
 
+/* A hole is drawn over the gem, so that stays, and the ink gets a dark edge to show against it. */
+.piercing .replay { transition: none }
+.piercing .jewel { transition-duration: 0.2s }
+.piercing .lamp { opacity: 0.08; transition-duration: 0.2s; pointer-events: none }
+.piercing :is(.ink, .nib) { filter: drop-shadow(0 0 1.5px #0d0a0e) drop-shadow(0 0 1.5px #0d0a0e) }
+
 .ink { fill: none; stroke: var(--gold); stroke-width: 2; stroke-linecap: round; stroke-linejoin: round }
 .ink .line { fill: rgb(226 192 131 / 0.06); stroke-width: 5 }
 .ink .way-back { stroke-dasharray: 1 10; opacity: 0.7 }
 .ink .start { fill: rgb(226 192 131 / 0.15) }
 .ink .tap { fill: var(--gold) }
 
-.caption {
-  display: flex;
-  flex-wrap: wrap;
-  align-items: center;
-  justify-content: space-between;
-  gap: 0.25rem 1rem;
-  margin-top: 1.1rem;
-  --gap: 0.25rem;
-}
+/* The buttons have a line of their own, so that they stay put as the words change. */
+.caption { display: grid; gap: 0.25rem; margin-top: 1.1rem; --gap: 0.25rem }
 
 .caption p { margin: 0; font-family: var(--font-heading); font-size: 1.1rem; color: var(--gold) }
+.caption [aria-pressed="true"] { background: var(--gold); color: #0d0a0e }
 
 /* The panels */
 

@@ -23,7 +23,15 @@ pub view Caption() {
       <button class="ghost" disabled={not bench.can_redo} on.click={pen.redo()}>
         <Icon name={icons.redo_2}/>"Redo"
       </button>
-      if pen.is_sketching {
+      <button
+        class="ghost"
+        aria-pressed={bench.is_cutting_hole}
+        disabled={not bench.is_cutting_hole and (pen.is_sketching or bench.gem is none)}
+        on.click={pen.toggle_hole()}
+      >
+        <Icon name={icons.circle_dot}/>"Cut a hole"
+      </button>
+      if pen.is_in_use {
         <button class="ghost" on.click={pen.discard()}>"Discard"</button>
         <button disabled={pen.sketch.line.size < 3} on.click={pen.finish()}>"Close shape"</button>
       } else {
@@ -38,12 +46,20 @@ pub view Caption() {
 view Status() {
   if pen.is_sketching {
     "Come back to the ring to finish."
+  } else if bench.is_cutting_hole {
+    if bench.outline.holes.is_empty() {
+      "Draw a hole inside the gem."
+    } else {
+      "Draw a hole inside the gem, or tap one to fill it in."
+    }
   } else if pen.refusal is some(refusal) {
     <span class="warning">{explain(refusal)}</span>
   } else if bench.gem is some(gem) {
-    edges = gem.outline.corners.size
+    edges = gem.outline.corner_count()
     tops = gem.top_count().with_noun("top", "tops")
-    "{edges} edges · {gem.facets.size} facets · {tops}"
+    holes = gem.outline.holes.size
+    ending = if holes == 0 { "" } else { " · {holes.with_noun("hole", "holes")}" }
+    "{edges} edges · {gem.facets.size} facets · {tops}{ending}"
   } else {
     <span class="warning">"This outline won’t take that cut. Try another."</span>
   }

@@ -62,7 +62,7 @@ fn take_by_hand() {
 pub fn set_circling(is_on: Bool) { @is_circling = is_on }
 
 task circle {
-  run while @is_circling and not (pen.is_sketching or replay.is_playing)
+  run while @is_circling and not (pen.is_in_use or replay.is_playing)
 
   var last_frame = await Window.next_frame()
   loop {

@@ -57,7 +57,7 @@ pub fn Outline.with_hole(self, hole: List<Point>) -> Outline? {
     return none
   }
 
-  Outline { corners: @corners, holes: @holes + [hole] }
+  Outline { corners: copy @corners, holes: copy @holes + [hole] }
 }
 
 // The same outline without the hole that a point is inside, if there is one.

@@ -1,6 +1,7 @@
 // The sketch that's being drawn. It may take several strokes, and is cut as soon as it's closed.
 import ./bench
-import ./grid { Vector, places }
+import ./grid { Point, Vector, places }
+import ./outline { Outline }
 import ./plane { line_path }
 import ./sketch { Refusal, Sketch }
 
@@ -18,6 +19,9 @@ var stroke: Stroke? = none
 // The bench's sketch, with as much of any stroke as has been drawn.
 pub live sketch = bench.sketch.with_stroke(@stroke?.path else [])
 pub live is_sketching = @stroke is not none or not bench.sketch.line.is_empty()
+
+// The pen has the whole tray, even under the lamp.
+pub live is_in_use = @is_sketching or bench.is_cutting_hole
 
 pub fn press(pointer: Int, place: Vector) {
   if @stroke is not none { return }
@@ -46,6 +50,11 @@ pub fn lift(pointer: Int) {
 
 pub fn tap(place: Vector) {
   put_down()
+  may_fill = bench.is_cutting_hole and bench.sketch.line.is_empty()
+  if may_fill and bench.outline.filled_at(Point.near(place)) is some(filled) {
+    return bench.set_outline(filled)
+  }
+
   var tapped = copy bench.sketch
   tapped.tap(place)
   cut_if_closed(tapped)
@@ -82,13 +91,19 @@ pub fn discard() {
   bench.discard()
 }
 
+pub fn toggle_hole() {
+  if bench.is_cutting_hole { return discard() }
+  put_down()
+  bench.begin_hole()
+}
+
 pub fn finish() {
   put_down()
   cut(bench.sketch)
 }
 
 fn cut(drawn: Sketch) {
-  outline = drawn.outline() catch reason {
+  outline = outline_with(drawn) catch reason {
     // It's a step of its own, so that Undo brings back all of it.
     bench.set_sketch(drawn)
     discard()
@@ -97,6 +112,10 @@ fn cut(drawn: Sketch) {
   }
 
   bench.set_outline(outline)
+}
+
+fn outline_with(drawn: Sketch) -> Outline fails Refusal {
+  if bench.is_cutting_hole { drawn.hole_in(bench.outline) } else { drawn.outline() }
 }
 
 // A refusal is shown in place of the gem's figures, so it doesn't stay for good.

@@ -205,7 +205,7 @@ pub fn Ring.join(edit self, corner: Int, other: Ring, edge: Int, edit ridges: Ri
 
 // Ends a corner's ridge on the edge that leaves `start`. Returns the corner's twin, from which the
 // rest of that edge goes on.
-fn Ring.strike(edit self, corner: Int, take start: Corner, edit ridges: Ridges) -> Corner {
+fn Ring.strike(edit self, corner: Int, start: Corner, edit ridges: Ridges) -> Corner {
   @end_ridge(corner, ridges.weld(@corners[corner].place), edit ridges)
   Corner { ..@corners[corner], wall: start.wall, band: start.band }
 }

@@ -15,7 +15,7 @@ fn place_of(event: PointerEvent) -> Vector {
 fn press(event: PointerEvent) {
   if event.button != 0 { return }
   place = place_of(event)
-  if lamp.is_under(place) and not pen.is_sketching {
+  if lamp.is_under(place) and not pen.is_in_use {
     lamp.grab(event.id, place)
   } else if not lamp.is_held {
     pen.press(event.id, place)
@@ -40,8 +40,9 @@ fn interrupt(event: PointerEvent) {
 pub view Tray() {
   <svg
     id="tray"
-    class.sketching={pen.is_sketching}
-    class.cutting={replay.is_playing}
+    class.sketching={pen.is_sketching and not bench.is_cutting_hole}
+    class.piercing={bench.is_cutting_hole}
+    class.cutting={replay.is_playing and not bench.is_cutting_hole}
     viewBox="0 0 {tray_size} {tray_size}"
     role="group"
     aria-label="Tray"
