@@ -1059,3 +1059,35 @@ test "nothing hides or dims the gem while a hole is drawn, even if it was still 
   drag_along(tab, square[..2])
   expect tab.attribute(css("#tray"), "class") == "piercing"
 }
+
+test "an unfinished hole is still a hole after a reload, Undo and Redo" {
+  set_time_limit(2m)
+  tab = plain_box_tab()
+  tab.click("Cut a hole")
+  tap_at(tab, [(400, 400), (600, 400), (600, 600)])
+  tab.reload()
+  tap_at(tab, [(400, 600)])
+  tab.click("Undo")
+  tab.click("Redo")
+  if each(false, true) {
+    tap_at(tab, [(400, 400)])
+    expect status(tab) == frame_figures
+    tab.reload()
+    expect_tiling(facets_on(tab, "#tray"), frame())
+  } else {
+    tab.press("escape")
+    expect_gem(tab, [(200, 200), (800, 200), (800, 800), (200, 800)])
+    drag_along(tab, square)
+    expect_gem(tab, square[..4])
+  }
+}
+
+test "a sketch that a tab kept before there were holes is still of a new gem" {
+  tab = still_tab("/")
+  code = Design { outline: outline_of(star) }.code()
+  kept = "\{\"code\":\"{code}\",\"line\":[[300,300],[700,300],[700,700]],\"taps\":[]}"
+  tab.store(:tab, "tray", kept, is_heard: false)
+  tab.reload()
+  tab.click("Close shape")
+  expect_gem(tab, square[..3])
+}
