@@ -7,7 +7,7 @@ import ./grid { places }
 import ./helpers { at, box, frame, outline_of, pierced, polygon, random_outline, regular }
 import ./outline { Outline }
 import ./pattern { Style }
-import ./picture { Frame, Mark }
+import ./picture { Frame, Layer, Mark }
 import ./plane { center }
 import ./read_back { Photo, expect_tiling, fills, paths_in, polygon_in, polygons_in }
 import ./read_png { Image, read_png }
@@ -1090,4 +1090,70 @@ test "a sketch that a tab kept before there were holes is still of a new gem" {
   tab.reload()
   tab.click("Close shape")
   expect_gem(tab, square[..3])
+}
+
+test "a kept gem shows its hole, and opens with it after a reload, as its link does" {
+  set_time_limit(2m)
+  tab = plain_box_tab()
+  tab.click("Keep this gem")
+  wait(1s)
+  cut_box(tab, 400, 400, 600, 600)
+  facets = facets_on(tab, "#tray")
+  tab.click("Keep this gem")
+  tab.click("Star")
+  tab.reload()
+  expect tab.count(css(".box li")) == 2
+  expect facets_on(tab, ".box li:first-child") == facets
+  expect_tiling(facets_on(tab, ".box li:last-child"), pierced(frame().corners, []))
+
+  tab.click("Open gem 1, ruby")
+  expect_drawn_and_saved(tab, frame())
+  tab.click("Copy link")
+  (_, query) = (tab.copied() else "").cut('?')
+  expect facets_on(open_tab("/?{query else ""}"), "#tray") == facets
+}
+
+test "a hole shows velvet in the PNG, and nothing in the SVG" {
+  set_time_limit(2m)
+  tab = frame_tab()
+  image = saved_png(tab)
+  across = List.filled_by(1600, x => image.color_at(x, 800))
+  down = List.filled_by(1600, y => image.color_at(800, y))
+  for row in [across, down] {
+    // The white line round the hole sticks into it by a pixel or two.
+    expect 605 <= span_of(row[..800]).1 <= 607 and 993 <= 800 + span_of(row[800..]).0 <= 995
+  }
+
+  // The glow comes in from the side that's toward the lamp.
+  expect image.color_at(840, 850).hex() == "#130d17"
+  expect image.color_at(620, 800).red > image.color_at(980, 800).red + 20
+
+  tab.click("SVG")
+  file = tab.downloads()[1].text()
+  paths = Layer.all.flat_map(layer => paths_in(file, layer.name))
+  expect not file.contains("<rect") and file.split_text("<path").list().size - 1 == paths.size
+  expect not paths.any(path => fills(polygons_in(path), vec2(500.0, 500.0)))
+}
+
+test "a hole's edges are seen to move into the stone, as the rim's are" {
+  set_time_limit(2m)
+  tab = open_tab("/?gem={Design { outline: frame(), cut: Cut { tiers: 1 } }.code()}")
+  tab.set_frame_rate(4)
+  wait(2s)
+  tab.click("Watch the cut")
+  expect becomes_true(2s, () => {
+    corners_of(tab, ".replay path:first-child")
+      == ["200 200", "227.5 227.5", "772.5 227.5", "800 200"]
+  })
+
+  expect tab.count(css("#tray.cutting .replay path")) == 8
+  expect corners_of(tab, ".replay path:nth-child(5)")
+    == ["372.5 627.5", "400 600", "600 600", "627.5 627.5"]
+}
+
+test "a link from before there were holes still opens, and one with a stray hole says it can't" {
+  triangle = "AExLQAAmJaAAehIAAHoSAAAehIAAehIA"
+  expect status(open_tab("/?gem=emerald.step.2.45.{triangle}")) == "3 edges · 7 facets · 1 top"
+  tab = open_tab("/?gem={Design { outline: frame() }.code()}.{triangle}")
+  expect tab.is_visible("The gem in that link couldn’t be read.") and status(tab) == heart_figures
 }
