@@ -142,6 +142,26 @@ proof fn covers_point(facets: [Rings], outline: Outline, point: Point) {
 
   winds_at_most_once(outline.corners, point)
   windings_add_up(pieces_of(facets, outline), [outline.corners], point)
+  windings_by_facet(facets, point)
+  prove facets.sum(facet => winding_of_all(facet, point)) + winding_of_all(outline.holes, point)
+    == winding(outline.corners, point)
+  counts_ones(facets.map(facet => winding_of_all(facet, point)))
+  counts_ones(outline.holes.map(hole => winding(hole, point)))
+}
+
+proof fn windings_by_facet(facets: [Rings], point: Point) {
+  claim winding_of_all(facets.flat_map(facet => facet), point)
+    == facets.sum(facet => winding_of_all(facet, point))
+
+  if facets.size > 0 { windings_by_facet(facets[..facets.size - 1], point) }
+}
+
+proof fn counts_ones(windings: [Int]) {
+  require every each in windings { each >= 0 }
+  claim windings.sum() >= 0
+  claim if windings.sum() <= 1 { windings.count(each => each != 0) == windings.sum() }
+
+  if windings.size > 0 { counts_ones(windings[..windings.size - 1]) }
 }
 
 proof fn shares_edge(facets: [Rings], outline: Outline, edge: Edge) {
@@ -158,7 +178,17 @@ proof fn shares_edge(facets: [Rings], outline: Outline, edge: Edge) {
   reversing_swaps_counts(sides_of_all([outline.corners]), edge)
   reversing_swaps_counts(sides_of_all([outline.corners]), edge.reversed())
   prove edges.count_of(edge) <= 1 and edges.count_of(edge.reversed()) <= 1
+  sides_by_facet(facets)
   counts_owners(facets, edge)
+}
+
+proof fn sides_by_facet(facets: [Rings]) {
+  claim identical(
+    sides_of_all(facets.flat_map(facet => facet)),
+    facets.flat_map(facet => sides_of_all(facet)),
+  )
+
+  if facets.size > 0 { sides_by_facet(facets[..facets.size - 1]) }
 }
 
 proof fn reversing_swaps_counts(edges: [Edge], edge: Edge) {
