@@ -7,10 +7,10 @@ import ./replay
 import ./sketch { Refusal }
 
 table explain(refusal: Refusal) -> Text {
-  :too_small     => "That’s too small to cut. Draw a bigger, wider shape."
-  :too_intricate => "That has too many corners to cut. Try a simpler shape."
+  :too_small       => "That’s too small to cut. Draw a bigger, wider shape."
+  :too_intricate   => "That has too many corners to cut. Try a simpler shape."
   :too_many_in_all => "That’s too many corners. A gem and its holes can have {max_corners} in all."
-  :not_in_stone => "That’s not clear in the stone. Keep it inside, away from the rim and other holes."
+  :not_in_stone    => "That’s not clear in the stone. Keep it inside, away from the rim and other holes."
 }
 
 pub view Caption() {

@@ -140,7 +140,8 @@ pub fn with_random_holes(take outline: Outline, seed: Int, spacing: Int) -> Outl
     steps: List<(Int, Int)> = match rng.below(3) {
       0 => [(0, 0), (width, 0), (width, height), (0, height)]
       1 => [(0, -height), (width, 0), (0, height), (-width, 0)]
-      else => List.filled_by(rng.between(3, 7), _ => (rng.between(0, longest), rng.between(0, longest)))
+      else =>
+        List.filled_by(rng.between(3, 7), _ => (rng.between(0, longest), rng.between(0, longest)))
     }
 
     hole = steps.map(((right, down)) => at((x + right) * spacing, (y + down) * spacing))

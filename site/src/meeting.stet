@@ -9,10 +9,12 @@ part proofs/meeting
 pub spec data Shares { one: Int, other: Int, whole: Int }
 
 // `whole` times the number that's `part / whole` of the way from one number to another.
-spec fn mix(from: Int, to: Int, part: Int, whole: Int) -> Int { (whole - part) * from + part * to }
+pub spec fn mix(from: Int, to: Int, part: Int, whole: Int) -> Int {
+  (whole - part) * from + part * to
+}
 
 // The place that's so far along one edge is the place that's so far along the other.
-spec fn meet_at(one: Edge, other: Edge, shares: Shares) -> Bool {
+pub spec fn meet_at(one: Edge, other: Edge, shares: Shares) -> Bool {
   shares.whole > 0
     and 0 <= shares.one <= shares.whole
     and 0 <= shares.other <= shares.whole

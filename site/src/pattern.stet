@@ -28,7 +28,11 @@ fn scissor(band: Band) -> List<Rings> {
   if band.wall is none or band.corners.size == 3 { return whole(band) }
   hub = Point.near(center(places(band.corners)))
   fan: List<List<Point>> = sides(band.corners).map(side => [side.from, side.to, hub])
-  if fan.all(triangle => is_simple(triangle)) { fan.map(triangle => [triangle]) } else { whole(band) }
+  if fan.all(triangle => is_simple(triangle)) {
+    fan.map(triangle => [triangle])
+  } else {
+    whole(band)
+  }
 }
 
 // The edges of every other ring are halved, and triangles point at each middle from both sides.

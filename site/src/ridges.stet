@@ -68,14 +68,12 @@ fn add_to(edit sides: List<Edge>, side: Edge) {
 }
 
 pub fn Ridges.bands(self) -> List<Band> {
-  @drafts
-    .filter(draft => not draft.sides.is_empty())
-    .map(draft => Band {
-      corners: join(draft.sides),
-      inner_rings: draft.inner_rings.map(ring => join(ring)),
-      wall: draft.wall,
-      tier: draft.tier,
-    })
+  @drafts.filter(draft => not draft.sides.is_empty()).map(draft => Band {
+    corners: join(draft.sides),
+    inner_rings: draft.inner_rings.map(ring => join(ring)),
+    wall: draft.wall,
+    tier: draft.tier,
+  })
 }
 
 // Puts sides end to end, to make one polygon.

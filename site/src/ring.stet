@@ -111,7 +111,13 @@ fn Ring.time_to_vanish(self, edge: Int, velocities: [Vector]) -> F64? {
 }
 
 // How soon a notch, from this ring or another, runs into an edge.
-fn Ring.time_to_strike(self, notch: Vector, heading: Vector, edge: Int, velocities: [Vector]) -> F64? {
+fn Ring.time_to_strike(
+  self,
+  notch: Vector,
+  heading: Vector,
+  edge: Int,
+  velocities: [Vector],
+) -> F64? {
   wall = @corners[edge].wall
   gap = (notch - @corners[edge].place).dot(wall.inward())
   closing = 1.0 - heading.dot(wall.inward())

@@ -13,6 +13,7 @@ data Memory {
   taps: List<(F64, F64)> = [],
   is_hole: Bool = false,
 }
+
 Memory is Json
 
 // Nobody asked for this to be saved, so nobody is told if it can't be.
@@ -20,7 +21,12 @@ live memory = storage.slot("tray", Memory {}, area: :tab, shows_notice: false)
 
 pub fn remember(work: Work) {
   Sketch { line, taps } = work.sketch
-  @memory.set(Memory { code: work.design.code(), line: pairs(line), taps: pairs(places(taps)), is_hole: work.is_hole })
+  @memory.set(Memory {
+    code: work.design.code(),
+    line: pairs(line),
+    taps: pairs(places(taps)),
+    is_hole: work.is_hole,
+  })
 }
 
 pub fn recall() -> Work? {

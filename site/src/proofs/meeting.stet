@@ -44,7 +44,7 @@ proof fn meeting_is_seen(one: Edge, other: Edge, shares: Shares) {
   straddles_what_it_meets(other, one, shares.swapped())
 }
 
-spec fn Shares.swapped(self) -> Shares { Shares { one: @other, other: @one, whole: @whole } }
+pub spec fn Shares.swapped(self) -> Shares { Shares { one: @other, other: @one, whole: @whole } }
 
 proof fn mix_lies_between(from: Int, to: Int, part: Int, whole: Int) {
   require 0 <= part <= whole
