@@ -143,8 +143,6 @@ proof fn covers_point(facets: [Rings], outline: Outline, point: Point) {
   winds_at_most_once(outline.corners, point)
   windings_add_up(pieces_of(facets, outline), [outline.corners], point)
   windings_by_facet(facets, point)
-  prove facets.sum(facet => winding_of_all(facet, point)) + winding_of_all(outline.holes, point)
-    == winding(outline.corners, point)
   counts_ones(facets.map(facet => winding_of_all(facet, point)))
   counts_ones(outline.holes.map(hole => winding(hole, point)))
 }

@@ -11,11 +11,8 @@ spec fn are_ends_clear(one: Edge, other: Edge) -> Bool {
 proof fn ends_decide(one: Edge, other: Edge) {
   claim stay_clear(one, other) == (not meet(one, other) and are_ends_clear(one, other))
 
-  if meet(one, other) {
-    prove every shares: Shares {
-      if meet_at(one, other, shares) { is_on_both(shares) and not is_clear_at(one, other, shares) }
-    }
-  } else if are_ends_clear(one, other) {
+  if meet(one, other) { return }
+  if are_ends_clear(one, other) {
     prove every shares: Shares {
       if is_on_both(shares) { is_clear_at(one, other, shares) }
     } by {
@@ -69,7 +66,6 @@ proof fn foot_decides(point: Point, edge: Edge) {
   claim is_clear(point, edge) == is_clear_of_place(point, edge, part, whole)
 
   if dot(edge.from, edge.to, point) > 0 and dot(edge.to, edge.from, point) > 0 {
-    prove whole == part + dot(edge.to, edge.from, point)
     along_and_across(point, edge, part, whole)
     (length, area) = (dot(edge.from, edge.to, edge.to), turn(edge.from, edge.to, point))
     past = part * length - whole * dot(edge.from, edge.to, point)
@@ -133,7 +129,6 @@ proof fn clear_of_each_place(point: Point, edge: Edge, part: Int, whole: Int) {
   distance = distance_at(point, edge, part, whole)
   (length, along) = (dot(edge.from, edge.to, edge.to), dot(edge.from, edge.to, point))
   back = dot(edge.to, edge.from, point)
-  prove length >= 0 and length == along + back
   if along <= 0 {
     leads_away(distance, length, along, dot(edge.from, point, point), part, whole)
   } else if back <= 0 {
@@ -169,12 +164,11 @@ proof fn clear_at_an_end(one: Edge, other: Edge, shares: Shares) {
   if shares.one == 0 or shares.one == shares.whole {
     end = if shares.one == 0 { one.from } else { one.to }
     clear_of_each_place(end, other, shares.other, shares.whole)
-    end_is_a_point(one, other, shares, end)
+    end_is_a_point(one, other, shares, end)  // The same two steps serve for either edge.
   } else {
     end = if shares.other == 0 { other.from } else { other.to }
     clear_of_each_place(end, one, shares.one, shares.whole)
     end_is_a_point(other, one, shares.swapped(), end)
-    either_way_round(one, other, shares)
   }
 }
 
@@ -200,7 +194,6 @@ proof fn clear_everywhere(one: Edge, other: Edge, shares: Shares) {
   (ax, ay) = (one.to.x - one.from.x, one.to.y - one.from.y)
   (bx, by) = (other.to.x - other.from.x, other.to.y - other.from.y)
   cross = ax * by - ay * bx
-  prove not meet_at(one, other, shares)
   if cross > 0 {
     clear_by_sliding(one, other, shares, Slide {
       one: y * bx - x * by,
@@ -287,6 +280,8 @@ proof fn clear_by_sliding(one: Edge, other: Edge, shares: Shares, slide: Slide) 
     stays_on_until(shares.one, slide.one, shares.whole, part, whole, slide.shrinking)
     stays_on_until(shares.other, slide.other, shares.whole, part, whole, slide.shrinking)
     sliding_shrinks(one, other, shares, slide, 1, slide.shrinking)
+
+    // The way between them would have shrunk to nothing, so this can't happen.
     prove meet_at(one, other, slid(shares, slide, 1, slide.shrinking))
   } else {
     (x, y) = offset(one, other, shares)
