@@ -333,3 +333,29 @@ test "a part among holes is as wide as its widest place, though its ridges are a
   expect chambers(outline).size == 2
   expect_a_top_for_each_chamber(outline, Cut { top_percent: 80 })
 }
+
+// A round stone that's drawn by a shaky hand, with whichever fit of some loops and scribbles in it.
+fn drawn_with_holes(seed: Int, tries: Int) -> Outline {
+  var rng = random.new(seed)
+  rim = places(regular(60, vec2(500.0, 500.0), 450.0))
+  var outline = drawn(rim + rim[..1], seed: seed).outline()
+  for _ in 0..tries {
+    (middle, size) = (vec2(rng.float(), rng.float()) * 500.0 + 250.0, 40.0 + rng.float() * 160.0)
+    path = if rng.below(2) == 0 {
+      places(regular(30, middle, size))
+    } else {
+      List.filled_by(
+        rng.between(3, 7),
+        _ => middle + (vec2(rng.float(), rng.float()) - 0.5) * 2.0 * size,
+      )
+    }
+
+    outline = drawn(path + path[..1], seed: seed).hole_in(outline) catch _ { continue }
+  }
+
+  outline
+}
+
+test "holes that are drawn by a shaky hand can be given any cut" (seed: u16, cut: Cut) {
+  expect_well_cut(gem_of(drawn_with_holes(seed, 4), cut))
+}
