@@ -31,7 +31,9 @@ fn tip_near(ring: [Vector], turn: Int, turns: [Int]) -> Int {
     travel(ring, turn, -1, fitting_reach, stops: turns),
     travel(ring, turn, 1, fitting_reach, stops: turns),
   )
-  stretch = arc(ring, first, last)
+
+  // On a tiny ring the two sides overlap, and the way from first to last would miss the turn.
+  stretch = arc(ring, first, turn) + arc(ring, turn, last)[1..]
   var best = (turn - first).floor_mod(ring.size)
   for i in 1..stretch.size - 1 {
     is_near = (stretch[i] - ring[turn]).length() < corner_spacing

@@ -714,3 +714,15 @@ test "a round hole gets longer edges before it's refused for its corners, as an 
   expect sketch.hole_in(round_stone(max_corners - room)).holes[0].size <= room
   expect sketch.hole_in(round_stone(max_corners - 4)) fails Refusal.too_many_in_all
 }
+
+test "a tiny loop is too small, as a hole or a gem, however its corners fall" {
+  (width, height) = (each(10..40), each(0, 5, 10))
+  sketch = drawn(places(polygon([
+    (300, 300),
+    (300 + width, 300),
+    (300 + width / 2, 300 + height),
+    (300, 300),
+  ])))
+  expect sketch.outline() fails Refusal.too_small
+  expect sketch.hole_in(frame()) fails Refusal.too_small
+}
