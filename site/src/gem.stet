@@ -42,11 +42,17 @@ const nudges_and_tremors = [
   (-0.007, 0.02), (0.001, -0.03), (-0.001, 0.05), (0.002, -0.07), (-0.002, 0.13), (0.004, -0.17),
 ]
 
+// Among many holes there can be so many slivers that each tremor spoils some. So the last try has
+// no tremor, and trims them away.
+fn plans(tiers: Int, top_share: F64) -> List<Plan> {
+  nudges_and_tremors.map(((nudge, tremor)) => Plan { tiers, top_share: top_share + nudge, tremor })
+    + [Plan { tiers, top_share, trims_spikes: true }]
+}
+
 pub fn Gem.cut(outline: Outline, cut: Cut) -> Gem? {
   claim if result is some(gem) { identical(gem.outline, outline) }
 
-  for (nudge, tremor) in nudges_and_tremors {
-    plan = Plan { tiers: cut.tiers, top_share: F64(cut.top_percent) / 100.0 + nudge, tremor }
+  for plan in plans(cut.tiers, F64(cut.top_percent) / 100.0) {
     facets = propose(outline, plan, cut.style) catch _ { continue }
     has_top = facets.any(facet => facet.wall is none)
     if has_top and is_tiling(facets.map(facet => facet.rings), outline) {
@@ -81,8 +87,7 @@ fn tilt_of(facet: [Point], band: Band, plan: Plan) -> Vector {
 // The back of the stone, which is only ever seen through the front. It's cut in the same way,
 // almost to a point. If every try goes astray there's none, and the stone looks flatter.
 pub fn Gem.underside(self, style: Style) -> List<Facet> {
-  for (nudge, tremor) in nudges_and_tremors {
-    plan = Plan { tiers: if style == :step { 5 } else { 2 }, top_share: 0.03 + nudge, tremor }
+  for plan in plans(if style == :step { 5 } else { 2 }, 0.03) {
     return propose(@outline, plan, style) catch _ { continue }
   }
 

@@ -359,3 +359,21 @@ fn drawn_with_holes(seed: Int, tries: Int) -> Outline {
 test "holes that are drawn by a shaky hand can be given any cut" (seed: u16, cut: Cut) {
   expect_well_cut(gem_of(drawn_with_holes(seed, 4), cut))
 }
+
+// Shrunk and turned, so that the grid spoils each of its many ties by a hair.
+fn askew(outline: Outline, degrees: Int) -> Outline {
+  rings = ([outline.corners] + outline.holes).map(ring => {
+    ring.map(corner => Point.near(turned((corner.place() - 500.0) * 0.7 + 500.0, degrees)))
+  })
+
+  var shrunk = pierced(rings[0], [])
+  for hole in rings[1..] { shrunk = shrunk.with_hole(hole) else continue }
+  shrunk
+}
+
+test "a slanting lattice of 26 holes is cut, though every tremor spoils some sliver of it" {
+  set_time_limit(2m)
+  outline = askew(pierced_on(:medium, 3632), 908)
+  expect outline.holes.size == 26
+  expect_well_cut(gem_of(outline, Cut { style: :scissor, tiers: 3, top_percent: 75 }))
+}

@@ -1,6 +1,7 @@
 // The record of a cut. As the edges move inward their corners leave ridges, and the ridges enclose
 // bands. A band is the ground that one edge swept during one tier, or else a flat top.
 import ./grid { Edge, Point, Rings, Vector }
+import ./plane { distance_to_segment }
 
 // Ridges that end within this many units of each other end at the same point.
 const weld_distance = 0.002
@@ -65,6 +66,30 @@ fn add_to(edit sides: List<Edge>, side: Edge) {
   } else if side.from != side.to {
     sides.push(side)
   }
+}
+
+// Where one ridge runs back along part of another, the band between them has a spike with no
+// width. Breaking each side wherever a ridge ends on it lets the two cancel out.
+pub fn Ridges.trim_spikes(edit self) {
+  for edit draft in @drafts {
+    draft.sides = broken_at(@ends, draft.sides)
+    for edit ring in draft.inner_rings { ring = broken_at(@ends, ring) }
+  }
+}
+
+fn broken_at(ends: [Point], sides: [Edge]) -> List<Edge> {
+  var pieces = List<Edge>()
+  for side in sides {
+    (from, to) = (side.from.place(), side.to.place())
+    stops = ends.filter(end => distance_to_segment(end.place(), from, to) < weld_distance)
+    var here = side.from
+    for stop in stops.sorted_by(stop => (stop.place() - from).dot(to - from)) + [side.to] {
+      add_to(edit pieces, Edge { from: here, to: stop })
+      here = stop
+    }
+  }
+
+  pieces
 }
 
 pub fn Ridges.bands(self) -> List<Band> {

@@ -21,7 +21,7 @@ const speck_depth = 0.25
 const max_meetings = 10 * max_corners
 
 // `top_share` is how wide a top is, as a share of the widest place in its part of the stone.
-pub data Plan { tiers: Int, top_share: F64, tremor: F64 = 0.0 }
+pub data Plan { tiers: Int, top_share: F64, tremor: F64 = 0.0, trims_spikes: Bool = false }
 
 // A front on its way to its top. A speck has none.
 type Climb { front: Front, tier: Int, tier_depth: F64, top_depth: F64? }
@@ -32,7 +32,11 @@ pub fn cut_bands(outline: Outline, plan: Plan) -> List<Band> {
   top_depth = choose_top_depth(front, outline, plan, ridges)
   var climbs: List<Climb> = [Climb { front, tier: 0, tier_depth: 0.0, top_depth }]
   for _ in 0..max_meetings {
-    climb = climbs.pop() else return ridges.bands()
+    climb = climbs.pop() else {
+      if plan.trims_spikes { ridges.trim_spikes() }
+      return ridges.bands()
+    }
+
     climbs.append(climb.step(outline, plan, edit ridges))
   }
 
