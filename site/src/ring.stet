@@ -88,11 +88,14 @@ pub fn time_to_meeting(rings: [Ring]) -> F64 {
     for i, corner in ring.corners {
       if ring.time_to_vanish(i, velocities[own]) is some(time) { soonest = min(soonest, time) }
       if not ring.is_notch(i) { continue }
+      heading = velocities[own][i]
       for other, target in rings {
-        for edge in 0..target.corners.size {
-          if other == own and ring.is_end_of(i, edge) { continue }
-          time = target.time_to_strike(corner.place, velocities[own][i], edge, velocities[other])
-          soonest = min(soonest, time else continue)
+        for edge, start in target.corners {
+          time = time_to_line(corner.place, heading, start) else continue
+          if time >= soonest or (other == own and ring.is_end_of(i, edge)) { continue }
+          if target.will_span(edge, corner.place + heading * time, time, velocities[other]) {
+            soonest = min(soonest, time)
+          }
         }
       }
     }
@@ -110,25 +113,19 @@ fn Ring.time_to_vanish(self, edge: Int, velocities: [Vector]) -> F64? {
   (@corners[@after(edge)].place - @corners[edge].place).dot(along) / shrinking
 }
 
-// How soon a notch, from this ring or another, runs into an edge.
-fn Ring.time_to_strike(
-  self,
-  notch: Vector,
-  heading: Vector,
-  edge: Int,
-  velocities: [Vector],
-) -> F64? {
-  wall = @corners[edge].wall
-  gap = (notch - @corners[edge].place).dot(wall.inward())
-  closing = 1.0 - heading.dot(wall.inward())
-  if gap <= rounding_error or closing <= 0.0 { return none }
+// How soon a notch runs into the line of the edge that leaves a corner.
+fn time_to_line(notch: Vector, heading: Vector, start: Corner) -> F64? {
+  gap = start.wall.along.cross(notch - start.place)
+  closing = 1.0 - start.wall.along.cross(heading)
+  if gap <= rounding_error or closing <= 0.0 { none } else { gap / closing }
+}
 
-  time = gap / closing
-  hit = notch + heading * time
+// Whether a place on an edge's line will be between its ends, after some time.
+fn Ring.will_span(self, edge: Int, place: Vector, time: F64, velocities: [Vector]) -> Bool {
+  along = @corners[edge].wall.along
   start = @corners[edge].place + velocities[edge] * time
   end = @corners[@after(edge)].place + velocities[@after(edge)] * time
-  if min((hit - start).dot(wall.along), (end - hit).dot(wall.along)) < -touching { return none }
-  time
+  not (min((place - start).dot(along), (end - place).dot(along)) < -touching)
 }
 
 pub fn Ring.move_by(edit self, distance: F64) {
@@ -153,8 +150,10 @@ pub fn Ring.drop_vanished_edges(edit self, edit ridges: Ridges) {
 pub fn Ring.find_contact(self, target: Ring, is_own: Bool, has_joins: Bool) -> (Int, Int)? {
   for edge, start in target.corners {
     end = target.corners[target.after(edge)]
+    (left, right) = (min(start.place.x, end.place.x) - 1.0, max(start.place.x, end.place.x) + 1.0)
     for i, corner in @corners {
-      if is_own and @is_end_of(i, edge) { continue }
+      // The first test is only for speed.
+      if not (left < corner.place.x < right) or (is_own and @is_end_of(i, edge)) { continue }
       if distance_to_segment(corner.place, start.place, end.place) <= touching
           and (not has_joins or collide(@bend_at(i), target.bend_on(edge, corner.place))) {
         return (i, edge)
