@@ -27,21 +27,31 @@ A web page that cuts any shape you draw into a faceted gem. Its ridges follow yo
 
 **The facets cover the outline without gaps or overlaps, and every inner edge belongs to exactly two facets.** This is checked on every cut, in whole numbers, and the check is proved sound. It's proved that:
 
-- A `Gem` can't be made that breaks either rule. Each point is either inside the outline and in just one facet, or outside it and in none. The points are those of a grid with ten million steps across the tray, and a point is inside a polygon that winds round it.
+- A `Gem` can't be made that breaks either rule. Each point is either inside the rim and in just one facet or hole, or outside it and in none. The points are those of a grid with ten million steps across the tray, and a point is inside a polygon that winds round it.
 - A `Gem` has at least one flat top. That too is checked on every cut.
-- An outline never crosses, touches or retraces itself, even between the grid's points, and the test for that never finds a crossing that isn't there.
+- Neither a rim nor a hole ever crosses, touches or retraces itself, even between the grid's points, and the test for that never finds a crossing that isn't there.
 
 These are only tested:
 
-- That a cut which passes is found. It's tried up to twelve times, with changes too slight to see. In a trial of 96,000 lines that were tapped on pegs, and so often retraced themselves, one was found for each that was big enough to cut. If none passed, the page would say so and draw no gem.
-- That the page draws those facets. Tests read back every facet of ten gems from the tray and from the SVG file, and of three from the jewel box, and check both rules again. The page rounds corners to a ten-thousandth of the tray's width.
-- That the PNG shows the gem that's on the tray. Tests read the pixels of two saved files. A square ruby has to be in the right place, and glow on velvet. A lopsided emerald has to match the tray's colors, within 2 levels in 255, at over 500 places that are clear of any edge, and to have each glint and a white line along each side of each facet. The width and strength of those lines, and the exact color of the glow, aren't compared.
+- That a cut which passes is found. It's tried up to thirteen times, with changes too slight to see. In a trial of 96,000 lines that were tapped on pegs, and so often retraced themselves, one was found for each that was big enough to cut. Of over 20,000 generated stones with holes, one needed the last try. If none passed, the page would say so and draw no gem.
+- That the page draws those facets. Tests read back every facet of eleven gems from the tray and from the SVG file, and of five from the jewel box, and check both rules again. The page rounds corners to a ten-thousandth of the tray's width.
+- That the PNG shows the gem that's on the tray. Tests read the pixels of three saved files. A square ruby has to be in the right place, and glow on velvet, and a frame's hole has to be in the right place, and show velvet. A lopsided emerald has to match the tray's colors, within 2 levels in 255, at over 500 places that are clear of any edge, and to have each glint and a white line along each side of each facet. The width and strength of those lines, and the exact color of the glow, aren't compared.
 
-**Every hole is wholly in the stone, at least 10 units from the rim and from any other, and no facet covers any of it.** The facets cover all the rest. Cutting or filling a hole never moves the rim or another hole. A hole's edges move into the stone as the rim's do, and a top that runs right round a hole is one facet.
+**Every hole is wholly in the stone, at least 10 units from the rim and from any other, and no facet covers any of it.** It's proved that:
+
+- An `Outline` can't be made with a hole that comes within 10 units of the rim or of another hole, even between the grid's points, or with over 120 corners in all. A gap of exactly 10 is enough.
+- In a `Gem`, no point of a hole is outside the rim, in another hole or in a facet. That's part of the check on every cut.
+- Cutting a hole adds the sketch's own outline as a hole, and filling one takes away a hole that the tap is inside. Neither moves the rim or another hole.
+
+These are only tested:
+
+- Which reason a refusal gives, and that the button, Undo, a reload and a link hand those steps the right gem and sketch.
+- That a hole's edges get the rim's tiers and style, that a top which runs right round a hole is one facet, and that no shard is drawn in a hole.
+- That a gem with no holes is as it was before there were any. Ten gems' SVG files are held to fingerprints from then.
 
 **Where a narrow waist pinches off, each side gets its own top.** This is only tested. A waist that's at most 60% as wide as its smaller side always pinches off, even if the tops then have to be narrower than was asked. A broader one does if the edges reach it first. Beside a hole, two parts pinch off when every way between them is narrow. A speck that's under a two-thousandth of the tray across gets no top, and a linked outline that's all speck isn't cut.
 
-A side is as wide as the largest circle that fits in it, which the cut finds by a short search from where its ridges meet. A waist is at least as wide as the circle that can slide straight from one side to the other, so a slim star has none. Exactly 60% is tested on dumbbells, of many sizes and at many angles. Generated outlines and scribbles are held to a slow model, which only counts a waist that's narrow with some 11 units to spare. Beads that are drawn by a shaky hand have to get one top each.
+A side is as wide as the largest circle that fits in it, which the cut finds by a short search from where its ridges meet. A waist is at least as wide as the circle that can slide straight from one side to the other, so a slim star has none. Where none can slide straight, as is usual beside a hole, a way past a sharp corner can count as narrower than it is. Exactly 60% is tested on dumbbells, of many sizes and at many angles, and on a bar with a hole. Generated outlines, with and without holes, and scribbles are held to a slow model, which only counts a waist that's narrow with some 11 units to spare. Beads that are drawn by a shaky hand have to get one top each.
 
 **Simplifying keeps the deliberate corners.** A corner is a turn of 35° or more, measured over 2% of the tray's width on each side, and of two within 12 units only the sharper counts. A drawing goes through these steps:
 
@@ -69,7 +79,10 @@ The light, the controls, Undo and saving are only tested.
 - A tap within 30 units of the ring counts as a tap on it. If a line that began with a tap runs past it, the tap stays, and the line ends where it came nearest.
 - Where a line goes over its beginning again, the two passes are joined away from any corner, if they can be. Among narrow teeth, a second pass that strays by about half a tooth's width can still move a corner, or rarely cost one.
 - A shape is refused if it has less area than a square a twentieth of the tray wide, or needs over 120 corners.
-- A cleft that's sharper than 70° is blunted to a right angle as it moves in. Otherwise its tip would split a hand-drawn heart in two.
+- A hole is simplified more coarsely if that keeps the gem within 120 corners, as an outline is, and is only refused if that isn't enough. Its deliberate corners always stay.
+- While Cut a hole is on, the lamp stands back as it does for a sketch, so a hole can be drawn or filled under it. A tap right on a hole's edge isn't inside it.
+- Undoing a hole's first stroke leaves the button on, so the next shape won't replace the gem. With nothing drawn, a reload turns it off, and so does an Undo or a Redo that changes the outline.
+- A cleft that's sharper than 70° is blunted to a right angle as it moves in. Otherwise its tip would split a hand-drawn heart in two. A hole's sharp corner is a cleft too.
 - A part that's too thin for all the tiers gets fewer.
 - The light is stylized. Each facet is given a tilt, and a ray bends going in and bounces once off the underside. It doesn't bend coming out.
 
@@ -80,8 +93,8 @@ It's all in site/src. Only the last row has vars or views.
 | Job | Files, in the order that they're used |
 |-|-|
 | From a drawing to an outline | sketch, silhouette, corners, simplify, outline |
-| From an outline to facets | front (the straight skeleton), ridges, tiers, pattern, gem |
-| The proved checks | tiling, triangles, winding, meeting, and the lemmas in proofs/ |
+| From an outline to facets | front and ring (the straight skeleton), ridges, tiers, pattern, gem |
+| The proved checks | tiling, triangles, winding, meeting, clearance, and the lemmas in proofs/ |
 | Light and color | optics, stone, picture, svg_file, png_file |
 | Shared by those | grid, plane, design, work (the steps for Undo), shapes |
 | The page | app, bench, tray, pen, nib, lamp, replay, jewel, caption, controls, saving, sharing, tab_memory, jewel_box |
