@@ -18,6 +18,10 @@ A web page that cuts any shape you draw into a faceted gem. Its ridges follow yo
   1. It's too small to cut, by the same measure as an outline.
   2. The rim and the holes would need over 120 corners in all.
   3. Once simplified, it isn't wholly in the stone, at least 10 units from the rim and from every other hole.
+- **Smaller** makes the gem 4/5 as wide and tall, and **Larger** 5/4, about the middle of the upright box round the rim. Holes go with it, however fine they become, and the stone and the cut stay. Both can be pressed whenever there's a gem, no sketch, and Cut a hole is off, and each press is one step for Undo. A press is refused, changes nothing and makes no step, for the first of these that applies:
+  1. Larger would put a corner off the tray, or Smaller would leave the rim too small to cut.
+  2. A hole would come within 10 units of the rim or of another hole.
+  3. The gem would be too fine to cut at that size.
 - **Undo** (Ctrl+Z) takes back any of the last thousand changes to the gem or the sketch, and **Redo** (Ctrl+Shift+Z) makes it again. So a sketch that was discarded or refused can be got back. A new change drops whatever could have been redone. Turning Cut a hole on is no step, and an unfinished hole comes back as a hole.
 - **Drag the lamp,** or give it the focus and use the arrow keys. Until then it circles by itself, unless you've asked your device for less motion.
 - **Choose** the stone, the style of cut, the number of tiers and the width of the flat top.
@@ -65,6 +69,8 @@ A side is as wide as the largest circle that fits in it, which the cut finds by 
 
 From end to end, generated tests tap out jagged outlines and figures of eight, and draw stars, combs, blocks and an L. The shaky L has been run with all 65,536 of its seeds, and always has just its six corners. Stars, a triangle and a heart are also drawn in up to six strokes, each begun at either end of the line.
 
+**However small a shape or a hole is, a side that's drawn within 1.5 units of straight becomes one edge.** Taps stay corners, and a small circle still looks round. A shape of over 100,000 square units is simplified by its size alone.
+
 **A line that stops short is joined straight to its beginning, and nothing is trimmed from it.** So a corner is kept even where the drawing begins or ends. Here and below, a line's beginning is the ring, wherever that now is. Such a line closes by itself only if it ends within 70 units of the ring. Otherwise it waits for another stroke or for Close shape, however near it is to another part of the line. A line that has run past its beginning closes, and loses its overshoot. This is only tested.
 
 The light, the controls, Undo and saving are only tested.
@@ -80,6 +86,7 @@ The light, the controls, Undo and saving are only tested.
 - Where a line goes over its beginning again, the two passes are joined away from any corner, if they can be. Among narrow teeth, a second pass that strays by about half a tooth's width can still move a corner, or rarely cost one.
 - A shape is refused if it has less area than a square a twentieth of the tray wide, or needs over 120 corners.
 - A hole is simplified more coarsely if that keeps the gem within 120 corners, as an outline is, and is only refused if that isn't enough. Its deliberate corners always stay.
+- Smaller doesn't bend the rule that a hole keeps 10 units from the rim and from any other, and it can't move a hole without changing the shape. So it's refused if a hole has a gap of under 12.5 units.
 - While Cut a hole is on, the lamp stands back as it does for a sketch, so a hole can be drawn or filled under it. A tap right on a hole's edge isn't inside it.
 - Undoing a hole's first stroke leaves the button on, so the next shape won't replace the gem. With nothing drawn, a reload turns it off, and so does an Undo or a Redo that changes the outline.
 - A cleft that's sharper than 70° is blunted to a right angle as it moves in. Otherwise its tip would split a hand-drawn heart in two. A hole's sharp corner is a cleft too.
