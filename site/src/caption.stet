@@ -3,14 +3,18 @@ import icons { Icon }
 import ./bench
 import ./outline { max_corners }
 import ./pen
+import ./refusal { Refusal }
 import ./replay
-import ./sketch { Refusal }
 
 table explain(refusal: Refusal) -> Text {
   :too_small       => "That’s too small to cut. Draw a bigger, wider shape."
   :too_intricate   => "That has too many corners to cut. Try a simpler shape."
   :too_many_in_all => "That’s too many corners. A gem and its holes can have {max_corners} in all."
   :not_in_stone    => "That’s not clear in the stone. Keep it inside, away from the rim and other holes."
+  :off_tray        => "There’s no room on the tray for a larger gem."
+  :rim_too_small   => "Any smaller would be too small to cut."
+  :holes_too_near  => "A hole would be too near the rim or another hole."
+  :too_fine        => "This gem would be too fine to cut at that size."
 }
 
 pub view Caption() {

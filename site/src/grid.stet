@@ -7,7 +7,7 @@ import ./winding { winding }
 // The tray is a square this many units wide. Its y axis points down, as SVG's does.
 pub const tray_size = 1000.0
 
-const steps_per_unit = 10_000.0
+pub const steps_per_unit = 10_000.0
 const last_step = 10_000_000
 
 // A place or a direction on the tray, in units.

@@ -3,7 +3,8 @@ import ./bench
 import ./grid { Point, Vector, places }
 import ./outline { Outline }
 import ./plane { line_path }
-import ./sketch { Refusal, Sketch }
+import ./refusal { Refusal }
+import ./sketch { Sketch }
 
 // A press that moves less than this many units is a tap.
 const tap_slack = 12.0

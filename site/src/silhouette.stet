@@ -3,13 +3,13 @@
 import random
 import vectors { vec2 }
 import ./corners { find_corners }
-import ./grid { Edge, Point, Vector, double_area, find_clash, places, sides }
+import ./grid { Edge, Point, Vector, double_area, find_clash, places, sides, steps_per_unit }
 import ./meeting { never_meets_itself }
 import ./plane { arc, area, distance_to_segment }
 
 // These are in square units. Any shape with the first area can be cut, so a loop that has it is no
 // slip of the hand. One with less than the second is only a line that was retraced.
-pub const smallest_area = 2500.0
+const smallest_area = 2500.0
 const sliver_area = 1.0
 
 // A smaller loop is a slip if it has no tap, and less than this share of the area of the rest.
@@ -35,6 +35,11 @@ pub fn silhouette(line: [Vector], taps: [Point] = []) -> Silhouette {
   if double_area(found.ring) < 0 { found.ring.reverse() }
   found
 }
+
+// Whether a clockwise polygon has too little area to be cut.
+pub fn is_too_small(polygon: [Point]) -> Bool { double_area(polygon) < least_double_area }
+
+const least_double_area = (2.0 * smallest_area * steps_per_unit * steps_per_unit).to_int_clamped()
 
 // A place on a closed line, `share` of the way along one of its segments.
 data Spot { segment: Int, share: F64 }

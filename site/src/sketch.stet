@@ -3,7 +3,8 @@ import ./corners { find_corners }
 import ./grid { Edge, Point, Vector, places }
 import ./outline { Outline, max_corners }
 import ./plane { area, degrees_between, subdivide }
-import ./silhouette { Silhouette, silhouette, smallest_area }
+import ./refusal { Refusal }
+import ./silhouette { Silhouette, is_too_small, silhouette }
 import ./simplify { simplify }
 
 // These are all in units.
@@ -30,9 +31,6 @@ const tolerance_shares = [0.013, 0.02, 0.035]
 // `line` runs from the ring to the loose end. `taps` are those of its points that were placed one
 // at a time. Each is a deliberate corner.
 pub data Sketch { line: List<Vector> = [], taps: List<Point> = [] }
-
-// The last two are only for a hole.
-pub type Refusal = too_small | too_intricate | too_many_in_all | not_in_stone
 
 pub fn Sketch.draw_to(edit self, place: Vector) {
   if @line.last() is some(last) and (place - last).length() < point_spacing / 2.0 { return }
@@ -260,7 +258,7 @@ pub fn Sketch.outline(self, room: Int = max_corners) -> Outline fails Refusal {
   }
 
   Silhouette { ring, spared } = @silhouette()
-  if area(places(ring)) < smallest_area { fail Refusal.too_small }
+  if is_too_small(ring) { fail Refusal.too_small }
   straighten(ring, find_corners(places(ring)), @taps + spared, room) else fail Refusal.too_intricate
 }
 
