@@ -14,7 +14,7 @@ body, .workshop { background: #0d0a0e }
 
 .workshop {
   display: grid;
-  grid-template: "title" "tray" "shapes" "controls" "box" / minmax(0, 40rem);
+  grid-template: "title" "tray" "size" "shapes" "controls" "box" / minmax(0, 40rem);
   place-content: start center;
   min-height: 100dvh;
   gap: 1.25rem 2rem;
@@ -25,6 +25,7 @@ body, .workshop { background: #0d0a0e }
   .workshop {
     grid-template:
       "title title" auto
+      "tray size" auto
       "tray shapes" auto
       "tray controls" auto
       "box controls" 1fr
@@ -36,6 +37,7 @@ body, .workshop { background: #0d0a0e }
 @media (min-width: 72rem) {
   .workshop {
     grid-template:
+      "title tray size" auto
       "title tray controls" auto
       "shapes tray controls" auto
       "box tray controls" 1fr
@@ -117,6 +119,11 @@ h2 {
   color: var(--gold);
   font: 1.15rem var(--font-heading);
 }
+
+/* It's all on one line, so that it's on a phone's first screen. */
+.workshop .size { grid-area: size; grid-template-columns: auto 1fr 1fr; gap: 0.4rem; align-items: center }
+.size h2 { padding: 0 0.4rem 0 0; border: none }
+.size button { padding-inline: 0 }
 
 .chosen { float: right; color: var(--muted-foreground) }
 

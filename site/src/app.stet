@@ -1,7 +1,7 @@
 import widgets/shortcuts { Command, Listener }
 import widgets/toasts
 import ./caption { Caption }
-import ./controls { CutControls, LampControls, ShapePicker, StonePicker }
+import ./controls { CutControls, LampControls, ShapePicker, SizeControls, StonePicker }
 import ./jewel_box { JewelBox }
 import ./pen
 import ./saving { SaveControls }
@@ -33,6 +33,7 @@ view Page() {
       <p>"Draw a closed shape on the velvet, or tap out its corners, and it’s cut into a gem."</p>
     </header>
     <div class="velvet"><Tray/><Caption/></div>
+    <SizeControls/>
     <ShapePicker/>
     <div class="controls"><StonePicker/><CutControls/><LampControls/><SaveControls/></div>
     <JewelBox/>

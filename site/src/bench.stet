@@ -4,6 +4,8 @@ import ./gem { Cut, Gem, Tiers, TopPercent }
 import ./optics { Face, trace_faces }
 import ./outline { Outline }
 import ./pattern { Style }
+import ./refusal { Refusal }
+import ./resize { Resizing }
 import ./shapes { Shape }
 import ./sharing
 import ./sketch { Sketch }
@@ -51,6 +53,8 @@ pub fn set_sketch(next: Sketch) { @journal.draw(next) }
 pub fn discard() { open(@design) }
 pub fn set_outline(next: Outline) { open(Design { ..@design, outline: next }) }
 pub fn open(next: Design) { @journal.open(next) }
+
+pub fn resize(way: Resizing) fails Refusal { @journal.resize(way) }
 
 pub fn set_stone(stone: Stone) { restyle(Design { ..@design, stone }) }
 

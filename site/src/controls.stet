@@ -1,4 +1,5 @@
-// The choices of outline, stone and cut.
+// The choices of size, outline, stone and cut.
+import icons { Icon }
 import ./bench
 import ./gem { max_tiers, max_top_percent, min_tiers, min_top_percent }
 import ./grid { places }
@@ -6,8 +7,20 @@ import ./lamp
 import ./pattern { Style }
 import ./pen
 import ./plane { polygon_path }
+import ./resize { Resizing }
 import ./shapes { Shape }
 import ./stone { Stone }
+
+pub view SizeControls() {
+  <section class="size">
+    <h2>"Size"</h2>
+    for way in Resizing.all {
+      <button disabled={pen.is_in_use or bench.gem is none} on.click={pen.resize(way)}>
+        <Icon name={if way is :smaller { icons.shrink } else { icons.expand }}/>{way.title}
+      </button>
+    }
+  </section>
+}
 
 fn choose_shape(shape: Shape) {
   pen.put_down()

@@ -4,6 +4,7 @@ import ./grid { Point, Vector, places }
 import ./outline { Outline }
 import ./plane { line_path }
 import ./refusal { Refusal }
+import ./resize { Resizing }
 import ./sketch { Sketch }
 
 // A press that moves less than this many units is a tap.
@@ -98,6 +99,11 @@ pub fn toggle_hole() {
   bench.begin_hole()
 }
 
+pub fn resize(way: Resizing) {
+  put_down()
+  bench.resize(way) catch reason { refuse(reason) }
+}
+
 pub fn finish() {
   put_down()
   cut(bench.sketch)
@@ -108,8 +114,7 @@ fn cut(drawn: Sketch) {
     // It's a step of its own, so that Undo brings back all of it.
     bench.set_sketch(drawn)
     discard()
-    @refusal = reason
-    return
+    return refuse(reason)
   }
 
   bench.set_outline(outline)
@@ -120,9 +125,10 @@ fn outline_with(drawn: Sketch) -> Outline fails Refusal {
 }
 
 // A refusal is shown in place of the gem's figures, so it doesn't stay for good.
-task forget_refusal {
-  run while @refusal is not none
+action refuse(reason: Refusal) {
+  restart if running
 
+  @refusal = reason
   await sleep(8s)
   @refusal = none
 }

@@ -1,7 +1,9 @@
 // What's on the tray, and how it got there.
 import extra/undo { History }
 import ./design { Design }
-import ./gem { Cut }
+import ./gem { Cut, Gem }
+import ./refusal { Refusal }
+import ./resize { Resizing, resize }
 import ./sketch { Sketch }
 
 // A gem, and whatever has been sketched over it. `is_hole` says that the sketch is of a hole.
@@ -40,6 +42,14 @@ pub fn Journal.draw(edit self, take sketch: Sketch) {
 pub fn Journal.open(edit self, take design: Design) {
   @change(Work { design })
   @awaits_hole = false
+}
+
+pub fn Journal.resize(edit self, way: Resizing) fails Refusal {
+  design = Design { ..@work.design, outline: resize(@work.design.outline, way) }
+
+  // Otherwise a press could take the gem off the tray, and leave an outline that won't be cut.
+  if Gem.cut(design.outline, design.cut) is none { fail Refusal.too_fine }
+  @change(Work { ..@work, design })
 }
 
 // A slider reports each value that it passes, and all of those make one step.

@@ -1,6 +1,7 @@
 import vectors { vec2 }
 import ./gem { Tiers }
-import ./helpers { frame }
+import ./grid { Point }
+import ./helpers { frame, pierced }
 import ./shapes { Shape }
 
 type Step = draw(u8) | slide(Tiers) | undo | redo
@@ -101,4 +102,24 @@ test "a sketch is of a hole for good if it was begun as one, and otherwise never
     start = journal.work.sketch.line.first() else continue
     expect begun_as_hole.get(start.x.to_int_clamped()) == journal.is_cutting_hole()
   }
+}
+
+// A comb with 28 teeth, which has area enough to be cut though each is under half a unit wide.
+fn fine_comb() -> List<Point> {
+  var steps = List<(Int, Int)>()
+  for tooth in 0..28 {
+    (left, right) = (1_000_000 + tooth * 200_000, 1_004_800 + tooth * 200_000)
+    steps.extend([(left, 9_000_000), (left, 1_000_000), (right, 1_000_000), (right, 9_000_000)])
+  }
+
+  steps.extend([(steps[steps.size - 1].0, 9_004_800), (1_000_000, 9_004_800)])
+  steps.map(((x, y)) => Point { x, y })
+}
+
+test "a press is refused if the gem would be all speck, and couldn't be cut" {
+  work = Work { design: Design { outline: pierced(fine_comb(), []) } }
+  expect Gem.cut(work.design.outline, work.design.cut) is not none
+  var journal = Journal(work)
+  expect journal.resize(:smaller) fails Refusal.too_fine
+  expect journal.work == work and not journal.can_undo()
 }
