@@ -1326,3 +1326,21 @@ test "Smaller and Larger are on the first screen of a phone or a laptop" {
     }
   }
 }
+
+test "a nose that's drawn with a shake has three edges, as a hole or as a gem" {
+  set_time_limit(2m)
+  nose: List<(Int, Int)> = [
+    (450, 620), (470, 619), (490, 621), (510, 619), (530, 621), (550, 620),
+    (534, 644), (516, 666), (500, 690), (484, 666), (466, 644), (450, 620),
+  ]
+  triangle = polygon([(450, 620), (550, 620), (500, 690)])
+  tab = plain_box_tab()
+  tab.click("Cut a hole")
+  drag_along(tab, nose)
+  expect has_figures(tab, "7 edges", "1 hole")
+  expect_outline(tab, box(200, 200, 800, 800), holes: [triangle])
+
+  drag_along(tab, nose)
+  expect has_figures(tab, "3 edges", "1 top")
+  expect_outline(tab, triangle)
+}

@@ -7,6 +7,9 @@ import ./plane { arc, degrees_between, distance_to_segment }
 const reach = 20.0
 const gentlest_corner_degrees = 35.0
 
+// The smallest circle that can be cut doesn't turn this much, even where the hand shakes.
+const sharp_degrees = 70.0
+
 // Of two turns that are closer than this, in units, only the sharper one is a corner.
 const corner_spacing = 12.0
 
@@ -50,6 +53,10 @@ fn misfit(line: [Vector], bend: Int) -> F64 {
       line[bend..],
       place => distance_to_segment(place, line[bend], line[line.size - 1]).powi(2),
     )
+}
+
+pub fn is_sharp(ring: [Vector], corner: Int) -> Bool {
+  degrees_turned(ring, corner) >= sharp_degrees
 }
 
 fn degrees_turned(ring: [Vector], i: Int) -> F64 {

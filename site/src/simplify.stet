@@ -1,23 +1,46 @@
-// Replaces a ring of many points with a few straight edges. It begins with the corners and only
-// ever adds points, so no corner can be lost.
-import ./grid { Point, find_clash }
-import ./plane { distance_to_segment }
+// Replaces a ring of many points with a few straight edges. It begins with the corners and never
+// takes one away, so no corner can be lost.
+import ./grid { Point, find_clash, places }
+import ./plane { area, distance_to_segment, signed_area }
+import ./steady { steady }
 
-// `corners` are positions in the ring, and `tolerance` is how far an edge may stray from it.
+// A shape with more square units than this has a tolerance that's wider than a shake.
+const largest_steadied_area = 100_000.0
+const least_area_share = 2.0 / 3.0
+
+// `corners` are positions in the ring, and `tolerance` is how far an edge may stray from a curve.
 pub fn simplify(ring: [Point], corners: [Int], tolerance: F64) -> List<Point> {
   require ring.size > 0
   claim every corner in corners { 0 <= corner < ring.size and result.has(ring[corner]) }
   claim every point in result { ring.has(point) }
 
-  var kept: List<Int> = if corners.is_empty() { [0] } else { corners.sorted() }
+  line = places(ring)
+  kept = follow(ring, if corners.is_empty() { [0] } else { corners.sorted() }, tolerance)
+  if area(line) <= largest_steadied_area {
+    // An edge is only bent again where it has run into another.
+    steadied =
+      follow(ring, steady(line, corners, kept), F64.infinity()).map(position => ring[position])
+
+    // A shape that's hardly wider than a shake can have been flattened, or turned inside out.
+    if signed_area(places(steadied)) > least_area_share * area(line) { return steadied }
+  }
+
+  kept.map(position => ring[position])
+}
+
+// Adds positions until the edges between them keep to the ring, and clear of each other.
+fn follow(ring: [Point], start: [Int], tolerance: F64) -> List<Int> {
+  claim every position in start { result.has(position) }
+
+  var kept: List<Int> = start
   while next_to_keep(ring, kept, tolerance) is some(position) {
-    invariant every corner in corners { kept.has(corner) }
+    invariant every earlier in start { kept.has(earlier) }
 
     kept.push(position)
     kept.sort()
   }
 
-  kept.map(position => ring[position])
+  kept
 }
 
 // A point at which to bend an edge that strays too far, or else one that runs into another edge.
