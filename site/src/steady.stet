@@ -23,6 +23,10 @@ data Run { first: Int, last: Int, length: F64 }
 // `kept` are the positions, in order, at which the edges bend round a clockwise ring. This drops
 // those that are in the middle of a straight run.
 pub fn steady(ring: [Vector], corners: [Int], take kept: List<Int>) -> List<Int> {
+  claim every corner in corners {
+    if (old kept).has(corner) { result.has(corner) }
+  }
+
   size = area(ring).sqrt()
   var runs = find_runs(ring, corners, kept)
   if is_circle(ring) { runs.retain(run => run.length <= round_edge_share * size) }

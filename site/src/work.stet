@@ -3,7 +3,7 @@ import extra/undo { History }
 import ./design { Design }
 import ./gem { Cut, Gem }
 import ./refusal { Refusal }
-import ./resize { Resizing, resize }
+import ./resize { Resizing, is_resized, resize }
 import ./sketch { Sketch }
 
 // A gem, and whatever has been sketched over it. `is_hole` says that the sketch is of a hole.
@@ -45,6 +45,16 @@ pub fn Journal.open(edit self, take design: Design) {
 }
 
 pub fn Journal.resize(edit self, way: Resizing) fails Refusal {
+  // A refused press changes nothing, not even what can be undone or redone.
+  claim if fails { identical(self, old self) }
+
+  // Only the outline changes, and it keeps its shape.
+  claim if succeeds {
+    is_resized(@work.design.outline, old @work.design.outline, way)
+      and @work.design.stone == old @work.design.stone
+      and @work.design.cut == old @work.design.cut
+  }
+
   design = Design { ..@work.design, outline: resize(@work.design.outline, way) }
 
   // Otherwise a press could take the gem off the tray, and leave an outline that won't be cut.
