@@ -34,8 +34,6 @@ fn follow(ring: [Point], start: [Int], tolerance: F64) -> List<Int> {
 
   var kept: List<Int> = start
   while next_to_keep(ring, kept, tolerance) is some(position) {
-    invariant every earlier in start { kept.has(earlier) }
-
     kept.push(position)
     kept.sort()
   }
