@@ -5,6 +5,7 @@ import ./helpers {
   box, drawn, dumbbell, frame, is_in_shape, is_inside, outline_of, pierced, polygon, random_blocks,
   random_outline, regular, samples, with_random_holes,
 }
+import ./resize { resize }
 
 fn gem_of(outline: Outline, cut: Cut) -> Gem { Gem.cut(outline, cut) else panic("it wasn't cut") }
 
@@ -376,4 +377,18 @@ test "a slanting lattice of 26 holes is cut, though every tremor spoils some sli
   outline = askew(pierced_on(:medium, 3632), 908)
   expect outline.holes.size == 26
   expect_well_cut(gem_of(outline, Cut { style: :scissor, tiers: 3, top_percent: 75 }))
+}
+
+test "a gem can be cut at each size that Smaller gives it" (lattice: Lattice, seed: u16, cut: Cut) {
+  var outline = if seed % 2 == 0 {
+    outline_on(lattice, seed / 2)
+  } else {
+    pierced_on(lattice, seed / 2)
+  }
+
+  for _ in 0..=seed % 13 {
+    outline = resize(outline, :smaller) catch :rim_too_small | :holes_too_near { break }
+  }
+
+  expect_well_cut(gem_of(outline, cut))
 }
