@@ -18,10 +18,10 @@ A web page that cuts any shape you draw into a faceted gem. Its ridges follow yo
   1. It's too small to cut, by the same measure as an outline.
   2. The rim and the holes would need over 120 corners in all.
   3. Once simplified, it isn't wholly in the stone, at least 10 units from the rim and from every other hole.
-- **Smaller** makes the gem 4/5 as wide and tall, and **Larger** 5/4, about the middle of the upright box round the rim. Holes go with it, however fine they become, and the stone and the cut stay. Both can be pressed whenever there's a gem, no sketch, and Cut a hole is off, and each press is one step for Undo. A press is refused, changes nothing and makes no step, for the first of these that applies:
+- **Smaller** makes the gem 4/5 as wide and tall, and **Larger** 5/4, about the middle of the upright box round the rim. Holes go with it, however fine they become, and the stone and the cut stay. Both can be pressed whenever there's a gem, no sketch, and Cut a hole is off, and each press is one step for Undo. A press that's refused changes nothing and makes no step, and the caption says why. That happens if:
   1. Larger would put a corner off the tray, or Smaller would leave the rim too small to cut.
   2. A hole would come within 10 units of the rim or of another hole.
-  3. The gem would be too fine to cut at that size.
+  3. The gem would be too fine to cut at that size: it would be all speck, or the grid would close a hairline gap in it.
 - **Undo** (Ctrl+Z) takes back any of the last thousand changes to the gem or the sketch, and **Redo** (Ctrl+Shift+Z) makes it again. So a sketch that was discarded or refused can be got back. A new change drops whatever could have been redone. Turning Cut a hole on is no step, and an unfinished hole comes back as a hole.
 - **Drag the lamp,** or give it the focus and use the arrow keys. Until then it circles by itself, unless you've asked your device for less motion.
 - **Choose** the stone, the style of cut, the number of tiers and the width of the flat top.
@@ -53,6 +53,18 @@ These are only tested:
 - That a hole's edges get the rim's tiers and style, that a top which runs right round a hole is one facet, and that no shard is drawn in a hole.
 - That a gem with no holes is as it was before there were any. Ten gems' SVG files are held to fingerprints from then.
 
+**Resizing keeps the shape, and a refused press leaves the gem exactly as it was.** It's proved that:
+
+- A press that's carried out leaves the same corners and holes, in the same order. Each corner is 4/5 or 5/4 as far from the middle of the rim's box, to within 0.0001 units across and down, and that middle doesn't move at all. The stone and the cut don't change.
+- Smaller never leaves a rim with under 2,500 square units. A resized gem is an `Outline` like any other, so its corners are on the tray, and its holes keep their 10 units.
+- A refused press changes neither the gem nor what can be undone or redone.
+
+These are only tested:
+
+- That a press is only refused for a reason that's true, and which reason it gives.
+- That rounding doesn't add up to a hundredth of a unit over many presses. A gem that fills the tray is made smaller 13 times, which is as far as it goes, and then larger again. Smaller undoes Larger exactly.
+- That the buttons hand over the right press, are off when they should be, and make one step for Undo, and that a resized gem is saved, linked and reloaded.
+
 **Where a narrow waist pinches off, each side gets its own top.** This is only tested. A waist that's at most 60% as wide as its smaller side always pinches off, even if the tops then have to be narrower than was asked. A broader one does if the edges reach it first. Beside a hole, two parts pinch off when every way between them is narrow. A speck that's under a two-thousandth of the tray across gets no top, and a linked outline that's all speck isn't cut.
 
 A side is as wide as the largest circle that fits in it, which the cut finds by a short search from where its ridges meet. A waist is at least as wide as the circle that can slide straight from one side to the other, so a slim star has none. Where none can slide straight, as is usual beside a hole, a way past a sharp corner can count as narrower than it is. Exactly 60% is tested on dumbbells, of many sizes and at many angles, and on a bar with a hole. Generated outlines, with and without holes, and scribbles are held to a slow model, which only counts a waist that's narrow with some 11 units to spare. Beads that are drawn by a shaky hand have to get one top each.
@@ -65,11 +77,16 @@ A side is as wide as the largest circle that fits in it, which the cut finds by 
 | Joining the ends | No tap that's on the line is lost. | Drawn corners are kept, even a point that two passes go round. |
 | Walking round the outside | Nothing. | No corner on the outside is lost. |
 | Opening waists, and dropping curls | What's left never meets itself. Opening a waist keeps every tap, and every corner that was found on the line, but for one at the point where the two loops meet. | Finding those corners and that point, and handing them to this step. Only curls, holes and retraced lines are dropped. |
-| Straightening | Every corner that was found on the silhouette, and every tap that lies on it, is a corner of the outline. The outline has no corner that's off the silhouette. | Finding the corners, and putting each at its tip. |
+| Straightening | Every corner that was found on the silhouette, and every tap that lies on it, is a corner of the outline. The outline has no corner that's off the silhouette. | Finding the corners, putting each at its tip, and making one edge of each straight side. |
 
 From end to end, generated tests tap out jagged outlines and figures of eight, and draw stars, combs, blocks and an L. The shaky L has been run with all 65,536 of its seeds, and always has just its six corners. Stars, a triangle and a heart are also drawn in up to six strokes, each begun at either end of the line.
 
-**However small a shape or a hole is, a side that's drawn within 1.5 units of straight becomes one edge.** Taps stay corners, and a small circle still looks round. A shape of over 100,000 square units is simplified by its size alone.
+**However small a shape or a hole is, a side that's drawn within 1.5 units of straight becomes one edge.** This is only tested, but for the proof above that taps and corners stay. A shape of up to 100,000 square units is simplified by its size, as a larger one is, and then the edges along each straight run are joined. Six figures are drawn at nine sizes with that much shake, and have to get one edge a side. Small circles have to keep 12 edges or more. Larger shapes are held to fingerprints from before there was such a step. The limits are:
+
+- A side is allowed half a unit more for the pointer's rounding, and its first and last 5 units aren't counted, as its corners may have been found that far off. So a side that's smoothly bowed by up to 6 units can become one edge too.
+- Whatever is found as a corner stays. In about one of 10,000 of those drawings, a shake was taken for a corner or moved one too far, and left an extra edge. A tight zigzag at the full 1.5 units does that in about one drawing in ten.
+- Short sides that meet gently can't be told from a small circle, and then staying round comes first. A shaky octagon that's under about 110 units across can get extra edges, and so can a larger shape with more sides.
+- A shape that's hardly wider than a shake keeps its shakes, if joining its edges would cost a third of its area.
 
 **A line that stops short is joined straight to its beginning, and nothing is trimmed from it.** So a corner is kept even where the drawing begins or ends. Here and below, a line's beginning is the ring, wherever that now is. Such a line closes by itself only if it ends within 70 units of the ring. Otherwise it waits for another stroke or for Close shape, however near it is to another part of the line. A line that has run past its beginning closes, and loses its overshoot. This is only tested.
 
@@ -99,11 +116,12 @@ It's all in site/src. Only the last row has vars or views.
 
 | Job | Files, in the order that they're used |
 |-|-|
-| From a drawing to an outline | sketch, silhouette, corners, simplify, outline |
+| From a drawing to an outline | sketch, silhouette, corners, simplify, steady, outline |
+| From one size to another | resize |
 | From an outline to facets | front and ring (the straight skeleton), ridges, tiers, pattern, gem |
 | The proved checks | tiling, triangles, winding, meeting, clearance, and the lemmas in proofs/ |
 | Light and color | optics, stone, picture, svg_file, png_file |
-| Shared by those | grid, plane, design, work (the steps for Undo), shapes |
+| Shared by those | grid, plane, design, refusal, work (the steps for Undo), shapes |
 | The page | app, bench, tray, pen, nib, lamp, replay, jewel, caption, controls, saving, sharing, tab_memory, jewel_box |
 
-The page uses Stet's look, icons, shortcuts, toasts and extra/undo. It has no table, dialog, menu or tabs.
+The page uses Stet's look, icons, shortcuts, toasts and extra/undo. Smaller and Larger change the gem itself and not the view of it, so they're plain buttons. It has no table, dialog, menu or tabs.
