@@ -29,10 +29,12 @@ A web page that cuts any shape you draw into a faceted gem. Its ridges follow yo
 
 ## The rules that it keeps
 
+The proofs are about what comes out when a drawing, a cut or a press is accepted. It's only tested that good ones are accepted, that a refusal gives the right reason, and that the buttons, Undo, a reload and a link hand over the right gem and sketch.
+
 **The facets cover the outline without gaps or overlaps, and every inner edge belongs to exactly two facets.** This is checked on every cut, in whole numbers, and the check is proved sound. It's proved that:
 
-- A `Gem` can't be made that breaks either rule. Each point is either inside the rim and in just one facet or hole, or outside it and in none. The points are those of a grid with ten million steps across the tray, and a point is inside a polygon that winds round it.
-- A `Gem` has at least one flat top. That too is checked on every cut.
+- No gem breaks either rule. Each point is either inside the rim and in just one facet or hole, or outside it and in none. The points are those of a grid with ten million steps across the tray, and a point is inside a polygon that winds round it.
+- Every gem has at least one flat top. That too is checked on every cut.
 - Neither a rim nor a hole ever crosses, touches or retraces itself, even between the grid's points, and the test for that never finds a crossing that isn't there.
 
 These are only tested:
@@ -43,33 +45,36 @@ These are only tested:
 
 **Every hole is wholly in the stone, at least 10 units from the rim and from any other, and no facet covers any of it.** It's proved that:
 
-- An `Outline` can't be made with a hole that comes within 10 units of the rim or of another hole, even between the grid's points, or with over 120 corners in all. A gap of exactly 10 is enough.
-- In a `Gem`, no point of a hole is outside the rim, in another hole or in a facet. That's part of the check on every cut.
+- No hole is under 10 units from the rim or from another hole, even between the grid's points. A gap of exactly 10 is enough.
+- The rim and the holes have at most 120 corners in all.
+- No point of a hole is outside the rim, in another hole or in a facet. That's part of the check on every cut.
 - Cutting a hole adds the sketch's own outline as a hole, and filling one takes away a hole that the tap is inside. Neither moves the rim or another hole.
 
 These are only tested:
 
-- Which reason a refusal gives, and that the button, Undo, a reload and a link hand those steps the right gem and sketch.
 - That a hole's edges get the rim's tiers and style, that a top which runs right round a hole is one facet, and that no shard is drawn in a hole.
 - That a gem with no holes is as it was before there were any. Ten gems' SVG files are held to fingerprints from then.
 
 **Resizing keeps the shape, and a refused press leaves the gem exactly as it was.** It's proved that:
 
 - A press that's carried out leaves the same corners and holes, in the same order. Each corner is 4/5 or 5/4 as far from the middle of the rim's box, to within 0.0001 units across and down, and that middle doesn't move at all. The stone and the cut don't change.
-- Smaller never leaves a rim with under 2,500 square units. A resized gem is an `Outline` like any other, so its corners are on the tray, and its holes keep their 10 units.
+- Smaller never leaves a rim with under 2,500 square units. After either press, every corner is on the tray, and the holes keep their 10 units.
 - A refused press changes neither the gem nor what can be undone or redone.
 
 These are only tested:
 
-- That a press is only refused for a reason that's true, and which reason it gives.
 - That rounding doesn't add up to a hundredth of a unit over many presses. A gem that fills the tray is made smaller 13 times, which is as far as it goes, and then larger again. Smaller undoes Larger exactly.
-- That the buttons hand over the right press, are off when they should be, and make one step for Undo, and that a resized gem is saved, linked and reloaded.
+- That the buttons are off when they should be, that a press is one step for Undo, and that a resized gem is saved.
 
 **Where a narrow waist pinches off, each side gets its own top.** This is only tested. A waist that's at most 60% as wide as its smaller side always pinches off, even if the tops then have to be narrower than was asked. A broader one does if the edges reach it first. Beside a hole, two parts pinch off when every way between them is narrow. A speck that's under a two-thousandth of the tray across gets no top, and a linked outline that's all speck isn't cut.
 
 A side is as wide as the largest circle that fits in it, which the cut finds by a short search from where its ridges meet. A waist is at least as wide as the circle that can slide straight from one side to the other, so a slim star has none. Where none can slide straight, as is usual beside a hole, a way past a sharp corner can count as narrower than it is. Exactly 60% is tested on dumbbells, of many sizes and at many angles, and on a bar with a hole. Generated outlines, with and without holes, and scribbles are held to a slow model, which only counts a waist that's narrow with some 11 units to spare. Beads that are drawn by a shaky hand have to get one top each.
 
-**Simplifying keeps the deliberate corners.** A corner is a turn of 35° or more, measured over 2% of the tray's width on each side, and of two within 12 units only the sharper counts. A drawing goes through these steps:
+**Simplifying keeps the deliberate corners.** A corner is a turn of 35° or more, measured over 2% of the tray's width on each side, and of two within 12 units only the sharper counts.
+
+Only part of this is proved: once the page has found a corner on the silhouette, which is the outside of the drawing, that corner stays. Finding the corners is only tested, and can go wrong at the ends of a side that's under about 25 units long. A drawn corner there can be lost, and one can be added that wasn't drawn (REVIEWS.md, bugs 2 and 4).
+
+A drawing goes through these steps:
 
 | Step | Proved | Only tested |
 |-|-|-|
@@ -81,12 +86,13 @@ A side is as wide as the largest circle that fits in it, which the cut finds by 
 
 From end to end, generated tests tap out jagged outlines and figures of eight, and draw stars, combs, blocks and an L. The shaky L has been run with all 65,536 of its seeds, and always has just its six corners. Stars, a triangle and a heart are also drawn in up to six strokes, each begun at either end of the line.
 
-**However small a shape or a hole is, a side that's drawn within 1.5 units of straight becomes one edge.** This is only tested, but for the proof above that taps and corners stay. A shape of up to 100,000 square units is simplified by its size, as a larger one is, and then the edges along each straight run are joined. Six figures are drawn at nine sizes with that much shake, and have to get one edge a side. Small circles have to keep 12 edges or more. Larger shapes are held to fingerprints from before there was such a step. The limits are:
+**However small a shape or a hole is, a side that's drawn within 1.5 units of straight becomes one edge.** This is only tested, and doesn't always hold. A shape of up to 100,000 square units is simplified by its size, as a larger one is, and then the edges along each straight run are joined. In the tests, six figures are drawn at nine sizes with that much shake, and have to get one edge a side, and small circles have to keep 12 edges or more. Larger shapes are held to fingerprints from before there was such a step. The limits are:
 
 - A side is allowed half a unit more for the pointer's rounding, and its first and last 5 units aren't counted, as its corners may have been found that far off. So a side that's smoothly bowed by up to 6 units can become one edge too.
 - Whatever is found as a corner stays. In about one of 10,000 of those drawings, a shake was taken for a corner or moved one too far, and left an extra edge. A tight zigzag at the full 1.5 units does that in about one drawing in ten.
 - Short sides that meet gently can't be told from a small circle, and then staying round comes first. A shaky octagon that's under about 110 units across can get extra edges, and so can a larger shape with more sides.
-- A shape that's hardly wider than a shake keeps its shakes, if joining its edges would cost a third of its area.
+- A shape that's hardly wider than a shake keeps its shakes, if joining its edges would cost a third of its area. A bar of up to about 20 units wide can keep them all too (REVIEWS.md, bug 1).
+- A circle of up to about 90 units across that wavers smoothly can lose its roundness, and look like a pentagon (REVIEWS.md, bug 3).
 
 **A line that stops short is joined straight to its beginning, and nothing is trimmed from it.** So a corner is kept even where the drawing begins or ends. Here and below, a line's beginning is the ring, wherever that now is. Such a line closes by itself only if it ends within 70 units of the ring. Otherwise it waits for another stroke or for Close shape, however near it is to another part of the line. A line that has run past its beginning closes, and loses its overshoot. This is only tested.
 
