@@ -36,3 +36,33 @@ Resizing, saving and the proved rules held. All four bugs are in simplifying sma
 - **Should a link that's cut short be noticed?** Take the last 11, 22, 32 or 43 characters off the heart's link, and it opens with no warning as a gem of 19, 18, 17 or 16 edges. The other 40 lengths that were tried are reported as unreadable.
 - **Should a refusal show beside the buttons?** In a window of 1024 by 768, 1100 by 900 or 844 by 390, the buttons are on the first screen and the caption isn't. So a refused press seems to do nothing.
 - **Should each move of a slider be its own step?** Set Tiers to 4, and later Flat top to 80%. One Undo takes back both, and neither Undo nor Redo reaches the gem in between.
+
+## 2027-01-09, at 3a2c428
+
+The code is as it was for the review above, so its four bugs stand. This one looked elsewhere.
+
+**Tried,** in the built page in Chromium: Back and Forward round a link; touch on a phone, upright and sideways; the keys after a button has gone or been turned off; strokes that leave the tray; double clicks; removing kept gems and putting them back; a jewel box of 18 gems with 120 corners each; the PNG and SVG of a slim, a tiny and a tray-filling gem; and long scribbles. The drawn facets of 40 generated gems with holes were checked against both rules for facets. Through a native caller that isn't committed: 3,900 wavering flowers, letters, stars and the like, begun anywhere, that stop short or run past; 5,000 regular or pegged outlines, many with holes, in random cuts; and 3,700 narrow waists.
+
+The proved rules held, and every one of those outlines was cut. Each bug below was seen in the page.
+
+### Bugs, worst first
+
+1. **After Back from a link, a reload swaps your gem for the link's.**
+   - Input: tap out the box (300,300) to (700,700). In the same tab, open `/?gem=emerald.step.2.45.AExLQAAmJaAAehIAAHoSAAAehIAAehIA`. Press the browser's Back, which shows the box again, and reload.
+   - Right: the box. README.md says that "what's on the tray outlasts a reload".
+   - Did: the emerald triangle, with no warning and with Undo off. An unfinished sketch is lost in the same way. The one way to get the box back was Forward and then Undo, which needs the browser to have kept that page. With Chromium's back-forward cache off, Back itself shows the triangle, and the box is gone for good.
+
+2. **A long to-and-fro scribble freezes the page, for up to a minute and a half.**
+   - Input: shade a square in one stroke, 100 times across and back. That's (200,300), (800,303), (200,306) and so on, down to (200,900). Press Close shape.
+   - Right: a gem or a refusal in a few seconds. A line that goes 30 times round a circle of radius 300 is half as long, and is cut in 0.7 s.
+   - Did: nothing answered for 96 s, and then there was a gem of 51 edges. Shading the same square 50 times took 39 s, and 30 times took 10 s. With smooth turns and a wavering hand, 100 times took 41 s to be refused. A circle that's drawn and then colored in with as many took 14 s as the pen lifted.
+
+3. **A waist of under 60% doesn't always pinch off.**
+   - Input: tap out (400,564), (339,634), (239,576), (184,654), (118,622), (66,567), (155,496), (68,425), (130,383), (197,340), (242,353), (320,359), (400,436), (550,436), (550,300), (950,300), (950,700), (550,700), (550,564). Set Flat top to 75% or 80%.
+   - Right: a top on each side. The waist is 128 wide, and the smaller side holds a circle 224 wide at (270,468), so that's 57%. README.md says that one of at most 60% "always pinches off".
+   - Did: "1 top", which runs through the waist. It's rare, and only seen near the limit: 22 of 1,200 waists of about 60% beside an uneven side did this, and 1 of 2,500 of about 57%.
+
+### For the owner to decide
+
+- **Should the page work on a small phone that's held sideways?** At 667 by 375 the tray is 635 pixels tall, so the whole of it is never in view, and Smaller and Larger are over two screens down. A swipe on the tray draws, so once it fills the screen, only the 16-pixel margins scroll the page. It's the same at 640 by 360.
+- **Should a double click on the ring just close the shape?** Its first click cuts the gem. Its second begins a new sketch, which dims that gem until it's discarded.
