@@ -1344,3 +1344,32 @@ test "a nose that's drawn with a shake has three edges, as a hole or as a gem" {
   expect has_figures(tab, "3 edges", "1 top")
   expect_outline(tab, triangle)
 }
+
+const triangle_link = "/?gem=emerald.step.2.45.AExLQAAmJaAAehIAAHoSAAAehIAAehIA"
+const triangle_figures = "3 edges · 7 facets · 1 top"
+
+test "Back from a link brings back the gem that was left, and a reload keeps it" {
+  set_time_limit(2m)
+  tab = still_tab("/")
+  tap_box(tab, 300, 300, 700, 700)
+  tab.visit(triangle_link)
+  tab.back()
+  expect status(tab) == square_figures
+  tab.reload()
+  expect status(tab) == square_figures and tab.texts(css(".chosen"))[0] == "Ruby"
+  tab.forward()
+  expect status(tab) == triangle_figures
+  tab.reload()
+  expect status(tab) == triangle_figures
+}
+
+test "a sketch can be finished after Back from a link, and a reload" {
+  set_time_limit(2m)
+  tab = still_tab("/")
+  tap_at(tab, [(700, 700), (300, 700), (300, 300)])
+  tab.visit(triangle_link)
+  tab.back()
+  tab.reload()
+  tap_at(tab, [(700, 300), (700, 700)])
+  expect_square(tab, 300, 700)
+}
