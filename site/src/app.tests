@@ -1373,3 +1373,64 @@ test "a sketch can be finished after Back from a link, and a reload" {
   tap_at(tab, [(700, 300), (700, 700)])
   expect_square(tab, 300, 700)
 }
+
+type Trip = link | home | back | forward
+
+// The first of these goes back farther than Chromium keeps pages, so that some are loaded afresh.
+fn trips_for(seed: Int) -> List<Trip> {
+  if seed == 0 { return List.filled(8, Trip.link) + List.filled(8, Trip.back) }
+  var rng = random.new(seed)
+  var trips: List<Trip> = [:link, :home, :back, :back, :back, :forward, :forward]
+  rng.shuffle(edit trips)
+  [Trip.link, :home, :back] + trips
+}
+
+// `pages` are what was left on the tray of each page in the tab's history.
+test "wherever a tab goes, each page has what was left on it, and a reload changes nothing" {
+  set_time_limit(3m)
+  seed = each(0..4)
+  var rng = random.new(seed)
+  tab = still_tab("/")
+  var pages: List<List<Text>> = [work_on(tab)], here = 0
+  for turn, trip in trips_for(seed) {
+    if rng.below(3) > 0 {
+      make(tab, [Move.corner, :shape, :borrow, :stone][rng.below(4)], turn)
+    }
+
+    pages[here] = work_on(tab)
+    match trip {
+      // A new page begins with the tray that the tab has just left, or else Undo brings that back.
+      :link | :home => {
+        pages = pages[..=here] + [pages[here]]
+        here += 1
+        design = Design { outline: pierced(box(100, 100, 200 + turn, 200), []) }
+        tab.visit(if trip is :link { "/?gem={design.code()}" } else { "/?visit={turn}" })
+        if trip is :link {
+          expect_outline(tab, design.outline.corners)
+          if turn % 2 == 0 { continue }
+          tab.click("Undo")
+        }
+      }
+      :back => if here > 0 {
+        tab.back()
+        here -= 1
+      }
+      :forward => if here + 1 < pages.size {
+        tab.forward()
+        here += 1
+      }
+    }
+
+    expect work_on(tab) == pages[here]
+    if seed > 0 and rng.below(3) > 0 { tab.reload() }
+    expect work_on(tab) == pages[here]
+  }
+}
+
+test "a reload keeps a stroke that's still being drawn" {
+  tab = still_tab("/")
+  press_at(tab, 300, 300)
+  move_through(tab, square[1..3])
+  tab.reload()
+  expect_ink(tab, square[..3])
+}
