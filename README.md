@@ -25,11 +25,14 @@ A web page that cuts any shape you draw into a faceted gem. Its ridges follow yo
 - **Undo** (Ctrl+Z) takes back any of the last thousand changes to the gem or the sketch, and **Redo** (Ctrl+Shift+Z) makes it again. So a sketch that was discarded or refused can be got back. A new change drops whatever could have been redone. Turning Cut a hole on is no step, and an unfinished hole comes back as a hole.
 - **Drag the lamp,** or give it the focus and use the arrow keys. Until then it circles by itself, unless you've asked your device for less motion.
 - **Choose** the stone, the style of cut, the number of tiers and the width of the flat top.
-- **Save** the gem in the jewel box, which lives in your browser, or as a PNG, an SVG or a link. What's on the tray outlasts a reload, but Undo's steps don't, and a gem that isn't saved goes when its tab is closed. Holes go with the gem, and a link whose holes break rule 2 or 3 is reported as unreadable.
+- **Save** the gem in the jewel box, which lives in your browser, or as a PNG, an SVG or a link. Holes go with the gem, and a link whose holes break rule 2 or 3 is reported as unreadable.
+- **A reload** shows the gem and the sketch that were on the tray, and **Back** and **Forward** show what you left on that page, whether or not the browser kept it. Undo's steps don't outlast a reload, and a gem that isn't saved goes when its tab is closed. A link opens over the tray that was last in view, and Undo brings that back. The limits are:
+  - If the tab's storage fills up, the other pages' trays are dropped to make room for the one in view.
+  - A browser without the Navigation API has one tray for the whole tab. There, Back only brings back a page that the browser has kept.
 
 ## The rules that it keeps
 
-The proofs are about what comes out when a drawing, a cut or a press is accepted. It's only tested that good ones are accepted, that a refusal gives the right reason, and that the buttons, Undo, a reload and a link hand over the right gem and sketch.
+The proofs are about what comes out when a drawing, a cut or a press is accepted. It's only tested that good ones are accepted, that a refusal gives the right reason, and that the buttons, Undo, a reload, Back and a link hand over the right gem and sketch.
 
 **The facets cover the outline without gaps or overlaps, and every inner edge belongs to exactly two facets.** This is checked on every cut, in whole numbers, and the check is proved sound. It's proved that:
 

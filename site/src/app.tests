@@ -1434,3 +1434,20 @@ test "a reload keeps a stroke that's still being drawn" {
   tab.reload()
   expect_ink(tab, square[..3])
 }
+
+test "the tray outlasts a reload, though the pages that were left have filled the tab's storage" {
+  set_time_limit(2m)
+  tab = still_tab("/")
+  tab.store(
+    :tab,
+    "other-trays",
+    "\{\"gone\":\{\"code\":\"{"A".repeat(5_242_300)}\"}}",
+    is_heard: false,
+  )
+  tab.reload()
+  tab.click("Cat")
+  drag_along(tab, List.filled_by(40, i => (300 + 10 * i, 300 + 50 * (i % 2))))
+  before = work_on(tab)
+  tab.reload()
+  expect work_on(tab) == before
+}

@@ -1,4 +1,6 @@
 // The gem that's on the tray, and the finished strokes of any sketch.
+import browser
+import router
 import ./design { Design }
 import ./gem { Cut, Gem, Tiers, TopPercent }
 import ./optics { Face, trace_faces }
@@ -25,8 +27,10 @@ fn first_journal() -> Journal {
 }
 
 task outlast_a_reload {
-  restart on @journal.work
+  restart on @journal.work, router.url
 
+  // A page that the browser has kept comes back with no change to hear of.
+  window.on_pageshow(_ => tab_memory.remember(@journal.work))
   tab_memory.remember(@journal.work)
   sharing.leave_link_unless_showing(@journal.work)
 }

@@ -1,4 +1,5 @@
 // The sketch that's being drawn. It may take several strokes, and is cut as soon as it's closed.
+import browser
 import ./bench
 import ./grid { Point, Vector, places }
 import ./outline { Outline }
@@ -76,6 +77,8 @@ pub fn put_down() {
   if @stroke.take() is some(held) { bench.set_sketch(bench.sketch.with_stroke(held.path)) }
   @refusal = none
 }
+
+task put_down_on_leaving { window.on_pagehide(_ => put_down()) }
 
 pub fn undo() {
   has_left_no_mark = @stroke?.is_tap() == true
