@@ -1,5 +1,8 @@
-import ./grid { Point, places }
+import random
+import vectors { vec2 }
+import ./grid { Point, is_simple, places }
 import ./helpers { box, pierced, polygon }
+import ./plane { arc, center, subdivide }
 import ./sketch { Sketch }
 
 fn stroke_round(path: [Vector]) -> Sketch { Sketch {}.with_stroke(path + path[..1]) }
@@ -34,4 +37,108 @@ test "a square with two bevels has just its six corners, drawn or tapped, as a g
   sketch = if each(false, true) { taps_round(meant) } else { stroke_round(meant) }
   expect has_just(sketch.outline().corners, meant, 0.0)
   expect has_just(sketch.hole_in(pierced(box(200, 200, 800, 800), [])).holes[0], meant, 0.0)
+}
+
+fn toward(degrees: Int) -> Vector {
+  vec2(F64(degrees).to_radians().cos(), F64(degrees).to_radians().sin())
+}
+
+type Feature = bar | bevel | step | notch | stairs | teeth | blunt_point | round_end
+
+// A shape about `width` units wide, with sides that are `short` and a turn of `degrees` by some.
+fn Feature.corners(self, short: F64, degrees: Int, width: F64) -> List<Vector> {
+  (gentle, steep) = (toward(min(degrees, 90 - 36)) * short, toward(degrees) * short)
+  (right, down) = (vec2(short, 0.0), vec2(0.0, short))
+  (rising, falling) = (toward(-45) * short, toward(45) * short)
+  moves: List<Vector> = match self {
+    :bar => [vec2(width + 200.0, 0.0), down, vec2(-width - 200.0, 0.0)]
+    :bevel => [vec2(width, 0.0), gentle]
+    :step => [vec2(width / 2.0, 0.0), steep, vec2(width / 2.0, 0.0)]
+    :notch => [vec2(width / 2.0, 0.0), down, right, -down, vec2(width / 2.0, 0.0)]
+    :stairs => [vec2(width, 0.0), down, right, down, right]
+    :teeth => [vec2(width, 0.0), falling, rising, falling, rising, vec2(50.0, 0.0)]
+    :blunt_point => [vec2(width, 0.0), toward(-50) * 80.0, right, toward(50) * 80.0]
+    :round_end => [vec2(width + 60.0, 0.0), falling, down, -rising, vec2(-width - 60.0, 0.0)]
+  }
+
+  var path: List<Vector> = [vec2(0.0, 0.0)]
+  for move in moves { path.push(path[path.size - 1] + move) }
+  end = path[path.size - 1]
+  if self is :bar | :round_end { return path }
+  path + [vec2(end.x, end.y + width), vec2(0.0, end.y + width)][..]
+}
+
+// One of any size, turned to any angle, and begun at any corner, either way round.
+fn with_short_sides(feature: Feature, seed: Int, shortest: F64, degrees: Int) -> List<Vector> {
+  var rng = random.new(seed)
+  short = shortest + rng.float().powi(2) * 34.0
+  shape = feature.corners(short, degrees, [70.0, 120.0, 250.0, 400.0][seed % 4])
+  (middle, way) = (center(shape), toward(rng.below(360)))
+  var turned = shape.map(place => (place - middle).rotate(way) + 500.0)
+  if rng.below(2) == 0 { turned.reverse() }
+  first = rng.below(turned.size)
+  arc(turned, first, first - 1)
+}
+
+type Turn = Int where 36 <= it <= 120
+
+test "a side of over 12 units keeps both of its corners, and gets none between them" (
+  feature: Feature,
+  seed: u16,
+  degrees: Turn,
+) {
+  meant = with_short_sides(feature, seed, 12.1, degrees)
+  expect has_just(stroke_round(meant).outline().corners, meant, 0.001)
+}
+
+// Each place between two corners is up to a unit to one side, and all are rounded.
+fn wavering(meant: [Vector], seed: Int) -> List<Vector> {
+  var rng = random.new(seed), line = List<Vector>()
+  for i, from in meant {
+    to = meant[(i + 1) % meant.size]
+    aside = (to - from).normalize_or_zero().perpendicular()
+    side = subdivide([from, to], F64(6 + seed % 15))
+    line.push(from)
+    for place in side[1..side.size - 1] { line.push(place + aside * (rng.float() * 2.0 - 1.0)) }
+  }
+
+  line.map(place => place.map(n => n.round()))
+}
+
+fn survives_a_shake(feature: Feature, seed: Int, slack: F64) -> Bool {
+  meant = with_short_sides(feature, seed, 14.0, [45, 90][seed % 2])
+  has_just(stroke_round(wavering(meant, seed)).outline().corners, meant, slack)
+}
+
+// The seeds of these two are fixed, since now and then a shake can't be told from a corner.
+test "a short side between right angles keeps them, though the hand shakes" {
+  feature = each(Feature.bar, Feature.notch, Feature.stairs)
+  for seed in 0..100 { expect survives_a_shake(feature, seed, 2.0) }
+}
+
+test "a shake costs any other short side a corner in at most 2 drawings of 100" {
+  feature = each(Feature.all)
+  expect List.filled_by(100, seed => survives_a_shake(feature, seed, 4.0)).count(kept => kept) >= 98
+}
+
+// A polygon that doesn't meet itself, with many corners that are from 3 to 40 units apart.
+fn nibbled(seed: Int) -> List<Point> {
+  var rng = random.new(seed)
+  var corners = box(300, 300, [400, 800][seed % 2], 700)
+  for _ in 0..40 {
+    i = 1 + rng.below(corners.size - 2)
+    place = corners[i].place() + toward(rng.below(360)) * (3.0 + rng.float() * 37.0)
+    changed = corners[..=i] + [Point.near(place.map(n => n.round()))] + corners[i + 1..]
+    is_apart = corners.all(corner => (corner.place() - place).length() > 4.0)
+    if is_apart and (corners[0].place() - place).length() > 32.0 and is_simple(changed) {
+      corners = changed
+    }
+  }
+
+  corners
+}
+
+test "a shape that's only tapped out has just its taps, however near they are" (seed: u16) {
+  taps = nibbled(seed)
+  expect taps_round(places(taps)).outline().corners.sorted() == taps.sorted()
 }
