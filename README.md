@@ -73,9 +73,15 @@ These are only tested:
 
 A side is as wide as the largest circle that fits in it, which the cut finds by a short search from where its ridges meet. A waist is at least as wide as the circle that can slide straight from one side to the other, so a slim star has none. Where none can slide straight, as is usual beside a hole, a way past a sharp corner can count as narrower than it is. Exactly 60% is tested on dumbbells, of many sizes and at many angles, and on a bar with a hole. Generated outlines, with and without holes, and scribbles are held to a slow model, which only counts a waist that's narrow with some 11 units to spare. Beads that are drawn by a shaky hand have to get one top each.
 
-**Simplifying keeps the deliberate corners.** A corner is a turn of 35° or more, measured over 2% of the tray's width on each side, and of two within 12 units only the sharper counts.
+**Simplifying keeps the deliberate corners, and a shape that's only tapped out, and doesn't meet itself, gains none.** A corner is a turn of 35° or more, measured over 2% of the tray's width on each side, or as far as the next corner. In a shape or a hole of any size, a straight side of over 12 units between two corners keeps both, and gets none in between. Of two that are nearer, only the sharper may count.
 
-Only part of this is proved: once the page has found a corner on the silhouette, which is the outside of the drawing, that corner stays. Finding the corners is only tested, and can go wrong at the ends of a side that's under about 25 units long. A drawn corner there can be lost, and one can be added that wasn't drawn (REVIEWS.md, bugs 2 and 4).
+Only part of this is proved: once the page has found a corner on the silhouette, which is the outside of the drawing, that corner stays. Finding the corners is only tested, and so is that tapping adds none. Generated bars, bevels, steps, notches, stairs, teeth and blunt ends, with sides from 12.1 units, always get exactly their corners if they're drawn without a shake. A shake can't always be told from a corner, and the limits are:
+
+- With a shake of 1 unit, a side of 14 or more between right angles keeps its corners to within 2 units. Between turns of 45°, one is lost or is over 4 units out in about one drawing in 100. If the side is barely 12, that's about one in 10, and with a shake of 1.5 units it's a third or more.
+- A zigzag that's under 6.5 units tall is a shake, however long its sides are.
+- A corner that's rounded to a radius of about 8 to 25 units looks like a bevel with a shake, and can be cut as one.
+- The pen drops a place that's within 2.5 units of the one before, so a slow hand's corner can be that far out.
+- A tap that's within 0.002 units of another edge counts as meeting it.
 
 A drawing goes through these steps:
 
@@ -92,10 +98,10 @@ From end to end, generated tests tap out jagged outlines and figures of eight, a
 **However small a shape or a hole is, a side that's drawn within 1.5 units of straight becomes one edge.** This is only tested, and doesn't always hold. A shape of up to 100,000 square units is simplified by its size, as a larger one is, and then the edges along each straight run are joined. In the tests, six figures are drawn at nine sizes with that much shake, and have to get one edge a side, and small circles have to keep 12 edges or more. Larger shapes are held to fingerprints from before there was such a step. The limits are:
 
 - A side is allowed half a unit more for the pointer's rounding, and its first and last 5 units aren't counted, as its corners may have been found that far off. So a side that's smoothly bowed by up to 6 units can become one edge too.
-- Whatever is found as a corner stays. In about one of 10,000 of those drawings, a shake was taken for a corner or moved one too far, and left an extra edge. A tight zigzag at the full 1.5 units does that in about one drawing in ten.
+- Whatever is found as a corner stays. In about one of 1,000 of those drawings, a shake was taken for a corner or moved one too far, and left an extra edge. A tight zigzag at the full 1.5 units does that in about one drawing in ten.
 - Short sides that meet gently can't be told from a small circle, and then staying round comes first. A shaky octagon that's under about 110 units across can get extra edges, and so can a larger shape with more sides.
-- A shape that's hardly wider than a shake keeps its shakes, if joining its edges would cost a third of its area. A bar of up to about 20 units wide can keep them all too (REVIEWS.md, bug 1).
-- A circle of up to about 90 units across that wavers smoothly can lose its roundness, and look like a pentagon (REVIEWS.md, bug 3).
+- A shape that's hardly wider than a shake keeps its shakes, if joining its edges would cost a third of its area. A bar of up to about 11 units wide can keep them all too.
+- A circle of up to about 90 units across that wavers smoothly can lose its roundness, and look like a pentagon.
 
 **A line that stops short is joined straight to its beginning, and nothing is trimmed from it.** So a corner is kept even where the drawing begins or ends. Here and below, a line's beginning is the ring, wherever that now is. Such a line closes by itself only if it ends within 70 units of the ring. Otherwise it waits for another stroke or for Close shape, however near it is to another part of the line. A line that has run past its beginning closes, and loses its overshoot. This is only tested.
 
@@ -116,6 +122,9 @@ The light, the controls, Undo and saving are only tested.
 - While Cut a hole is on, the lamp stands back as it does for a sketch, so a hole can be drawn or filled under it. A tap right on a hole's edge isn't inside it.
 - Undoing a hole's first stroke leaves the button on, so the next shape won't replace the gem. With nothing drawn, a reload turns it off, and so does an Undo or a Redo that changes the outline.
 - A cleft that's sharper than 70° is blunted to a right angle as it moves in. Otherwise its tip would split a hand-drawn heart in two. A hole's sharp corner is a cleft too.
+- A link that's cut short at the end of a corner can open as a gem with fewer corners, and no warning.
+- Two moves of the sliders, with no other change between them, are one step for Undo.
+- The second click of a double click on the ring begins a new sketch, which Discard or Escape drops.
 - A part that's too thin for all the tiers gets fewer.
 - The light is stylized. Each facet is given a tilt, and a ray bends going in and bounces once off the underside. It doesn't bend coming out.
 
@@ -125,7 +134,7 @@ It's all in site/src. Only the last row has vars or views.
 
 | Job | Files, in the order that they're used |
 |-|-|
-| From a drawing to an outline | sketch, silhouette, corners, simplify, steady, outline |
+| From a drawing to an outline | sketch, silhouette, corners, short_sides, simplify, steady, outline |
 | From one size to another | resize |
 | From an outline to facets | front and ring (the straight skeleton), ridges, tiers, pattern, gem |
 | The proved checks | tiling, triangles, winding, meeting, clearance, and the lemmas in proofs/ |

@@ -1456,7 +1456,12 @@ test "a corner is kept though the stroke begins only a few units before it" {
   lead = each(4, 11)
   tab = still_tab("/")
   drag_along(tab, [
-    (350, 500 + lead), (350, 500), (650, 500), (650, 520), (350, 520), (350, 500 + lead),
+    (350, 500 + lead),
+    (350, 500),
+    (650, 500),
+    (650, 520),
+    (350, 520),
+    (350, 500 + lead),
   ])
   expect_outline(tab, box(350, 500, 650, 520))
 }

@@ -11,8 +11,9 @@ import ./sketch { Sketch }
 // A press that moves less than this many units is a tap.
 const tap_slack = 12.0
 
-// `path` is empty until the press has moved too far to be a tap.
-data Stroke { pointer: Int, start: Vector, path: List<Vector> = [] }
+// `path` is empty until the press has moved too far to be a tap. Till then its places wait in
+// `lead_in`, as there may be a corner among them.
+data Stroke { pointer: Int, start: Vector, lead_in: List<Vector> = [], path: List<Vector> = [] }
 
 fn Stroke.is_tap(self) -> Bool { @path.is_empty() }
 
@@ -35,8 +36,8 @@ pub fn press(pointer: Int, place: Vector) {
 pub fn drag(pointer: Int, place: Vector) {
   if edit @stroke is some(held) and held.pointer == pointer {
     if held.is_tap() {
-      if (place - held.start).length() < tap_slack { return }
-      held.path.push(held.start)
+      if (place - held.start).length() < tap_slack { return held.lead_in.push(place) }
+      held.path = [held.start] + held.lead_in
     }
 
     held.path.push(place)

@@ -1,10 +1,27 @@
 // Geometry in floats, for the work that doesn't have to be exact.
+import math
 import vectors { vec2 }
 import ./grid { Vector }
+
+// A ring's item at a position that may be past either end.
+pub fn item_at<T: Copy>(ring: [T], position: Int) -> T { ring[position.floor_mod(ring.size)] }
 
 // The items of a ring from `first` round to `last`, with both of those.
 pub fn arc<T: Copy>(ring: [T], first: Int, last: Int) -> List<T> {
   List.filled_by((last - first).floor_mod(ring.size) + 1, i => ring[(first + i) % ring.size])
+}
+
+// The first position that's at least `distance` along a ring, or else is the `stop`.
+pub fn travel(ring: [Vector], from: Int, direction: Int, distance: F64, stop: Int? = none) -> Int {
+  var here = from, covered = 0.0
+  while covered < distance {
+    next = (here + direction).floor_mod(ring.size)
+    covered += (ring[next] - ring[here]).length()
+    here = next
+    if here == from or here == stop { break }
+  }
+
+  here
 }
 
 pub fn distance_to_segment(place: Vector, start: Vector, end: Vector) -> F64 {
@@ -12,6 +29,11 @@ pub fn distance_to_segment(place: Vector, start: Vector, end: Vector) -> F64 {
   if span.length_squared() == 0.0 { return (place - start).length() }
   share = ((place - start).dot(span) / span.length_squared()).clamp(0.0, 1.0)
   (place - start - span * share).length()
+}
+
+// The sum of the squared distances of a line's points from the way between its ends.
+pub fn misfit(line: [Vector]) -> F64 {
+  math.sum_of(line, place => distance_to_segment(place, line[0], line[line.size - 1]).powi(2))
 }
 
 // The average of some places.

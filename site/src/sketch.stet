@@ -1,5 +1,5 @@
 // What someone has drawn so far, and the outline that it becomes.
-import ./corners { find_corners }
+import ./corners { find_drawn_corners }
 import ./grid { Edge, Point, Vector, places }
 import ./outline { Outline, max_corners }
 import ./plane { area, degrees_between, subdivide }
@@ -243,10 +243,12 @@ pub fn Sketch.hole_in(self, stone: Outline) -> Outline fails Refusal {
 // Joins the ends of the line, however far apart they are, and straightens it to at most `room`
 // corners.
 pub fn Sketch.outline(self, room: Int = max_corners) -> Outline fails Refusal {
-  // The outline has each corner that's found on the silhouette, and each tap that lies on it.
+  // The outline has each drawn corner that's found on the silhouette, and each tap that lies on it.
   claim if succeeds and @silhouette() returns found {
     every i, point in found.ring {
-      if find_corners(places(found.ring)).has(i) or @taps.has(point) or found.spared.has(point) {
+      if find_drawn_corners(found.ring, @taps).has(i)
+          or @taps.has(point)
+          or found.spared.has(point) {
         result.corners.has(point)
       }
     }
@@ -259,7 +261,8 @@ pub fn Sketch.outline(self, room: Int = max_corners) -> Outline fails Refusal {
 
   Silhouette { ring, spared } = @silhouette()
   if is_too_small(ring) { fail Refusal.too_small }
-  straighten(ring, find_corners(places(ring)), @taps + spared, room) else fail Refusal.too_intricate
+  corners = find_drawn_corners(ring, @taps)
+  straighten(ring, corners, @taps + spared, room) else fail Refusal.too_intricate
 }
 
 fn Sketch.silhouette(self) -> Silhouette { silhouette(@closed_line(), taps: @taps) }

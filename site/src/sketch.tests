@@ -1,5 +1,6 @@
 import random
 import vectors { vec2 }
+import ./corners { find_corners }
 import ./gem { Cut, Gem }
 import ./grid { sides }
 import ./helpers {

@@ -58,7 +58,7 @@ fn has_one_edge_a_side(figure: Figure, seed: Int) -> Bool {
 }
 
 // These seeds give each size with each spacing of the shakes, both ways round. They're fixed, since
-// in about one drawing in 10,000 a corner is found in the wrong place, and then has to be kept.
+// in about one drawing in 1,000 a corner is found in the wrong place, and then has to be kept.
 test "a small shape that's drawn within 1.5 units of straight has one edge a side" {
   figure = each(Figure.all)
   for seed in 0..360 { expect has_one_edge_a_side(figure, seed) }
