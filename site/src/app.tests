@@ -1465,3 +1465,16 @@ test "a corner is kept though the stroke begins only a few units before it" {
   ])
   expect_outline(tab, box(350, 500, 650, 520))
 }
+
+// To and fro across a square of 600 units, from the top to the bottom.
+fn shading(passes: Int) -> List<(Int, Int)> {
+  List.filled_by(2 * passes + 1, i => (200 + 600 * (i % 2), 300 + 300 * i / passes))
+}
+
+test "a square that's shaded in one stroke is cut, or said to have too many corners" {
+  set_time_limit(60s)
+  tab = still_tab("/")
+  drag_along(tab, shading(each(100, 50, 30)))
+  tab.click("Close shape")
+  expect status(tab).contains(" edges · ") or status(tab).contains("too many corners")
+}
