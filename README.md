@@ -4,6 +4,7 @@ A web page that cuts any shape you draw into a faceted gem. Its ridges follow yo
 
     stet run --watch    # serves it, and prints its address
     stet test           # needs Node 22.15 or later, and Chromium
+    stet test --scripts # also times long lines in the built page
     stet prove
     stet release        # writes the site to site/dist
 
@@ -14,7 +15,8 @@ A web page that cuts any shape you draw into a faceted gem. Its ridges follow yo
   1. One that begins within 70 units of the ring, on a tray that's 1000 wide, and nearer to the ring than to the loose end, carries on from there. The ring moves to what was the loose end. But one that never goes over 70 units from the ring is just a last dash into it, and falls under 3.
   2. One that begins over 70 units from both ends, and finishes within 70 of the loose end and nearer to that than to the ring, is joined as though it had been drawn the other way.
   3. Any other stroke, any tie and every tap is joined straight to the loose end.
-- **Cut a hole** by pressing that button, which can be turned on whenever there's a gem and no sketch. The next shape that you close becomes a hole, and is drawn and simplified just as an outline is. A tap inside a hole, before anything is drawn, fills that hole in instead. Either turns the button off, and so do Discard, Escape and pressing it again. Without the button a new shape replaces the gem, holes and all, and a borrowed outline always does. A hole is refused for the first of these that applies:
+- **A line that's over 400,000 units long is too tangled,** which is 400 times across the tray. It's refused when it's closed, as a gem or as a hole. The caption says so, the gem stays, and Undo brings the sketch back.
+- **Cut a hole** by pressing that button, which can be turned on whenever there's a gem and no sketch. The next shape that you close becomes a hole, and is drawn and simplified just as an outline is. A tap inside a hole, before anything is drawn, fills that hole in instead. Either turns the button off, and so do Discard, Escape and pressing it again. Without the button a new shape replaces the gem, holes and all, and a borrowed outline always does. A hole that isn't too tangled is refused for the first of these that applies:
   1. It's too small to cut, by the same measure as an outline.
   2. The rim and the holes would need over 120 corners in all.
   3. Once simplified, it isn't wholly in the stone, at least 10 units from the rim and from every other hole.
@@ -90,7 +92,7 @@ A drawing goes through these steps:
 | Joining a stroke | The line so far is kept whole, one way round or the other, and so are its taps. The line comes within 2.5 units of every point of the stroke. | Which end it's joined to, which way round, and that nothing else is added. |
 | Joining the ends | No tap that's on the line is lost. | Drawn corners are kept, even a point that two passes go round. |
 | Walking round the outside | Nothing. | No corner on the outside is lost. |
-| Opening waists, and dropping curls | What's left never meets itself. Opening a waist keeps every tap, and every corner that was found on the line, but for one at the point where the two loops meet. | Finding those corners and that point, and handing them to this step. Only curls, holes and retraced lines are dropped. |
+| Opening waists, and dropping curls | What's left never meets itself, which is checked on every drawing. Opening a waist keeps every tap, and every corner that was found on the line, but for one at the point where the two loops meet. | Finding those corners and that point, and handing them to this step. Only curls, holes and retraced lines are dropped. |
 | Straightening | Every corner that was found on the silhouette, and every tap that lies on it, is a corner of the outline. The outline has no corner that's off the silhouette. | Finding the corners, putting each at its tip, and making one edge of each straight side. |
 
 From end to end, generated tests tap out jagged outlines and figures of eight, and draw stars, combs, blocks and an L. The shaky L has been run with all 65,536 of its seeds, and always has just its six corners. Stars, a triangle and a heart are also drawn in up to six strokes, each begun at either end of the line.
@@ -105,11 +107,14 @@ From end to end, generated tests tap out jagged outlines and figures of eight, a
 
 **A line that stops short is joined straight to its beginning, and nothing is trimmed from it.** So a corner is kept even where the drawing begins or ends. Here and below, a line's beginning is the ring, wherever that now is. Such a line closes by itself only if it ends within 70 units of the ring. Otherwise it waits for another stroke or for Close shape, however near it is to another part of the line. A line that has run past its beginning closes, and loses its overshoot. This is only tested.
 
+**However long or tangled a line is, closing it gives a gem or a refusal within 5 seconds.** This is only tested. site/test/long_lines.js closes 14 lines in the built page, as gems and as holes. They're shaded, spiraled, braided and scribbled, and most are nearly as long as a line may be. Each takes about a second or less, and the slowest that was found took under 3. That leaves out the browser's time to paint the ink, which runs to seconds if tens of thousands of points are crowded into a few pixels.
+
 The light, the controls, Undo and saving are only tested.
 
 ## Choices that the brief left open
 
 - **Stopped short, or ran past?** A line that comes back and goes over its beginning again, the same way and within 30 units, has run past. Where it only goes by within 70 units of the ring, or its last fifth crosses or touches its first fifth, the dashed line decides. If following that from the end into the beginning takes more than a U-turn, the line has run past. Every other line has stopped short.
+  - On a very long line, only the first and last 1,500 points count as those fifths. One that's too tangled has come back if it ends within 70 units of the ring.
   - The limit is that an unfinished shape can look just like an overshoot. If you let go while heading away from the ring, just after passing it or crossing your first edge, the shape may be cut there without that last stretch. Keep the pen down until you're heading for the ring, or tap out that part.
   - That goes for each stroke of a shape, even if they all meet. A stroke from the ring that stays within 70 units of it counts as a last dash, so that can cut a shape early too. Undo takes back the whole of a stroke that closed a shape.
 - A line that crosses itself is cut by its silhouette, so it never makes a hole. A figure of eight gets a waist, and an overshoot or a small curl is dropped. A curl is a loop that has no tap, is too small to be cut alone, and has under 4% of the area of the rest. A line that goes out and straight back holds no area, and goes even if it was tapped. A shake that carries one side of a sharp point across the other makes one, and so shortens the point.
@@ -134,12 +139,12 @@ It's all in site/src. Only the last row has vars or views.
 
 | Job | Files, in the order that they're used |
 |-|-|
-| From a drawing to an outline | sketch, silhouette, corners, short_sides, simplify, steady, outline |
+| From a drawing to an outline | sketch, silhouette, untangle, corners, short_sides, simplify, steady, outline |
 | From one size to another | resize |
 | From an outline to facets | front and ring (the straight skeleton), ridges, tiers, pattern, gem |
 | The proved checks | tiling, triangles, winding, meeting, clearance, and the lemmas in proofs/ |
 | Light and color | optics, stone, picture, svg_file, png_file |
-| Shared by those | grid, plane, design, refusal, work (the steps for Undo), shapes |
+| Shared by those | grid, plane, cells, design, refusal, work (the steps for Undo), shapes |
 | The page | app, bench, tray, pen, nib, lamp, replay, jewel, caption, controls, saving, sharing, tab_memory, jewel_box |
 
 The page uses Stet's look, icons, shortcuts, toasts and extra/undo. Smaller and Larger change the gem itself and not the view of it, so they're plain buttons. It has no table, dialog, menu or tabs.

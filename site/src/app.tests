@@ -1478,3 +1478,19 @@ test "a square that's shaded in one stroke is cut, or said to have too many corn
   tab.click("Close shape")
   expect status(tab).contains(" edges · ") or status(tab).contains("too many corners")
 }
+
+test "a line that's too tangled says so and leaves the gem, and Undo brings back its sketch" {
+  set_time_limit(2m)
+  (is_hole, comes_back) = each((false, false), (true, true))
+  tab = plain_box_tab()
+  before = work_on(tab)
+  if is_hole { tab.click("Cut a hole") }
+  path = List.filled_by(310, i => if i % 2 == 0 { (20, 20 + i / 4) } else { (980, 980) })
+  drag_along(tab, path + path[..Int(comes_back)])
+  if not comes_back { tab.click("Close shape") }
+  expect status(tab) == "That line is too tangled to cut. Try a shorter one."
+  expect work_on(tab) == before
+  tab.click("Undo")
+  expect_ink(tab, path + path[..Int(comes_back)])
+  expect is_cutting_hole(tab) == is_hole
+}

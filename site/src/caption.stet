@@ -7,6 +7,7 @@ import ./refusal { Refusal }
 import ./replay
 
 table explain(refusal: Refusal) -> Text {
+  :too_tangled     => "That line is too tangled to cut. Try a shorter one."
   :too_small       => "That’s too small to cut. Draw a bigger, wider shape."
   :too_intricate   => "That has too many corners to cut. Try a simpler shape."
   :too_many_in_all => "That’s too many corners. A gem and its holes can have {max_corners} in all."

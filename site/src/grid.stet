@@ -10,6 +10,9 @@ pub const tray_size = 1000.0
 pub const steps_per_unit = 10_000.0
 const last_step = 10_000_000
 
+// It's quickest to try each pair of up to this many sides.
+const few_sides = 32
+
 // A place or a direction on the tray, in units.
 pub type Vector = Vec2<F64>
 
@@ -94,25 +97,72 @@ pub fn find_clash(polygon: [Point]) -> (Int, Int)? {
   }
 
   edges = sides(polygon)
-  for later in 1..edges.size {
-    for earlier in reverse 0..later {
-      clashes = if earlier + 1 == later {
-        folds_back(edges[earlier], edges[later])
-      } else if earlier == 0 and later == edges.size - 1 {
-        folds_back(edges[later], edges[earlier])
-      } else {
-        edges[earlier].touches(edges[later])
-      }
+  found = first_clash(edges, List.filled_by(polygon.size, i => i))
+  if found is some((earlier, later)) {
+    prove not sides_stay_apart(polygon, earlier, later)
+  }
 
-      prove clashes != sides_stay_apart(polygon, earlier, later)
-      if clashes { return (earlier, later) }
+  found
+}
+
+// The same, among just the sides at some positions. If there are many, they're split by a line
+// across the tray, as two that lie to either side of it can't meet.
+fn first_clash(edges: [Edge], positions: [Int]) -> (Int, Int)? {
+  proved require every position in positions { 0 <= position < edges.size }
+  proved require every j in 0..positions.size {
+    every i in 0..j { positions[i] < positions[j] }
+  }
+
+  proved require every i in 0..edges.size { edges[i].to == edges[(i + 1) % edges.size].from }
+  claim if result is some((earlier, later)) {
+    0 <= earlier < later < edges.size and clash(edges, earlier, later)
+  }
+
+  claim if result is none {
+    every later in positions {
+      every earlier in positions {
+        if earlier < later { not clash(edges, earlier, later) }
+      }
+    }
+  }
+
+  if positions.size > few_sides {
+    for is_across in [true, false] {
+      middle = positions.sum(i => edges[i].extent(is_across).0) / positions.size
+      low = positions.filter(i => edges[i].extent(is_across).0 <= middle)
+      high = positions.filter(i => edges[i].extent(is_across).1 > middle)
+      if 4 * max(low.size, high.size) > 3 * positions.size { continue }
+      one = first_clash(edges, low) else return first_clash(edges, high)
+      other = first_clash(edges, high) else return one
+      return if (one.1, -one.0) <= (other.1, -other.0) { one } else { other }
+    }
+  }
+
+  for count, later in positions {
+    for earlier in reverse positions[..count] {
+      if clash(edges, earlier, later) { return (earlier, later) }
     }
   }
 
   none
 }
 
-fn folds_back(side: Edge, next: Edge) -> Bool {
+fn Edge.extent(self, is_across: Bool) -> (Int, Int) {
+  (from, to) = if is_across { (@from.x, @to.x) } else { (@from.y, @to.y) }
+  (min(from, to), max(from, to))
+}
+
+fn clash(edges: [Edge], earlier: Int, later: Int) -> Bool {
+  if earlier + 1 == later {
+    folds_back(edges[earlier], edges[later])
+  } else if earlier == 0 and later == edges.size - 1 {
+    folds_back(edges[later], edges[earlier])
+  } else {
+    edges[earlier].touches(edges[later])
+  }
+}
+
+pub fn folds_back(side: Edge, next: Edge) -> Bool {
   claim if side.to == next.from { result != meet_only_at_corner(side, next) }
 
   proof meeting.folding_is_meeting(side, next)

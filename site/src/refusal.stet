@@ -2,6 +2,7 @@
 
 pub type Refusal =
   // These are for any shape that's drawn.
+  | too_tangled
   | too_small
   | too_intricate
   // These are for a hole.

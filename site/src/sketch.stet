@@ -13,6 +13,14 @@ const closing_tap_reach = 30.0
 const closing_line_reach = 70.0
 const retracing_reach = 30.0
 
+// A line that's longer than this many units is too tangled to cut in good time.
+const longest_line = 400_000.0
+
+// However long a line is, its ends are joined within this many points of each, and a second lap is
+// told from this many samples.
+const most_trimmed = 1500
+const lap_samples = 500
+
 // When the two ends are joined, trimming a point off costs as much as this many units of gap.
 const trim_cost = 0.5
 
@@ -100,11 +108,18 @@ pub fn Sketch.is_closed(self) -> Bool {
   if @line.size < 3 { return false }
   end = @line[@line.size - 1]
   if @taps.has(Point.near(end)) { return end == @line[0] }
+  if @is_too_tangled() { return is_in_reach(end, @line[0]) }
 
   line = subdivide(@line, point_spacing)
   (first, last) = find_seam(line)
   gap = (line[last] - line[first]).length()
   gap <= closing_line_reach and line.any(place => (place - line[first]).length() > 2.0 * gap)
+}
+
+fn Sketch.is_too_tangled(self) -> Bool {
+  var length = 0.0
+  for i in 1..@line.size { length += (@line[i] - @line[i - 1]).length() }
+  length > longest_line
 }
 
 // The positions at which to join a line's two ends, leaving out any overshoot. A line that stops
@@ -128,7 +143,7 @@ fn find_passing(line: [Vector]) -> Int? {
 // Whether all of a line after some position goes over what came before, and the same way.
 fn goes_round_again(line: [Vector], from: Int) -> Bool {
   var agreement = 0.0
-  for again in from..line.size {
+  for again in from..line.size by 1 + (line.size - from) / lap_samples {
     nearest = nearest_to(line[again], line[..from])
     if (line[nearest] - line[again]).length() > retracing_reach { return false }
     agreement += arriving(line, nearest).dot(arriving(line, again))
@@ -140,8 +155,10 @@ fn goes_round_again(line: [Vector], from: Int) -> Bool {
 // The position of a line's nearest point to a place, which is the last if that's as near as any.
 fn nearest_to(place: Vector, line: [Vector]) -> Int {
   var nearest = line.size - 1
+  var least = (line[nearest] - place).length()
   for i, point in line {
-    if (point - place).length() < (line[nearest] - place).length() { nearest = i }
+    distance = (point - place).length()
+    if distance < least { (nearest, least) = (i, distance) }
   }
 
   nearest
@@ -154,8 +171,9 @@ fn seam_near_ends(line: [Vector]) -> (Int, Int) {
   detours = List.filled_by(line.size, i => detour(line, i))
   var seam = (0, line.size - 1)
   var least_cost = F64.infinity()
-  for first in 0..=line.size / 5 {
-    for from_end in 0..=line.size / 5 {
+  most = min(line.size / 5, most_trimmed)
+  for first in 0..=most {
+    for from_end in 0..=most {
       last = line.size - 1 - from_end
       gap = (line[last] - line[first]).length()
       var cost = gap + F64(first + from_end) * trim_cost
@@ -216,6 +234,7 @@ fn leaving(line: [Vector], at: Int) -> Vector {
 
 // Whether a line meets itself beside these two positions.
 fn crosses(line: [Vector], first: Int, last: Int) -> Bool {
+  if (line[last] - line[first]).length() > 2.5 * point_spacing { return false }
   edges_beside(line, first).any(edge => edges_beside(line, last).any(other => other.touches(edge)))
 }
 
@@ -259,6 +278,7 @@ pub fn Sketch.outline(self, room: Int = max_corners) -> Outline fails Refusal {
     every corner in result.corners { found.ring.has(corner) }
   }
 
+  if @is_too_tangled() { fail Refusal.too_tangled }
   Silhouette { ring, spared } = @silhouette()
   if is_too_small(ring) { fail Refusal.too_small }
   corners = find_drawn_corners(ring, @taps)
@@ -323,18 +343,20 @@ fn straighten(ring: [Point], sharp_turns: [Int], taps: [Point], room: Int) -> Ou
     every corner in outline.corners { ring.has(corner) }
   }
 
+  (turn_set, tap_set) = (Set.of(sharp_turns), Set.of(taps))
   var corners = List<Int>()
   for i, point in ring {
     invariant every j in 0..i {
       if sharp_turns.has(j) or taps.has(ring[j]) { corners.has(j) }
     }
 
-    if sharp_turns.has(i) or taps.has(point) { corners.push(i) }
+    if turn_set.has(i) or tap_set.has(point) { corners.push(i) }
   }
 
+  if corners.size > room { return none }
   size = area(places(ring)).sqrt()
   for share in tolerance_shares {
-    outline = Outline.of(simplify(ring, corners, size * share)) else continue
+    outline = Outline.of(simplify(ring, corners, size * share, room) else continue) else continue
     if outline.corners.size <= room { return outline }
   }
 

@@ -727,3 +727,21 @@ test "a tiny loop is too small, as a hole or a gem, however its corners fall" {
   expect sketch.outline() fails Refusal.too_small
   expect sketch.hole_in(frame()) fails Refusal.too_small
 }
+
+test "a line of 400,000 units is cut, and one that's any longer is too tangled, even as a hole" {
+  set_time_limit(2m)
+  square = places(box(300, 300, 700, 700))
+  laps = List.filled_by(4 * 250 + 1, i => square[i % 4])
+  expect_corners(laps, square)
+
+  longer = Sketch { line: laps + [vec2(301.0, 300.0)] }
+  expect longer.is_closed()
+  expect longer.outline() fails Refusal.too_tangled
+  expect longer.hole_in(frame()) fails Refusal.too_tangled
+}
+
+test "a line that's retraced still closes off the part of the shape that it touches" {
+  taps =
+    polygon([(300, 900), (900, 900), (300, 300), (500, 900), (100, 100), (900, 900), (700, 900)])
+  expect area(places(tapped(taps).outline().corners)).is_near(160_000.0, 1.0)
+}
