@@ -392,3 +392,24 @@ test "a gem can be cut at each size that Smaller gives it" (lattice: Lattice, se
 
   expect_well_cut(gem_of(outline, cut))
 }
+
+// Each side has a top, and no top reaches past both ends of a waist that runs from left to right.
+fn has_a_top_each_side(gem: Gem, left: F64, right: F64) -> Bool {
+  tops = tops_of(gem)
+  is_on_left = tops.map(top => top.any(corner => corner.x < left))
+  is_on_right = tops.map(top => top.any(corner => corner.x > right))
+  is_on_left.has(true)
+    and is_on_right.has(true)
+    and List.filled_by(tops.size, i => is_on_left[i] and is_on_right[i]).all(both => not both)
+}
+
+test "a ragged side that holds a circle 224 wide pinches off at a waist of 128" {
+  outline = outline_of([
+    (400, 564), (339, 634), (239, 576), (184, 654), (118, 622), (66, 567), (155, 496), (68, 425),
+    (130, 383), (197, 340), (242, 353), (320, 359), (400, 436), (550, 436), (550, 300), (950, 300),
+    (950, 700), (550, 700), (550, 564),
+  ])
+  for top_percent in min_top_percent..=max_top_percent by 5 {
+    expect has_a_top_each_side(gem_of(outline, Cut { top_percent }), 400.0, 550.0)
+  }
+}
