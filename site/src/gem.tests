@@ -5,6 +5,7 @@ import ./helpers {
   box, drawn, dumbbell, frame, is_in_shape, is_inside, outline_of, pierced, polygon, random_blocks,
   random_outline, regular, samples, with_random_holes,
 }
+import ./plane { distance_to_segment }
 import ./resize { resize }
 
 fn gem_of(outline: Outline, cut: Cut) -> Gem { Gem.cut(outline, cut) else panic("it wasn't cut") }
@@ -412,4 +413,81 @@ test "a ragged side that holds a circle 224 wide pinches off at a waist of 128" 
   for top_percent in min_top_percent..=max_top_percent by 5 {
     expect has_a_top_each_side(gem_of(outline, Cut { top_percent }), 400.0, 550.0)
   }
+}
+
+// A side with clefts of any depth, from the lower corner of a waist at 400 round to the upper one.
+// Those of the last kind are all a little too blunt to be blunted, and so move in fastest.
+fn ragged_side(seed: Int, half_waist: F64) -> List<Vector> {
+  var rng = random.new(seed)
+  (count, depth) = (rng.between(5, 16), [50.0, 90.0, 130.0, 0.0][seed % 4])
+  (middle, inner) = (vec2(260.0, 500.0), 60.0 + rng.float() * 50.0)
+  var corners: List<Vector> = [vec2(400.0, 500.0 + half_waist)]
+  if depth == 0.0 {
+    for degrees in [[90, 180, 270], [75, 180, 285], [80, 200, 290]][seed / 4 % 3] {
+      (out, slope) = (turned(vec2(501.0, 500.0), degrees) - 500.0, 0.703 + rng.float() * 0.06)
+      for side in [-1.0, 0.0, 1.0] {
+        corners.push(
+          middle + out * (inner + side.abs() * 90.0) + out.perpendicular() * (side * 90.0 * slope)
+        )
+      }
+    }
+  } else {
+    for i in 0..count {
+      out = turned(vec2(501.0, 500.0), 55 + 250 * i / (count - 1)) - 500.0
+      corners.push(middle + out * (inner + 20.0 + rng.float() * depth))
+    }
+  }
+
+  corners + [vec2(400.0, 500.0 - half_waist)]
+}
+
+// The radius of a circle that fits in a polygon, by trying finer and finer samples round the best.
+fn roomiest(polygon: [Vector]) -> F64 {
+  var best = samples(8).filter(place => is_inside(place, polygon))
+  for step in [3.0, 1.0, 0.3, 0.1] {
+    best = best.sorted_by(place => -room_at(place, polygon))[..20].flat_map(place => {
+      List.filled_by(25, i => place + vec2(F64(i % 5 - 2), F64(i / 5 - 2)) * step)
+    })
+  }
+
+  best.map(place => room_at(place, polygon)).max() else panic("there are samples")
+}
+
+fn room_at(place: Vector, polygon: [Vector]) -> F64 {
+  distances = List.filled_by(polygon.size, i => {
+    distance_to_segment(place, polygon[i], polygon[(i + 1) % polygon.size])
+  })
+
+  distances.min() else panic("a polygon has sides")
+}
+
+// A ragged side and a box that's at least as roomy, with a waist between them of up to 60% of the
+// ragged side. It runs from 400 to 400 + `length`.
+fn ragged_dumbbell(seed: Int, length: F64) -> Outline? {
+  radius = roomiest(ragged_side(seed, 0.0))
+  half_waist = radius * [0.6, 0.6, 0.57, 0.5, 0.3][seed % 5]
+  side = ragged_side(seed, half_waist)
+  if roomiest(side) < radius { return none }
+
+  (left, half) = (400.0 + length, radius * [1.0, 1.3, 1.7][seed % 3])
+  upper: List<Vector> = [vec2(left, -half_waist), vec2(left, -half), vec2(left + 2.0 * half, -half)]
+  other = upper + upper.reversed().map(place => vec2(place.x, -place.y))
+  Outline.of((side + other.map(place => place + vec2(0.0, 500.0))).map(Point.near))
+}
+
+fn expect_a_top_each_side(seed: Int, cut: Cut) {
+  length = [150.0, 40.0, 5.0][seed / 15 % 3]
+  outline = ragged_dumbbell(seed, length) else return
+  expect has_a_top_each_side(gem_of(outline, cut), 400.0, 400.0 + length)
+}
+
+test "a side has its own top beyond a waist of up to 60%, however ragged it is" {
+  set_time_limit(2m)
+  for seed in 0..600 {
+    expect_a_top_each_side(seed, Cut { top_percent: max_top_percent })
+  }
+}
+
+test "a ragged side has its own top in any cut" (seed: u16, cut: Cut) {
+  expect_a_top_each_side(seed, cut)
 }
