@@ -73,7 +73,7 @@ These are only tested:
 
 **Where a narrow waist pinches off, each side gets its own top.** This is only tested. A waist that's at most 60% as wide as its smaller side always pinches off, even if the tops then have to be narrower than was asked. A broader one does if the edges reach it first. Beside a hole, two parts pinch off when every way between them is narrow. A speck that's under a two-thousandth of the tray across gets no top, and a linked outline that's all speck isn't cut.
 
-A side is as wide as the largest circle that fits in it, which the cut finds by a short search from where its ridges meet. A waist is at least as wide as the circle that can slide straight from one side to the other, so a slim star has none. Where none can slide straight, as is usual beside a hole, a way past a sharp corner can count as narrower than it is. Exactly 60% is tested on dumbbells, of many sizes and at many angles, and on a bar with a hole. Generated outlines, with and without holes, and scribbles are held to a slow model, which only counts a waist that's narrow with some 11 units to spare. Beads that are drawn by a shaky hand have to get one top each.
+A side is as wide as the largest circle that fits in it, which the cut finds to within a tenth of a unit by rolling a circle right round the stone's edges. A waist is at least as wide as the circle that can slide straight from one side to the other, so a slim star has none. Where none can slide straight, as is usual beside a hole, a way past a sharp corner can count as narrower than it is. Exactly 60% is tested on dumbbells, of many sizes and at many angles, on a bar with a hole, and beside hundreds of ragged sides. Generated outlines, with and without holes, and scribbles are held to a slow model, which only counts a waist that's narrow with some 11 units to spare. Where a sharp neck that's nearly as narrow is close by a waist, the stone can pinch off at that neck instead. Beads that are drawn by a shaky hand have to get one top each.
 
 **Simplifying keeps the deliberate corners, and a shape that's only tapped out, and doesn't meet itself, gains none.** A corner is a turn of 35° or more, measured over 2% of the tray's width on each side, or as far as the next corner. In a shape or a hole of any size, a straight side of over 12 units between two corners keeps both, and gets none in between. Of two that are nearer, only the sharper may count.
 
@@ -126,7 +126,7 @@ The light, the controls, Undo and saving are only tested.
 - Smaller doesn't bend the rule that a hole keeps 10 units from the rim and from any other, and it can't move a hole without changing the shape. So it's refused if a hole has a gap of under 12.5 units.
 - While Cut a hole is on, the lamp stands back as it does for a sketch, so a hole can be drawn or filled under it. A tap right on a hole's edge isn't inside it.
 - Undoing a hole's first stroke leaves the button on, so the next shape won't replace the gem. With nothing drawn, a reload turns it off, and so does an Undo or a Redo that changes the outline.
-- A cleft that's sharper than 70° is blunted to a right angle as it moves in. Otherwise its tip would split a hand-drawn heart in two. A hole's sharp corner is a cleft too.
+- A cleft that's sharper than 70° is blunted to a right angle as it moves in. Otherwise its tip would split a hand-drawn heart in two. A hole's sharp corner is a cleft too. Those of up to 80° are blunted as well in a stone where they'd otherwise close up a side before its waist.
 - A link that's cut short at the end of a corner can open as a gem with fewer corners, and no warning.
 - Two moves of the sliders, with no other change between them, are one step for Undo.
 - The second click of a double click on the ring begins a new sketch, which Discard or Escape drops.
@@ -141,7 +141,7 @@ It's all in site/src. Only the last row has vars or views.
 |-|-|
 | From a drawing to an outline | sketch, silhouette, untangle, corners, short_sides, simplify, steady, outline |
 | From one size to another | resize |
-| From an outline to facets | front and ring (the straight skeleton), ridges, tiers, pattern, gem |
+| From an outline to facets | front and ring (the straight skeleton), ridges, circles, tiers, pattern, gem |
 | The proved checks | tiling, triangles, winding, meeting, clearance, and the lemmas in proofs/ |
 | Light and color | optics, stone, picture, svg_file, png_file |
 | Shared by those | grid, plane, cells, design, refusal, work (the steps for Undo), shapes |

@@ -5,18 +5,35 @@
 //
 // A front moves to the next such meeting, and then mends whatever touches. So meetings that happen
 // at the same moment, as they do in any symmetric shape, need no special handling.
+import ./circles { Circle }
 import ./outline { Outline }
+import ./plane { Bounds, winds_round }
 import ./ridges { Ridges }
-import ./ring { Ring, time_to_meeting }
+import ./ring { Ring, sharp_cleft_degrees, time_to_meeting }
 
 // `depth` is how far the edges have moved from the outline.
 pub type Front { rings: List<Ring>, pub readonly depth: F64, has_joins: Bool = false }
 
-pub fn Front.start(outline: Outline, edit ridges: Ridges, tremor: F64 = 0.0) -> Front {
+pub fn Front.start(
+  outline: Outline,
+  edit ridges: Ridges,
+  tremor: F64 = 0.0,
+  cleft_degrees: F64 = sharp_cleft_degrees,
+) -> Front {
   Front {
-    rings: outline.rings().map(polygon => Ring.start(polygon, edit ridges, tremor)),
+    rings: outline.rings().map(polygon => Ring.start(polygon, edit ridges, tremor, cleft_degrees)),
     depth: 0.0,
   }
+}
+
+// The first of some circles whose center is in the stone that's still to be cut.
+pub fn Front.first_inside(self, circles: [Circle]) -> Circle? {
+  rings = @rings.map(ring => ring.places())
+  bounds = Bounds.of(rings.flat_map(ring => ring))
+  copy circles.first_where(circle => {
+    bounds.overlaps(Bounds { low: circle.center, high: circle.center })
+      and rings.count(ring => winds_round(ring, circle.center)) % 2 == 1
+  })
 }
 
 // The depth at which something next meets.

@@ -491,3 +491,7 @@ test "a side has its own top beyond a waist of up to 60%, however ragged it is" 
 test "a ragged side has its own top in any cut" (seed: u16, cut: Cut) {
   expect_a_top_each_side(seed, cut)
 }
+
+test "a side is as wide as its circle, though that only touches it where two edges are in line" {
+  expect_a_top_for_each_chamber(random_blocks(each(251, 499, 671, 785)), Cut { top_percent: 80 })
+}

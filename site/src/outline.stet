@@ -1,4 +1,3 @@
-import vectors { vec2 }
 import ./clearance { keep_apart }
 import ./grid { Edge, Point, Rings, Vector, encloses, is_simple, sides }
 import ./meeting { never_meets_itself }
@@ -6,8 +5,6 @@ import ./plane { distance_to_segment }
 
 // More corners than this make facets too small to see, and a stone that's slow to cut.
 pub const max_corners = 120
-
-const searches_among_holes = 4
 
 // The rim of a stone and its holes: straight edges that run clockwise and never meet each other.
 pub type Outline { pub readonly corners: List<Point>, pub readonly holes: List<List<Point>> = [] }
@@ -77,39 +74,6 @@ pub fn Outline.filled_at(self, point: Point) -> Outline? {
 
 fn surrounds(hole: [Point], point: Point) -> Bool {
   encloses(hole, point) and not sides(hole).any(side => side.holds(point))
-}
-
-pub data Circle { center: Vector, radius: F64 }
-
-// The largest circle that fits in the outline, with its center at or near one of some places
-// inside. Among holes, several places often seem about as roomy, so the search begins at each.
-pub fn Outline.largest_circle_near(self, places: [Vector]) -> Circle? {
-  var rest = places.map(place => Circle { center: place, radius: @distance_to(place) })
-  var found = List<Circle>()
-  for _ in 0..if @holes.is_empty() { 1 } else { searches_among_holes } {
-    start = copy rest.max_by(circle => circle.radius) else break
-    found.push(@grow_circle(start.center))
-    rest.retain(other => (other.center - start.center).length() > start.radius / 2.0)
-  }
-
-  found.max_by(circle => circle.radius)
-}
-
-// The center moves by less than half the radius, so it can't pass through a waist.
-fn Outline.grow_circle(self, start: Vector) -> Circle {
-  var center = start
-  var step = @distance_to(center) / 4.0
-  for _ in 0..4 {
-    around = List.filled_by(8, i => {
-      angle = (F64(i) * 45.0).to_radians()
-      center + vec2(angle.cos(), angle.sin()) * step
-    })
-
-    center = (around + [center]).max_by(place => @distance_to(place)) else center
-    step /= 2.0
-  }
-
-  Circle { center, radius: @distance_to(center) }
 }
 
 // The radius of the largest circle that can slide straight from one place inside to another.

@@ -1,4 +1,5 @@
 import random
+import vectors { vec2 }
 import ./grid { places }
 import ./helpers { at, box, frame, is_inside, pierced, polygon, random_outline, regular }
 import ./plane { subdivide }

@@ -29,7 +29,7 @@ pub data Misstep {}
 
 type Draft { sides: List<Edge> = [], inner_rings: List<List<Edge>> = [], wall: Wall?, tier: Int }
 
-pub type Ridges { pub readonly ends: List<Point>, drafts: List<Draft> }
+pub type Ridges { ends: List<Point>, drafts: List<Draft> }
 
 pub fn Ridges.new() -> Ridges { Ridges { ends: [], drafts: [] } }
 

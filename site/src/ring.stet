@@ -10,7 +10,7 @@ const touching = 1e-6
 // A corner that is this close to the line of an edge is on that line.
 const rounding_error = 1e-10
 
-const sharp_cleft_degrees = 70.0
+pub const sharp_cleft_degrees = 70.0
 
 // `wall` and `band` belong to the edge that leaves this corner.
 type Corner { place: Vector, ridge_start: Point, wall: Wall, band: Int }
@@ -18,13 +18,14 @@ type Corner { place: Vector, ridge_start: Point, wall: Wall, band: Int }
 pub type Ring { corners: List<Corner> }
 
 // Each corner sets out `tremor` units from its true place, though its ridge still begins there.
-pub fn Ring.start(polygon: [Point], edit ridges: Ridges, tremor: F64) -> Ring {
+// Any cleft that's sharper than `cleft_degrees` is blunted.
+pub fn Ring.start(polygon: [Point], edit ridges: Ridges, tremor: F64, cleft_degrees: F64) -> Ring {
   edges = sides(polygon)
   walls = edges.map(side => Wall.between(shaken(side.from, tremor), shaken(side.to, tremor)))
   var corners = List<Corner>()
   for i, side in edges {
     wall = walls[i]
-    for cap in blunting(walls[(i - 1).floor_mod(walls.size)], wall) {
+    for cap in blunting(walls[(i - 1).floor_mod(walls.size)], wall, cleft_degrees) {
       cap_band = ridges.begin_band([], cap, 0)
       corners.push(Corner { place: wall.start, ridge_start: side.from, wall: cap, band: cap_band })
     }
@@ -45,9 +46,9 @@ fn shaken(point: Point, tremor: F64) -> Vector {
 
 // The tip of a sharp cleft would race across the stone and split it, even where it's wide. So two
 // extra edges set out from that tip, with no length at first, and blunt it to a right angle.
-fn blunting(arriving: Wall, leaving: Wall) -> List<Wall> {
+fn blunting(arriving: Wall, leaving: Wall, cleft_degrees: F64) -> List<Wall> {
   opening = 180.0 + degrees_between(arriving.along, leaving.along)
-  if opening >= sharp_cleft_degrees { return [] }
+  if opening >= cleft_degrees { return [] }
   ahead = (arriving.along - leaving.along).normalize_or_zero()
   across = -ahead.perpendicular()
   [across + ahead, across - ahead].map(along => Wall {
@@ -221,7 +222,7 @@ pub fn Ring.signed_area(self) -> F64 { signed_area(@places()) }
 // The other ring mustn't cross this one.
 pub fn Ring.surrounds(self, other: Ring) -> Bool { winds_round(@places(), other.corners[0].place) }
 
-fn Ring.places(self) -> List<Vector> { @corners.map(corner => corner.place) }
+pub fn Ring.places(self) -> List<Vector> { @corners.map(corner => corner.place) }
 
 // Gives the ridge behind a corner to the bands on both sides of it.
 fn Ring.end_ridge(edit self, i: Int, end: Point, edit ridges: Ridges) {

@@ -1,0 +1,27 @@
+import ./helpers { is_in_shape, random_blocks, random_outline, samples, with_random_holes }
+import ./plane { distance_to_segment }
+
+fn room_at(place: Vector, outline: Outline) -> F64 {
+  distances = outline.rings().flat_map(ring => List.filled_by(ring.size, i => {
+    distance_to_segment(place, ring[i].place(), item_at(ring, i + 1).place())
+  }))
+
+  distances.min() else panic("an outline has sides")
+}
+
+test "every circle fits in the stone, and no place has room for one that's larger than all" (
+  seed: u16,
+) {
+  spacing = [100, 20, 1][seed % 3]
+  rim = if seed % 4 == 0 { random_blocks(seed) } else { random_outline(seed, spacing, seed % 40) }
+  outline = if seed % 5 < 2 { with_random_holes(rim, seed, spacing) } else { rim }
+  circles = widest_circles(outline)
+  for circle in circles.filter(circle => circle.radius > 0.01) {
+    expect is_in_shape(circle.center, outline.rings())
+    expect room_at(circle.center, outline).is_near(circle.radius, 0.01)
+  }
+
+  for place in samples(20).filter(place => is_in_shape(place, outline.rings())) {
+    expect room_at(place, outline) <= circles[0].radius + 0.1
+  }
+}
