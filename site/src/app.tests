@@ -1494,3 +1494,25 @@ test "a line that's too tangled says so and leaves the gem, and Undo brings back
   expect_ink(tab, path + path[..Int(comes_back)])
   expect is_cutting_hole(tab) == is_hole
 }
+
+fn is_in_view(tab: BrowserTab, target: Str, width: Int, height: Int) -> Bool {
+  bounds = tab.bounding_box(target)
+  0.0 <= bounds.x
+    and 0.0 <= bounds.y
+    and bounds.x + bounds.width <= F64(width)
+    and bounds.y + bounds.height <= F64(height)
+}
+
+test "the tray, its caption and a refusal are in view on a small laptop, or a phone" {
+  set_time_limit(2m)
+  (width, height) = each((1024, 768), (1024, 700), (1100, 900), (667, 375), (844, 390), (390, 800))
+  tab = still_tab("/")
+  tab.resize(width, height)
+  for target in [css("#tray"), css(".caption p"), "Undo", "Cut a hole"] {
+    expect is_in_view(tab, target, width, height)
+  }
+
+  tap_box(tab, 50, 300, 950, 700)
+  tab.click("Larger")
+  expect status(tab) == no_room and is_in_view(tab, css(".caption .warning"), width, height)
+}
