@@ -1516,3 +1516,65 @@ test "the tray, its caption and a refusal are in view on a small laptop, or a ph
   tab.click("Larger")
   expect status(tab) == no_room and is_in_view(tab, css(".caption .warning"), width, height)
 }
+
+fn tab_on(device: Str) -> BrowserTab {
+  tab = open_blank_tab()
+  tab.set_reduced_motion(true)
+  if device == "touch" { tab.add_touch_screen() }
+  tab.visit("/")
+  tab
+}
+
+// The sizes lie to either side of each change of layout.
+test "from 740 by 600 up, the tray, the caption and its buttons are on the first screen" {
+  set_time_limit(3m)
+  tab = tab_on(each("mouse", "touch"))
+  tab.click("Cut a hole")
+
+  // These leave the caption with its most buttons, and with its longest words.
+  if each(false, true) { tap_at(tab, square[..2]) } else { tap_box(tab, 10, 300, 300, 600) }
+  for width in [740, 800, 900, 1024, 1151, 1152, 1300, 1920] {
+    for height in [600, 640, 700, 768, 900, 1200] {
+      tab.resize(width, height)
+      for target in ["#tray", ".caption p", ".caption .row", ".caption button:last-child"] {
+        expect is_in_view(tab, css(target), width, height)
+      }
+
+      // The caption is under the tray, and not over it.
+      tray = tab.bounding_box(css("#tray"))
+      expect tray.width >= 400.0 and tab.bounding_box(css(".caption")).y >= tray.y + tray.height
+      expect not tab.overflows_horizontally(css(".caption"))
+    }
+  }
+}
+
+const small_windows: List<(Int, Int)> = [
+  (640, 360), (667, 375), (739, 360), (932, 430), (1280, 599), (640, 599), (739, 599), (640, 600),
+  (739, 600), (739, 1000), (540, 540), (320, 568), (360, 640), (430, 932),
+]
+
+test "in a smaller window the whole tray fits, with room for a finger to scroll by" {
+  set_time_limit(2m)
+  tab = tab_on("touch")
+  for (width, height) in small_windows {
+    tab.resize(width, height)
+    tray = tab.bounding_box(css("#tray"))
+    (beside, below) = (F64(width) - tray.x - tray.width, F64(height) - tray.height)
+    expect min(tray.x, min(beside, below)) >= 0.0 and max(beside, below) >= 88.0
+    expect tray.width >= 280.0 and not tab.overflows_horizontally(css("html"))
+  }
+}
+
+test "however far the page is scrolled to press Larger, its refusal is in view" {
+  set_time_limit(3m)
+  tab = tab_on("mouse")
+  tab.click("Larger")
+  for (width, height) in small_windows + [(740, 600), (1024, 768), (1440, 600)] {
+    tab.resize(width, height)
+    for top in [0.0, F64(height) - tab.bounding_box("Larger").height] {
+      tab.scroll_by(css(".size"), 0.0, tab.bounding_box("Larger").y - top)
+      tab.press_in("Larger", "enter")
+      expect status(tab) == no_room and is_in_view(tab, css(".caption .warning"), width, height)
+    }
+  }
+}
