@@ -28,6 +28,7 @@ A web page that cuts any shape you draw into a faceted gem. Its ridges follow yo
 - **Drag the lamp,** or give it the focus and use the arrow keys. Until then it circles by itself, unless you've asked your device for less motion.
 - **Choose** the stone, the style of cut, the number of tiers and the width of the flat top.
 - **Save** the gem in the jewel box, which lives in your browser, or as a PNG, an SVG or a link. Holes go with the gem, and a link whose holes break rule 2 or 3 is reported as unreadable.
+- **The tray fits the window.** From 740 by 600 up, the whole tray, the caption and its buttons are on the first screen. In a shorter window, such as a sideways phone, the tray stays put and the rest scrolls by it. On an upright phone there's room to scroll above and below it. The reason for a refusal stays in sight, wherever the page is scrolled to.
 - **A reload** shows the gem and the sketch that were on the tray, and **Back** and **Forward** show what you left on that page, whether or not the browser kept it. Undo's steps don't outlast a reload, and a gem that isn't saved goes when its tab is closed. A link opens over the tray that was last in view, and Undo brings that back. The limits are:
   - If the tab's storage fills up, the other pages' trays are dropped to make room for the one in view.
   - A browser without the Navigation API has one tray for the whole tab. There, Back only brings back a page that the browser has kept.
@@ -109,7 +110,7 @@ From end to end, generated tests tap out jagged outlines and figures of eight, a
 
 **However long or tangled a line is, closing it gives a gem or a refusal within 5 seconds.** This is only tested. site/test/long_lines.js closes 14 lines in the built page, as gems and as holes. They're shaded, spiraled, braided and scribbled, and most are nearly as long as a line may be. Each takes about a second or less, and the slowest that was found took under 3. That leaves out the browser's time to paint the ink, which runs to seconds if tens of thousands of points are crowded into a few pixels.
 
-The light, the controls, Undo and saving are only tested.
+The light, the controls, the layout, Undo and saving are only tested.
 
 ## Choices that the brief left open
 

@@ -10,38 +10,62 @@
 
 body, .workshop { background: #0d0a0e }
 
-/* The layout is one column on a phone, two on a tablet, and three on a wide screen. */
+/* The layout is one column on a phone, two on a tablet, and three on a wide screen. The tray is
+   never taller than the window, less the room that's needed under it. */
 
 .workshop {
-  display: grid;
-  grid-template: "title" "tray" "size" "shapes" "controls" "box" / minmax(0, 40rem);
-  place-content: start center;
+  --row-gap: 1.25rem;
+  display: flex;
+  flex-direction: column;
   min-height: 100dvh;
-  gap: 1.25rem 2rem;
-  padding: 1rem;
+  gap: var(--row-gap) 2rem;
+  padding: 1rem max(1rem, 50% - min(20rem, 50svh - 4.25rem));
 }
 
-@media (min-width: 46rem) {
+/* This lets a refusal stick anywhere down the column. */
+.velvet { display: contents }
+
+/* A short window has the tray fixed at one side, and the column scrolls by it. */
+@media (min-width: 34rem) and (height < 37.5rem) {
   .workshop {
+    --tray: min(100svh - 2rem, 100vw - 19.5rem);
+    --margin: max(1rem, (100vw - var(--tray) - 26rem) / 2);
+    --row-gap: 0.75rem;
+    padding-inline: calc(var(--margin) + var(--tray) + 1.5rem) var(--margin);
+  }
+
+  .workshop #tray { position: fixed; top: 1rem; left: var(--margin); width: var(--tray) }
+  .workshop h1 { font-size: 1.5rem }
+  .caption .row { container-type: inline-size }
+}
+
+@media (min-width: 46rem) and (min-height: 37.5rem) {
+  .workshop {
+    --tray: calc(100dvh - 9.5rem);
+    display: grid;
     grid-template:
-      "title title" auto
+      "tray title" auto
       "tray size" auto
       "tray shapes" auto
       "tray controls" auto
       "box controls" 1fr
-      / minmax(0, max(20rem, 100dvh - 3rem)) 15rem;
+      / minmax(0, var(--tray)) 15rem;
+    place-content: start center;
     padding: 1.5rem;
   }
+
+  .velvet { display: flex; flex-direction: column; gap: var(--row-gap) }
+  .caption .row { container-type: inline-size }
 }
 
-@media (min-width: 72rem) {
+@media (min-width: 72rem) and (min-height: 37.5rem) {
   .workshop {
     grid-template:
       "title tray size" auto
       "title tray controls" auto
       "shapes tray controls" auto
       "box tray controls" 1fr
-      / 14rem minmax(0, max(24rem, 100dvh - 8rem)) 15rem;
+      / 14rem minmax(0, var(--tray)) 15rem;
   }
 }
 
@@ -101,7 +125,25 @@ h1 em { white-space: nowrap; color: #ff3d62 }
 .ink .tap { fill: var(--gold) }
 
 /* The buttons have a line of their own, so that they stay put as the words change. */
-.caption { display: grid; gap: 0.25rem; margin-top: 1.1rem; --gap: 0.25rem }
+.caption { display: grid; gap: 0.25rem; --gap: 0.25rem }
+
+/* A refusal stays in sight, wherever the page has been scrolled to. */
+.caption:has(.warning) { display: contents }
+
+.caption p:has(.warning) {
+  position: sticky;
+  inset-block: 0.25rem;
+  z-index: 1;
+  margin-bottom: calc(0.25rem - var(--row-gap));
+  background: #0d0a0e;
+  box-shadow: 0 0 0 0.25rem #0d0a0e;
+}
+
+/* Where height is short, the buttons give up their icons to take fewer lines. */
+@container (max-width: 35rem) {
+  .caption button { padding-inline: 0.5rem }
+  .caption button svg { display: none }
+}
 
 .caption p { margin: 0; font-family: var(--font-heading); font-size: 1.1rem; color: var(--gold) }
 .caption [aria-pressed="true"] { background: var(--gold); color: #0d0a0e }
@@ -129,7 +171,7 @@ h2 {
 
 .tiles { display: grid; grid-template-columns: repeat(3, 1fr); gap: 0.4rem }
 
-@media (max-width: 46rem) {
+@media (width < 34rem), (width < 46rem) and (min-height: 37.5rem) {
   .shapes .tiles { grid-template-columns: repeat(6, 1fr); gap: 0.1rem }
 }
 

@@ -1542,8 +1542,8 @@ test "from 740 by 600 up, the tray, the caption and its buttons are on the first
 
       // The caption is under the tray, and not over it.
       tray = tab.bounding_box(css("#tray"))
-      expect tray.width >= 400.0 and tab.bounding_box(css(".caption")).y >= tray.y + tray.height
-      expect not tab.overflows_horizontally(css(".caption"))
+      expect tray.width >= 400.0 and tab.bounding_box(css(".caption p")).y >= tray.y + tray.height
+      expect not tab.overflows_horizontally(css(".caption .row"))
     }
   }
 }
