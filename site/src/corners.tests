@@ -142,3 +142,40 @@ test "a shape that's only tapped out has just its taps, however near they are" (
   taps = nibbled(seed)
   expect taps_round(places(taps)).outline().corners.sorted() == taps.sorted()
 }
+
+// Whether each side is over 12 units, each turn is a corner, and no other side comes by it.
+fn is_all_corners(corners: [Vector]) -> Bool {
+  for i, corner in corners {
+    (before, after) = (item_at(corners, i - 1), item_at(corners, i + 1))
+    degrees = degrees_between(corner - before, after - corner).abs()
+    if (after - corner).length() <= 12.0 or not (36.0 <= degrees <= 165.0) { return false }
+    for other in i + 1..i + corners.size - 1 {
+      gap = distance_to_segment(corner, item_at(corners, other), item_at(corners, other + 1))
+      if gap < 4.0 { return false }
+    }
+  }
+
+  is_simple(corners.map(Point.near))
+}
+
+// A box with spikes and dents beside its corners, begun at any of those.
+fn chipped(seed: Int) -> List<Vector> {
+  var rng = random.new(seed)
+  var corners = places(box(300, 300, [380, 500, 800][seed % 3], 500))
+  for _ in 0..seed % 40 {
+    i = rng.below(corners.size)
+    place = item_at(corners, i + rng.below(2)) + (vec2(rng.float(), rng.float()) - 0.5) * 50.0
+    changed = corners[..=i] + [place.map(n => n.round())] + corners[i + 1..]
+    if is_all_corners(changed) { corners = changed }
+  }
+
+  arc(corners, seed % corners.size, seed - 1)
+}
+
+test "a steady line keeps every spike and dent, however shallow, even where it begins" {
+  set_time_limit(2m)
+  for seed in 0..1000 {
+    meant = chipped(seed)
+    expect has_just(stroke_round(meant).outline().corners, meant, 0.001)
+  }
+}
