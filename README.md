@@ -78,10 +78,10 @@ A side is as wide as the largest circle that fits in it, which the cut finds to 
 
 **Simplifying keeps the deliberate corners, and a shape that's only tapped out, and doesn't meet itself, gains none.** A corner is a turn of 35° or more, measured over 2% of the tray's width on each side, or as far as the next corner. In a shape or a hole of any size, a straight side of over 12 units between two corners keeps both, and gets none in between. Of two that are nearer, only the sharper may count.
 
-Only part of this is proved: once the page has found a corner on the silhouette, which is the outside of the drawing, that corner stays. Finding the corners is only tested, and so is that tapping adds none. Generated bars, bevels, steps, notches, stairs, teeth and blunt ends, with sides from 12.1 units, always get exactly their corners if they're drawn without a shake. A shake can't always be told from a corner, and the limits are:
+Only part of this is proved: once the page has found a corner on the silhouette, which is the outside of the drawing, that corner stays. Finding the corners is only tested, and so is that tapping adds none. Generated bars, bevels, steps, notches, stairs, teeth, blunt ends, spikes and dents, with sides from 12.1 units, always get exactly their corners if they're drawn without a shake. A shake can't always be told from a corner, and the limits are:
 
 - With a shake of 1 unit, a side of 14 or more between right angles keeps its corners to within 2 units. Between turns of 45°, one is lost or is over 4 units out in about one drawing in 100. If the side is barely 12, that's about one in 10, and with a shake of 1.5 units it's a third or more.
-- A zigzag that's under 6.5 units tall is a shake, however long its sides are.
+- A tooth that's under 6.5 units tall, and has a short side on each hand, is taken for a shake if it's one of a run, or if the line shakes or curves elsewhere.
 - A corner that's rounded to a radius of about 8 to 25 units looks like a bevel with a shake, and can be cut as one.
 - The pen drops a place that's within 2.5 units of the one before, so a slow hand's corner can be that far out.
 - A tap that's within 0.002 units of another edge counts as meeting it.

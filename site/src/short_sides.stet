@@ -24,6 +24,9 @@ const roundish_range = 6.0
 const least_height = 3.5
 const least_zigzag_height = 6.5
 
+// A line is steady if its mean squared distance from the polygon is at most this.
+const steady_misfit = 0.01
+
 // A piece of a circle leaves each of its ends at half the angle by which the polygon turns there.
 const most_bow_share = 0.38
 
@@ -49,8 +52,8 @@ data Bend { back: Int, position: Int, ahead: Int, degrees: F64, height: F64 }
 // Those that turn by at least some degrees at each end.
 pub fn find_short_sides(ring: [Vector], gentlest_degrees: F64) -> List<Side> {
   polygon = fit_polygon(ring)
-  bends = find_bends(ring, polygon)
   shake = mean_misfit(ring, polygon)
+  bends = find_bends(ring, polygon, shake <= steady_misfit)
   allowed_stray = if is_roundish(ring) { widest_stray_if_round } else { widest_stray }
   var sides = List<Side>()
   for i, from in bends {
@@ -113,19 +116,23 @@ fn is_one_corner(arm: [Vector], side: [Vector], other_arm: [Vector], shake: F64)
 
 // The corners of the polygon that are more than a shake. The gentlest go first, which lets the
 // others be measured over longer arms.
-fn find_bends(ring: [Vector], polygon: [Int]) -> List<Bend> {
+fn find_bends(ring: [Vector], polygon: [Int], is_steady: Bool) -> List<Bend> {
   var bends = measure(ring, polygon)
   for degrees in [15.0, 22.0] {
     bends = keeping(ring, bends, i => bends[i].degrees.abs() >= degrees)
   }
 
-  keeping(ring, bends, i => not is_shake(item_at(bends, i - 1), bends[i], item_at(bends, i + 1)))
+  keeping(ring, bends, i => {
+    not is_shake(item_at(bends, i - 1), bends[i], item_at(bends, i + 1), is_steady)
+  })
 }
 
-fn is_shake(before: Bend, bend: Bend, after: Bend) -> Bool {
+// In a line that's otherwise steady, it takes a run of low teeth to be a shake.
+fn is_shake(before: Bend, bend: Bend, after: Bend, is_steady: Bool) -> Bool {
   is_zigzag = before.degrees * bend.degrees < 0.0 and bend.degrees * after.degrees < 0.0
   is_hemmed_in = bend.back == before.position and bend.ahead == after.position
-  is_zigzag and is_hemmed_in and bend.height < least_zigzag_height
+  height = if is_steady { max(bend.height, max(before.height, after.height)) } else { bend.height }
+  is_zigzag and is_hemmed_in and height < least_zigzag_height
 }
 
 fn keeping(ring: [Vector], bends: [Bend], is_kept: fn(Int) -> Bool) -> List<Bend> {

@@ -181,7 +181,8 @@ fn seam_near_ends(line: [Vector]) -> (Int, Int) {
 
       // Nearness alone is no reason to trim, since the two sides of any sharp point are near.
       is_alongside = came_back and runs_the_same_way(line, first, last)
-      is_seamless = is_alongside and gap < point_spacing / 2.0
+      ends_meet = first + from_end == 0 and gap == 0.0
+      is_seamless = ends_meet or (is_alongside and gap < point_spacing / 2.0)
       if not is_seamless { cost += max(detours[first], detours[last]) * detour_cost }
       retraces = is_alongside and gap <= retracing_reach
       passes = is_beyond and (first == 0 or is_alongside or crosses(line, first, last))
