@@ -131,7 +131,9 @@ fn first_clash(edges: [Edge], positions: [Int]) -> (Int, Int)? {
       middle = positions.sum(i => edges[i].extent(is_across).0) / positions.size
       low = positions.filter(i => edges[i].extent(is_across).0 <= middle)
       high = positions.filter(i => edges[i].extent(is_across).1 > middle)
-      if 4 * max(low.size, high.size) > 3 * positions.size { continue }
+
+      // A split has to leave fewer pairs to try, though it may be lopsided.
+      if 20 * (low.size.pow(2) + high.size.pow(2)) > 19 * positions.size.pow(2) { continue }
       one = first_clash(edges, low) else return first_clash(edges, high)
       other = first_clash(edges, high) else return one
       return if (one.1, -one.0) <= (other.1, -other.0) { one } else { other }
