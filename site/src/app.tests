@@ -1,11 +1,10 @@
 import random
-import test_tabs { BrowserTab, becomes_true, css, open_blank_tab, open_tab, wait }
+import test_tabs { BrowserTab, becomes_true, css, open_tab, wait }
 import vectors { vec2 }
 import ./design { Design }
 import ./gem { Cut }
 import ./grid { Point, places }
 import ./helpers { at, box, frame, outline_of, pierced, polygon, random_outline, regular }
-import ./outline { Outline }
 import ./pattern { Style }
 import ./picture { Frame, Layer, Mark }
 import ./plane { center }
@@ -13,25 +12,21 @@ import ./read_back { Photo, expect_tiling, fills, paths_in, polygon_in, polygons
 import ./read_png { Image, read_png }
 import ./shapes { Shape }
 import ./stone { Color }
+import ./app_tests/examples {
+  frame_figures, heart_figures, no_room, square, square_figures, star, still_open,
+}
+import ./app_tests/moves { Move, every_move, make }
+import ./app_tests/screen {
+  color_of, corners_of, expect_drawn_and_saved, expect_gem, expect_ink, expect_outline,
+  expect_square, facets_on, first_color, has_figures, is_cutting_hole, lamp_place, paths_on, status,
+  work_on,
+}
+import ./app_tests/tabs {
+  copy_link, cut_box, drag_along, frame_tab, move_through, plain_box_tab, press_at, press_keys,
+  still_tab, tap_at, tap_box,
+}
 
 with test_tabs
-
-fn press_at(tab: BrowserTab, x: Int, y: Int) {
-  tab.point_at(css("#tray"), F64(x), F64(y))
-  tab.pointer_down()
-}
-
-fn move_through(tab: BrowserTab, path: [(Int, Int)]) {
-  for (x, y) in path { tab.point_at(css("#tray"), F64(x), F64(y)) }
-}
-
-fn drag_along(tab: BrowserTab, path: [(Int, Int)]) {
-  press_at(tab, path[0].0, path[0].1)
-  move_through(tab, path[1..])
-  tab.pointer_up()
-}
-
-fn lamp_place(tab: BrowserTab) -> Text? { tab.attribute(css(".lamp"), "transform") }
 
 test "the lamp follows a drag until it's let go, and stays on the tray" {
   tab = open_tab("/")
@@ -71,23 +66,6 @@ test "the arrow keys move the lamp" {
   expect lamp_place(tab) == "translate(215 180)"
 }
 
-fn tap_at(tab: BrowserTab, places: [(Int, Int)]) {
-  for place in places { drag_along(tab, [place]) }
-}
-
-fn status(tab: BrowserTab) -> Text { tab.texts(css(".caption p")).join("") }
-
-// The corners of a path that's drawn, in order from the left.
-fn corners_of(tab: BrowserTab, selector: Str) -> List<Text> {
-  path = tab.attribute(css(selector), "d") else panic("it has no path")
-  path[1..path.size - 1].split('L').list().map(corner => "{corner}").sorted()
-}
-
-const square: List<(Int, Int)> = [(300, 300), (700, 300), (700, 700), (300, 700), (300, 300)]
-const square_figures = "4 edges · 25 facets · 1 top"
-const heart_figures = "20 edges · 121 facets · 1 top"
-const still_open = "Come back to the ring to finish."
-
 test "a square that's drawn is cut where it was drawn" {
   tab = open_tab("/")
   expect status(tab) == heart_figures
@@ -95,17 +73,6 @@ test "a square that's drawn is cut where it was drawn" {
   expect status(tab) == square_figures
   expect tab.count(css(".facets path, .tops path")) == 25
   expect corners_of(tab, ".tops path") == ["410 410", "410 590", "590 410", "590 590"]
-}
-
-const star: List<(Int, Int)> = [
-  (500, 220), (570, 430), (790, 430), (612, 560), (680, 770),
-  (500, 640), (320, 770), (388, 560), (210, 430), (430, 430),
-]
-
-// The gem on the tray has these corners, and no others.
-fn expect_gem(tab: BrowserTab, corners: [(Int, Int)]) {
-  expect status(tab).starts_with("{corners.size} edges")
-  for (x, y) in corners { expect tab.count(css(".facets path[d*='{x} {y}']")) > 0 }
 }
 
 test "a star that's let go just short of its first point keeps it, drawn either way round" {
@@ -209,14 +176,6 @@ test "a crown keeps its notches, though one stroke is drawn toward the loose end
   expect status(tab).ends_with("· 1 top")
 }
 
-// The ink goes through these places, the ring is at the first, and the dashes lead back to it.
-fn expect_ink(tab: BrowserTab, line: [(Int, Int)]) {
-  steps = line.map(((x, y)) => "{x} {y}")
-  expect tab.attribute(css(".ink .line"), "d") == "M{steps.join("L")}"
-  expect tab.count(css(".ink .start[cx='{line[0].0}'][cy='{line[0].1}']")) == 1
-  expect tab.attribute(css(".ink .way-back"), "d") == "M{steps[steps.size - 1]}L{steps[0]}"
-}
-
 test "a stroke from the ring moves the ring, and Undo, Redo and a reload keep track of it" {
   left_lobe = heart[7..].reversed()
   joined = heart[..6].reversed() + left_lobe
@@ -262,13 +221,6 @@ test "a stroke that's far from both ends is joined straight to the loose one" {
   expect_ink(tab, square[..4])
   tab.click("Close shape")
   expect_gem(tab, square[..4])
-}
-
-// Presses each key some number of times.
-fn press_keys(tab: BrowserTab, keys: [(Text, Int)]) {
-  for (key, times) in keys {
-    for _ in 0..times { tab.press(key) }
-  }
 }
 
 test "a shape can be tapped out with the keyboard alone" {
@@ -392,48 +344,6 @@ test "Redo brings back a gem that was undone" {
   expect status(tab) == square_figures
 }
 
-type Move = corner | stroke | shape | speck | close | escape | borrow | take_out | stone | style
-
-fn make(tab: BrowserTab, move: Move, turn: Int) {
-  (x, y) = square[turn % 4]
-  match move {
-    :corner => tap_at(tab, [(x + turn, y)])
-    :stroke => drag_along(tab, [(x, y + turn), (x + 150, y + 150)])
-    :shape => drag_along(tab, [(x, y), (x + 250, y + turn), (x, y + 250), (x, y)])
-    :speck => drag_along(tab, [(x, y), (x + 30, y), (x, y + 30), (x, y)])
-    :close => if tab.count(css("button:enabled", text: "Close shape")) == 1 {
-      tab.click("Close shape")
-    }
-    :escape => tab.press("escape")
-    :borrow => tab.click(["Star", "Initial"][turn % 2])
-    :take_out => tab.click("Open gem 1, ruby")
-    :stone => tab.click(["Topaz", "Emerald"][turn % 2])
-    :style => tab.click(["Step", "Scissor"][turn % 2])
-  }
-}
-
-// The gem's stone and facets, and the sketch over it.
-fn work_on(tab: BrowserTab) -> List<Text> {
-  sketch = if tab.count(css(".ink")) == 1 { tab.attribute(css(".ink .line"), "d") } else { none }
-  facet = tab.attribute(css("#tray .facets path:first-child"), "d")
-  tab.texts(css(".chosen")) + [facet else "", sketch else "", "{tab.count(css(".ink .tap"))}"]
-}
-
-// A sketch is begun, and then each kind of move is made once.
-fn every_move(seed: Int) -> List<Move> {
-  var moves: List<Move> = Move.all
-  var rng = random.new(seed)
-  rng.shuffle(edit moves)
-  [Move.corner, :stroke] + moves
-}
-
-fn still_tab(address: Str) -> BrowserTab {
-  tab = open_blank_tab()
-  tab.set_reduced_motion(true)
-  tab.visit(address)
-  tab
-}
-
 test "whatever is done on the tray, Undo takes it back, and Redo does it again" {
   set_time_limit(3m)
   tab = still_tab("/")
@@ -464,14 +374,6 @@ test "the cut's controls recut the gem that was drawn" {
   expect corners_of(tab, ".tops path") == ["360 360", "360 640", "640 360", "640 640"]
   expect corners_of(tab, ".facets path:first-child") == ["300 300", "320 320", "680 320", "700 300"]
 }
-
-// The red, green and blue of a shape.
-fn color_of(tab: BrowserTab, shape: Str) -> List<Int> {
-  fill = tab.attribute(shape, "fill") else panic("it has no fill")
-  fill[4..fill.size - 1].words().list().filter_map(word => word.to_int())
-}
-
-fn first_color(tab: BrowserTab) -> List<Int> { color_of(tab, css(".shards path:first-child")) }
 
 test "a ruby is red and an emerald is green, whatever the outline" {
   tab = open_tab("/")
@@ -523,9 +425,7 @@ test "the lamp circles, and the light in the gem follows it, until it's moved by
 }
 
 test "nothing moves by itself for someone who has asked for less motion" {
-  tab = open_blank_tab()
-  tab.set_reduced_motion(true)
-  tab.visit("/")
+  tab = still_tab("/")
   expect tab.count(css("#tray.cutting")) == 0
   wait(3s)
   expect lamp_place(tab) == "translate(190 130)"
@@ -545,32 +445,6 @@ test "the SVG file has the gem that's on the tray, in the same light" {
   shape = tab.attribute(css(".shards path:first-child"), "d") else panic("it has no path")
   color = first_color(tab).map(part => part.hex(2)).join("")
   expect file.contains("d=\"{shape}\" fill=\"#{color}\"")
-}
-
-// The path of every shape in a layer of the gem that's in some part of the page.
-fn paths_on(tab: BrowserTab, part: Str, layer: Str) -> List<Text> {
-  List.filled_by(tab.count(css("{part} .{layer} path")), i => {
-    tab.attribute(css("{part} .{layer} path:nth-child({i + 1})"), "d") else panic("it has no path")
-  })
-}
-
-fn facets_on(tab: BrowserTab, part: Str) -> List<Text> {
-  paths_on(tab, part, "facets") + paths_on(tab, part, "tops")
-}
-
-// The facets on the tray tile an outline. The SVG file has the same ones, each with color behind
-// it.
-fn expect_drawn_and_saved(tab: BrowserTab, outline: Outline) {
-  facets = facets_on(tab, "#tray")
-  expect_tiling(facets, outline)
-  expect status(tab).contains(" {facets.size} facets")
-
-  tab.click("SVG")
-  file = tab.downloads()[0].text()
-  expect paths_in(file, "facets") + paths_in(file, "tops") == facets
-  shards = paths_in(file, "shards")
-  expect facets.all(facet => shards.has(facet))
-  expect tab.count(css("#tray .shards path")) == shards.size
 }
 
 test "the facets of a drawn star cover it and share their edges, on the tray and in its file" {
@@ -702,9 +576,7 @@ test "a copied link opens the same gem in another browser" {
   drag_along(tab, square)
   tab.click("Sapphire")
   tab.type("Flat top", "70")
-  tab.click("Copy link")
-  (_, query) = (tab.copied() else "").cut('?')
-  friend = open_tab("/?{query else ""}", browser: "friend")
+  friend = open_tab(copy_link(tab), browser: "friend")
   expect friend.texts(css(".chosen")) == ["Sapphire", "2", "70%"]
   expect corners_of(friend, ".tops path") == ["360 360", "360 640", "640 360", "640 640"]
 }
@@ -840,41 +712,9 @@ test "the page survives being used at random" {
   tab.run_random_steps(40)
 }
 
-// It begins at the corner that's farthest from the lamp, whose label would take the first tap.
-fn tap_box(tab: BrowserTab, left: Int, top: Int, right: Int, bottom: Int) {
-  tap_at(tab, [(right, bottom), (left, bottom), (left, top), (right, top), (right, bottom)])
-}
-
-fn cut_box(tab: BrowserTab, left: Int, top: Int, right: Int, bottom: Int) {
-  tab.click("Cut a hole")
-  tap_box(tab, left, top, right, bottom)
-}
-
-fn plain_box_tab() -> BrowserTab {
-  tab = still_tab("/")
-  tap_box(tab, 200, 200, 800, 800)
-  tab
-}
-
-fn frame_tab() -> BrowserTab {
-  tab = plain_box_tab()
-  cut_box(tab, 400, 400, 600, 600)
-  tab
-}
-
-fn is_cutting_hole(tab: BrowserTab) -> Bool {
-  tab.attribute("Cut a hole", "aria-pressed") == "true"
-}
-
 fn is_covered(tab: BrowserTab, x: Int, y: Int) -> Bool {
   facets_on(tab, "#tray").any(path => fills(polygons_in(path), at(x, y).place()))
 }
-
-fn has_figures(tab: BrowserTab, edges: Str, ending: Str) -> Bool {
-  status(tab).starts_with("{edges} · ") and status(tab).ends_with(" · {ending}")
-}
-
-const frame_figures = "8 edges · 49 facets · 1 top · 1 hole"
 
 test "a triangle that's drawn in an A is a hole with the button, and a new gem without" {
   set_time_limit(2m)
@@ -1108,9 +948,7 @@ test "a kept gem shows its hole, and opens with it after a reload, as its link d
 
   tab.click("Open gem 1, ruby")
   expect_drawn_and_saved(tab, frame())
-  tab.click("Copy link")
-  (_, query) = (tab.copied() else "").cut('?')
-  expect facets_on(open_tab("/?{query else ""}"), "#tray") == facets
+  expect facets_on(open_tab(copy_link(tab)), "#tray") == facets
 }
 
 test "a hole shows velvet in the PNG, and nothing in the SVG" {
@@ -1158,16 +996,6 @@ test "a link from before there were holes still opens, and one with a stray hole
   expect tab.is_visible("The gem in that link couldn’t be read.") and status(tab) == heart_figures
 }
 
-// The facets on the tray cover this outline exactly.
-fn expect_outline(tab: BrowserTab, rim: [Point], holes: [List<Point>] = []) {
-  expect_tiling(facets_on(tab, "#tray"), pierced(rim, holes))
-}
-
-fn expect_square(tab: BrowserTab, low: Int, high: Int) {
-  expect_outline(tab, box(low, low, high, high))
-  expect status(tab) == square_figures
-}
-
 test "each press of Larger or Smaller recuts the gem, and is one step for Undo and Redo" {
   set_time_limit(2m)
   tab = still_tab("/")
@@ -1193,12 +1021,6 @@ test "a triangle is resized about the middle of its box" {
   expect_outline(tab, polygon([(350, 250), (850, 750), (350, 750)]))
 }
 
-fn linked_tab(tab: BrowserTab) -> BrowserTab {
-  tab.click("Copy link")
-  (_, query) = (tab.copied() else "").cut('?')
-  still_tab("/?{query else ""}")
-}
-
 fn expect_smaller_emerald(tab: BrowserTab) {
   expect_outline(tab, box(260, 260, 740, 740), holes: [box(380, 420, 540, 580)])
   expect status(tab) == "8 edges · 9 facets · 1 top · 1 hole"
@@ -1220,10 +1042,8 @@ test "a resized gem keeps its stone and cut, through a reload, the jewel box and
 
   for button in ["Keep this gem", "Star", "Topaz", "Open gem 1, emerald"] { tab.click(button) }
   expect_smaller_emerald(tab)
-  expect_smaller_emerald(linked_tab(tab))
+  expect_smaller_emerald(still_tab(copy_link(tab)))
 }
-
-const no_room = "There’s no room on the tray for a larger gem."
 
 test "Larger is refused if there's no room on the tray, and that makes no step" {
   tab = still_tab("/")
@@ -1288,7 +1108,7 @@ test "a hole that's been made too small to draw opens from its link, and can be 
   first = plain_box_tab()
   cut_box(first, 470, 470, 530, 530)
   first.click("Smaller")
-  for tab in [first, linked_tab(first)] {
+  for tab in [first, still_tab(copy_link(first))] {
     expect_outline(tab, box(260, 260, 740, 740), holes: [box(476, 476, 524, 524)])
     tab.click("Cut a hole")
     tap_at(tab, [(500, 500)])
@@ -1517,18 +1337,10 @@ test "the tray, its caption and a refusal are in view on a small laptop, or a ph
   expect status(tab) == no_room and is_in_view(tab, css(".caption .warning"), width, height)
 }
 
-fn tab_on(device: Str) -> BrowserTab {
-  tab = open_blank_tab()
-  tab.set_reduced_motion(true)
-  if device == "touch" { tab.add_touch_screen() }
-  tab.visit("/")
-  tab
-}
-
 // The sizes lie to either side of each change of layout.
 test "from 740 by 600 up, the tray, the caption and its buttons are on the first screen" {
   set_time_limit(3m)
-  tab = tab_on(each("mouse", "touch"))
+  tab = still_tab("/", has_touch_screen: each(false, true))
   tab.click("Cut a hole")
 
   // These leave the caption with its most buttons, and with its longest words.
@@ -1555,7 +1367,7 @@ const small_windows: List<(Int, Int)> = [
 
 test "in a smaller window the whole tray fits, with room for a finger to scroll by" {
   set_time_limit(2m)
-  tab = tab_on("touch")
+  tab = still_tab("/", has_touch_screen: true)
   for (width, height) in small_windows {
     tab.resize(width, height)
     tray = tab.bounding_box(css("#tray"))
@@ -1567,7 +1379,7 @@ test "in a smaller window the whole tray fits, with room for a finger to scroll 
 
 test "however far the page is scrolled to press Larger, its refusal is in view" {
   set_time_limit(3m)
-  tab = tab_on("mouse")
+  tab = still_tab("/")
   tab.click("Larger")
   for (width, height) in small_windows + [(740, 600), (1024, 768), (1440, 600)] {
     tab.resize(width, height)
