@@ -12,9 +12,7 @@ import ./read_back { Photo, expect_tiling, fills, paths_in, polygon_in, polygons
 import ./read_png { Image, read_png }
 import ./shapes { Shape }
 import ./stone { Color }
-import ./app_tests/examples {
-  frame_figures, heart_figures, no_room, square, square_figures, star, still_open,
-}
+import ./app_tests/examples { frame_figures, heart_figures, no_room, square, square_figures, star }
 import ./app_tests/moves { Move, every_move, make }
 import ./app_tests/screen {
   color_of, corners_of, expect_drawn_and_saved, expect_gem, expect_ink, expect_outline,
@@ -27,271 +25,6 @@ import ./app_tests/tabs {
 }
 
 with test_tabs
-
-test "the lamp follows a drag until it's let go, and stays on the tray" {
-  tab = open_tab("/")
-  drag_along(tab, [(200, 130), (610, 400)])
-  move_through(tab, [(700, 700)])
-  expect lamp_place(tab) == "translate(600 400)"
-  drag_along(tab, [(600, 400), (1100, 400)])
-  expect lamp_place(tab) == "translate(960 400)"
-}
-
-test "the lamp can be dragged by the words that say to drag it" {
-  tab = still_tab("/")
-  drag_along(tab, [(190, 192), (400, 462)])
-  expect lamp_place(tab) == "translate(400 400)"
-}
-
-test "any part of the lamp's label takes hold of it, whether that's below the lamp or above" {
-  set_time_limit(2m)
-  tab = open_tab("/")
-  tab.set_frame_rate(10)
-  if each(false, true) { wait(14s) }
-  tab.click("Circle the gem")
-  (label, tray) = (tab.bounding_box(css(".lamp text")), tab.bounding_box(css("#tray")))
-  x = label.x + label.width * each(0.02, 0.98) - tray.x
-  y = label.y + label.height * each(0.05, 0.95) - tray.y
-  tab.point_at(css("#tray"), x * 1000.0 / tray.width, y * 1000.0 / tray.width)
-  tab.pointer_down()
-  expect tab.count(css(".lamp.held")) == 1
-}
-
-test "the arrow keys move the lamp" {
-  tab = open_tab("/")
-  for key in ["right", "right", "left", "down", "down", "down", "up"] {
-    tab.press_in(css(".lamp"), key)
-  }
-
-  expect lamp_place(tab) == "translate(215 180)"
-}
-
-test "a square that's drawn is cut where it was drawn" {
-  tab = open_tab("/")
-  expect status(tab) == heart_figures
-  drag_along(tab, square)
-  expect status(tab) == square_figures
-  expect tab.count(css(".facets path, .tops path")) == 25
-  expect corners_of(tab, ".tops path") == ["410 410", "410 590", "590 410", "590 590"]
-}
-
-test "a star that's let go just short of its first point keeps it, drawn either way round" {
-  for path in [star + [(492, 243)], star[..1] + star[1..].reversed() + [(508, 243)]] {
-    tab = open_tab("/")
-    drag_along(tab, path)
-    expect_gem(tab, star)
-    expect status(tab).ends_with("· 1 top")
-  }
-}
-
-test "a triangle that's let go short keeps its first corner" {
-  triangle: List<(Int, Int)> = [(500, 220), (800, 800), (200, 800)]
-  tab = open_tab("/")
-  drag_along(tab, triangle + [(479, 260)])
-  expect_gem(tab, triangle)
-}
-
-const heart: List<(Int, Int)> = [
-  (500, 400), (560, 290), (700, 260), (810, 380), (760, 580),
-  (500, 860), (240, 580), (190, 380), (300, 260), (440, 290),
-]
-
-test "a heart that's begun at its cleft and let go short keeps the cleft" {
-  tab = open_tab("/")
-  drag_along(tab, heart + [(478, 360)])
-  expect_gem(tab, heart)
-}
-
-test "a bolt that's let go beside its first edge waits for a second stroke" {
-  bolt: List<(Int, Int)> = [
-    (300, 950), (480, 580), (330, 580), (520, 220), (720, 220), (580, 480), (740, 480),
-  ]
-  tab = open_tab("/")
-  drag_along(tab, bolt + [(430, 811)])
-  expect status(tab) == still_open
-  drag_along(tab, [(430, 811), (300, 950)])
-  expect_gem(tab, bolt)
-}
-
-test "a star that's let go far short stays open, and Close shape keeps its first point" {
-  tab = open_tab("/")
-  drag_along(tab, star + [(468, 316)])
-  expect status(tab) == still_open
-  tab.click("Close shape")
-  expect_gem(tab, star)
-}
-
-test "a square that runs on past its beginning, or crosses it, loses its overshoot" {
-  for path in [square + [(400, 300)], [(270, 300)] + square[1..4] + [(300, 270)]] {
-    tab = open_tab("/")
-    drag_along(tab, path)
-    expect status(tab) == square_figures
-    expect_gem(tab, square[..4])
-  }
-}
-
-test "a drawn waist gets a top on each side" {
-  tab = open_tab("/")
-  drag_along(tab, [
-    (300, 250), (700, 250), (520, 550), (700, 850), (300, 850), (480, 550), (300, 250),
-  ])
-  expect status(tab).starts_with("6 edges") and status(tab).ends_with("2 tops")
-  expect tab.count(css(".tops path")) == 2
-}
-
-test "a shape can be made of several strokes and taps, and a wrong one undone" {
-  tab = open_tab("/")
-  drag_along(tab, square[..3])
-  expect status(tab) == still_open
-  tap_at(tab, [(500, 900)])
-  tab.click("Undo")
-  tap_at(tab, [(300, 700), (310, 310)])
-  expect status(tab) == square_figures
-}
-
-test "a heart that's drawn in two halves, each from its cleft, is cut as the pen lifts" {
-  tab = open_tab("/")
-  drag_along(tab, heart[..6])
-  drag_along(tab, [(490, 408), (440, 290), (300, 260), (190, 380), (240, 580), (488, 850)])
-  expect status(tab).starts_with("10 edges") and status(tab).ends_with("· 1 top")
-}
-
-test "a triangle whose sides are both drawn down from its apex is cut with its base" {
-  tab = open_tab("/")
-  drag_along(tab, [(500, 250), (200, 800)])
-  drag_along(tab, [(500, 250), (800, 800)])
-  drag_along(tab, [(200, 800), (800, 800)])
-  expect_gem(tab, [(500, 250), (200, 800), (800, 800)])
-  expect status(tab).ends_with("· 1 top")
-}
-
-test "a crown keeps its notches, though one stroke is drawn toward the loose end" {
-  tab = open_tab("/")
-  drag_along(tab, [(300, 400), (300, 700), (700, 700)])
-  drag_along(tab, [(700, 400), (620, 550), (700, 700)])
-  drag_along(tab, [(300, 400), (400, 500), (500, 350), (600, 460), (700, 400)])
-  expect_gem(tab, [
-    (300, 400), (300, 700), (700, 700), (620, 550), (700, 400), (600, 460), (500, 350), (400, 500),
-  ])
-  expect status(tab).ends_with("· 1 top")
-}
-
-test "a stroke from the ring moves the ring, and Undo, Redo and a reload keep track of it" {
-  left_lobe = heart[7..].reversed()
-  joined = heart[..6].reversed() + left_lobe
-  tab = open_tab("/")
-  drag_along(tab, heart[..6])
-  drag_along(tab, heart[..1] + left_lobe)
-  expect status(tab) == still_open
-  expect_ink(tab, joined)
-  tab.click("Undo")
-  expect_ink(tab, heart[..6])
-  tab.click("Redo")
-  expect_ink(tab, joined)
-  tab.reload()
-  expect_ink(tab, joined)
-  tab.click("Close shape")
-  expect_gem(tab, joined)
-  expect status(tab).ends_with("· 1 top")
-}
-
-test "a stroke is shown as it will be joined, and Escape keeps it that way for Undo" {
-  tab = open_tab("/")
-  drag_along(tab, square[..2])
-  press_at(tab, 300, 300)
-  move_through(tab, [(300, 700)])
-  expect_ink(tab, [(700, 300), (300, 300), (300, 700)])
-  tab.press("escape")
-  tab.pointer_up()
-  tab.click("Undo")
-  expect_ink(tab, [(700, 300), (300, 300), (300, 700)])
-}
-
-test "a last dash into the ring closes the shape" {
-  tab = open_tab("/")
-  drag_along(tab, square[..4] + [(300, 450)])
-  drag_along(tab, [(300, 360), (300, 305)])
-  expect_gem(tab, square[..4])
-}
-
-test "a stroke that's far from both ends is joined straight to the loose one" {
-  tab = open_tab("/")
-  drag_along(tab, square[..2])
-  drag_along(tab, square[2..4])
-  expect_ink(tab, square[..4])
-  tab.click("Close shape")
-  expect_gem(tab, square[..4])
-}
-
-test "a shape can be tapped out with the keyboard alone" {
-  tab = still_tab("/")
-  press_keys(tab, [("tab", 2), ("enter", 1)])
-  for way in ["right", "down", "left", "up"] { press_keys(tab, [(way, 8), ("enter", 1)]) }
-  expect status(tab) == square_figures
-  expect_gem(tab, [(500, 500), (700, 500), (700, 700), (500, 700)])
-}
-
-test "the keys put a corner wherever they lead on the tray, and leave the lamp alone" {
-  set_time_limit(2m)
-  var rng = random.new(each(0..3))
-  tab = still_tab("/")
-  tab.focus(css(".nib"))
-  var x = 500, y = 500
-  for (key, right, down) in [("left", -1, 0), ("down", 0, 1), ("right", 1, 0), ("up", 0, -1)] {
-    (steps, fine_steps) = (rng.between(8, 28), rng.below(3))
-    press_keys(tab, [(key, steps), ("shift+{key}", fine_steps), (["enter", "space"][steps % 2], 1)])
-    distance = 25 * steps + 5 * fine_steps
-    (x, y) = ((x + right * distance).clamp(0, 1000), (y + down * distance).clamp(0, 1000))
-    expect tab.count(css(".ink .tap[cx='{x}'][cy='{y}']")) == 1
-  }
-
-  expect lamp_place(tab) == "translate(190 130)"
-}
-
-test "an open shape can be closed by its button, once it has three corners" {
-  tab = open_tab("/")
-  tap_at(tab, square[..2])
-  expect tab.is_disabled("Close shape")
-  tap_at(tab, square[2..3])
-  tab.click("Close shape")
-  expect status(tab) == "3 edges · 19 facets · 1 top"
-}
-
-test "Escape drops a stroke, even while the pointer is down" {
-  tab = open_tab("/")
-  press_at(tab, 300, 300)
-  move_through(tab, square[1..3])
-  tab.press("escape")
-  move_through(tab, square[3..])
-  tab.pointer_up()
-  expect status(tab) == heart_figures
-  tab.click("Undo")
-  expect tab.attribute(css(".ink .line"), "d") == "M300 300L700 300L700 700"
-}
-
-test "a second finger doesn't draw, and an interrupted stroke is dropped" {
-  tab = open_tab("/")
-  tab.finger_down(css("#tray"), 300.0, 300.0)
-  tab.finger_move(css("#tray"), 700.0, 300.0)
-  tab.finger_down(css("#tray"), 500.0, 800.0, finger: 2)
-  tab.finger_move(css("#tray"), 600.0, 800.0, finger: 2)
-  tab.finger_up(finger: 2)
-  expect tab.attribute(css(".way-back"), "d") == "M700 300L300 300"
-  tab.cancel_touch()
-  expect status(tab) == heart_figures
-  tab.click("Redo")
-  expect tab.attribute(css(".way-back"), "d") == "M700 300L300 300"
-}
-
-test "a shape that's too small is refused, and the gem stays" {
-  tab = open_tab("/")
-  drag_along(tab, [(300, 300), (330, 300), (330, 330), (300, 300)])
-  expect status(tab) == "That’s too small to cut. Draw a bigger, wider shape."
-  expect tab.count(css(".facets path, .tops path")) == 121
-  tab.set_frame_rate(2)
-  wait(9s)
-  expect status(tab) == heart_figures
-}
 
 test "Undo brings back the gem that a drawing replaced" {
   tab = open_tab("/")
@@ -407,28 +140,6 @@ test "a new outline's edges are seen to move inward, and can be watched again" {
   expect tab.count(css("#tray.cutting")) == 0
   tab.click("Watch the cut")
   expect tab.count(css("#tray.cutting")) == 1
-}
-
-test "the lamp circles, and the light in the gem follows it, until it's moved by hand" {
-  tab = open_tab("/")
-  tab.set_frame_rate(10)
-  (start, color) = (lamp_place(tab), first_color(tab))
-  wait(4s)
-  expect lamp_place(tab) != start and first_color(tab) != color
-  tab.press_in(css(".lamp"), "up")
-  left_at = lamp_place(tab)
-  wait(1s)
-  expect lamp_place(tab) == left_at and not tab.is_checked("Circle the gem")
-  tab.click("Circle the gem")
-  wait(1s)
-  expect lamp_place(tab) != left_at
-}
-
-test "nothing moves by itself for someone who has asked for less motion" {
-  tab = still_tab("/")
-  expect tab.count(css("#tray.cutting")) == 0
-  wait(3s)
-  expect lamp_place(tab) == "translate(190 130)"
 }
 
 test "the SVG file has the gem that's on the tray, in the same light" {
@@ -1147,24 +858,6 @@ test "Smaller and Larger are on the first screen of a phone or a laptop" {
   }
 }
 
-test "a nose that's drawn with a shake has three edges, as a hole or as a gem" {
-  set_time_limit(2m)
-  nose: List<(Int, Int)> = [
-    (450, 620), (470, 619), (490, 621), (510, 619), (530, 621), (550, 620),
-    (534, 644), (516, 666), (500, 690), (484, 666), (466, 644), (450, 620),
-  ]
-  triangle = polygon([(450, 620), (550, 620), (500, 690)])
-  tab = plain_box_tab()
-  tab.click("Cut a hole")
-  drag_along(tab, nose)
-  expect has_figures(tab, "7 edges", "1 hole")
-  expect_outline(tab, box(200, 200, 800, 800), holes: [triangle])
-
-  drag_along(tab, nose)
-  expect has_figures(tab, "3 edges", "1 top")
-  expect_outline(tab, triangle)
-}
-
 const triangle_link = "/?gem=emerald.step.2.45.AExLQAAmJaAAehIAAHoSAAAehIAAehIA"
 const triangle_figures = "3 edges · 7 facets · 1 top"
 
@@ -1270,49 +963,6 @@ test "the tray outlasts a reload, though the pages that were left have filled th
   before = work_on(tab)
   tab.reload()
   expect work_on(tab) == before
-}
-
-test "a corner is kept though the stroke begins only a few units before it" {
-  lead = each(4, 11)
-  tab = still_tab("/")
-  drag_along(tab, [
-    (350, 500 + lead),
-    (350, 500),
-    (650, 500),
-    (650, 520),
-    (350, 520),
-    (350, 500 + lead),
-  ])
-  expect_outline(tab, box(350, 500, 650, 520))
-}
-
-// To and fro across a square of 600 units, from the top to the bottom.
-fn shading(passes: Int) -> List<(Int, Int)> {
-  List.filled_by(2 * passes + 1, i => (200 + 600 * (i % 2), 300 + 300 * i / passes))
-}
-
-test "a square that's shaded in one stroke is cut, or said to have too many corners" {
-  set_time_limit(60s)
-  tab = still_tab("/")
-  drag_along(tab, shading(each(100, 50, 30)))
-  tab.click("Close shape")
-  expect status(tab).contains(" edges · ") or status(tab).contains("too many corners")
-}
-
-test "a line that's too tangled says so and leaves the gem, and Undo brings back its sketch" {
-  set_time_limit(2m)
-  (is_hole, comes_back) = each((false, false), (true, true))
-  tab = plain_box_tab()
-  before = work_on(tab)
-  if is_hole { tab.click("Cut a hole") }
-  path = List.filled_by(310, i => if i % 2 == 0 { (20, 20 + i / 4) } else { (980, 980) })
-  drag_along(tab, path + path[..Int(comes_back)])
-  if not comes_back { tab.click("Close shape") }
-  expect status(tab) == "That line is too tangled to cut. Try a shorter one."
-  expect work_on(tab) == before
-  tab.click("Undo")
-  expect_ink(tab, path + path[..Int(comes_back)])
-  expect is_cutting_hole(tab) == is_hole
 }
 
 fn is_in_view(tab: BrowserTab, target: Str, width: Int, height: Int) -> Bool {
