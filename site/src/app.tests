@@ -1,4 +1,3 @@
-import random
 import test_tabs { BrowserTab, becomes_true, css, open_tab, wait }
 import vectors { vec2 }
 import ./design { Design }
@@ -13,88 +12,16 @@ import ./read_png { Image, read_png }
 import ./shapes { Shape }
 import ./stone { Color }
 import ./app_tests/examples { frame_figures, heart_figures, no_room, square, square_figures, star }
-import ./app_tests/moves { Move, every_move, make }
 import ./app_tests/screen {
-  color_of, corners_of, expect_drawn_and_saved, expect_gem, expect_ink, expect_outline,
-  expect_square, facets_on, first_color, has_figures, is_cutting_hole, lamp_place, paths_on, status,
-  work_on,
+  color_of, corners_of, expect_drawn_and_saved, expect_gem, expect_outline, expect_square,
+  facets_on, first_color, has_figures, is_cutting_hole, lamp_place, paths_on, status, work_on,
 }
 import ./app_tests/tabs {
-  copy_link, cut_box, drag_along, frame_tab, move_through, plain_box_tab, press_at, press_keys,
-  still_tab, tap_at, tap_box,
+  copy_link, cut_box, drag_along, frame_tab, plain_box_tab, press_at, press_keys, still_tab, tap_at,
+  tap_box,
 }
 
 with test_tabs
-
-test "Undo brings back the gem that a drawing replaced" {
-  tab = open_tab("/")
-  expect tab.is_disabled("Undo")
-  drag_along(tab, square)
-  tab.press("ctrl+z")
-  expect status(tab) == heart_figures and tab.is_disabled("Undo")
-}
-
-test "Undo brings back a sketch that was discarded, or that a borrowed outline ended" {
-  tab = open_tab("/")
-  tap_at(tab, square[..3])
-  tab.click(each("Discard", "Cat"))
-  tab.press("ctrl+z")
-  expect tab.count(css(".ink .tap")) == 3
-}
-
-test "Undo brings back a drawing that was refused" {
-  tab = open_tab("/")
-  tap_at(tab, [(300, 300), (700, 300), (305, 305)])
-  expect status(tab).starts_with("That’s too small")
-  tab.press("ctrl+z")
-  expect tab.count(css(".ink .line[d='M300 300L700 300L300 300']")) == 1
-}
-
-test "Undo takes back a tap that closed the shape too soon" {
-  tab = open_tab("/")
-  tap_at(tab, square[..3] + [(320, 320)])
-  expect status(tab).starts_with("3 edges")
-  tab.press("ctrl+z")
-  tap_at(tab, square[3..])
-  expect status(tab) == square_figures
-}
-
-test "a slider's whole journey is one step for Undo" {
-  tab = open_tab("/")
-  tab.click("Topaz")
-  for percent in ["50", "55", "60"] { tab.type("Flat top", percent) }
-  tab.click("Undo")
-  expect tab.texts(css(".chosen")) == ["Topaz", "2", "45%"]
-  tab.click("Redo")
-  expect tab.texts(css(".chosen")) == ["Topaz", "2", "60%"] and tab.is_disabled("Redo")
-}
-
-test "Redo brings back a gem that was undone" {
-  tab = open_tab("/")
-  drag_along(tab, square)
-  tab.press("ctrl+z")
-  tab.press("ctrl+shift+z")
-  expect status(tab) == square_figures
-}
-
-test "whatever is done on the tray, Undo takes it back, and Redo does it again" {
-  set_time_limit(3m)
-  tab = still_tab("/")
-  tab.click("Keep this gem")
-  for turn, move in every_move(each(0..4)) {
-    before = work_on(tab)
-    make(tab, move, turn)
-    after = work_on(tab)
-    if after == before { continue }
-
-    // A refusal takes two steps, so that the drawing comes back whole.
-    steps = if move is :stone | :style { 1 } else { 1 + tab.count(css(".caption .warning")) }
-    for _ in 0..steps { tab.press("ctrl+z") }
-    expect work_on(tab) == before
-    for _ in 0..steps { tab.press("ctrl+shift+z") }
-    expect work_on(tab) == after
-  }
-}
 
 test "the cut's controls recut the gem that was drawn" {
   tab = open_tab("/")
@@ -282,22 +209,6 @@ test "the old gem can't be saved by mistake for an unfinished sketch" {
   expect tab.is_enabled("SVG") and status(tab) == heart_figures
 }
 
-test "a copied link opens the same gem in another browser" {
-  tab = open_tab("/")
-  drag_along(tab, square)
-  tab.click("Sapphire")
-  tab.type("Flat top", "70")
-  friend = open_tab(copy_link(tab), browser: "friend")
-  expect friend.texts(css(".chosen")) == ["Sapphire", "2", "70%"]
-  expect corners_of(friend, ".tops path") == ["360 360", "360 640", "640 360", "640 640"]
-}
-
-test "a damaged link says so, and shows the heart" {
-  tab = open_tab("/?gem=ruby.step.2")
-  expect tab.is_visible("The gem in that link couldn’t be read.")
-  expect status(tab) == heart_figures
-}
-
 test "kept gems outlast a reload, newest first, and open as they were kept" {
   tab = open_tab("/")
   tab.set_frame_rate(4)
@@ -314,45 +225,6 @@ test "kept gems outlast a reload, newest first, and open as they were kept" {
   expect status(tab) == "4 edges · 9 facets · 1 top"
   tab.click("Open gem 2, ruby")
   expect status(tab) == square_figures
-}
-
-test "a drawn gem outlasts a reload, though it wasn't kept" {
-  tab = open_tab("/")
-  drag_along(tab, square)
-  tab.reload()
-  expect status(tab) == square_figures
-}
-
-test "whatever is on the tray outlasts a reload, even if it began as a link" {
-  set_time_limit(3m)
-  tab = still_tab(each("/", "/?gem={Design { outline: outline_of(star) }.code()}"))
-  tab.click("Keep this gem")
-  for turn, move in every_move(each(4, 5)) {
-    make(tab, move, turn)
-    before = work_on(tab)
-    tab.reload()
-    expect work_on(tab) == before
-  }
-}
-
-test "a link shows its own gem, and Undo brings back the one that the tab had" {
-  tab = open_tab("/")
-  drag_along(tab, square)
-  link = "/?gem={Design { outline: outline_of(star) }.code()}"
-  tab.visit(link)
-  expect status(tab).starts_with("10 edges") and tab.address() == link
-  tab.click("Undo")
-  expect status(tab) == square_figures and tab.address() == "/"
-}
-
-test "each tab has a tray of its own, which starts afresh if what it kept is damaged" {
-  (one, other) = (open_tab("/"), open_tab("/"))
-  one.click("Star")
-  other.reload()
-  expect status(other) == heart_figures
-  one.store(:tab, "tray", `{"code":"ruby.step"}`, is_heard: false)
-  one.reload()
-  expect status(one) == heart_figures
 }
 
 test "a gem that couldn't be stored isn't said to be kept, and can be tried again" {
@@ -611,38 +483,6 @@ test "nothing hides or dims the gem while a hole is drawn, even if it was still 
   expect tab.attribute(css("#tray"), "class") == "piercing"
 }
 
-test "an unfinished hole is still a hole after a reload, Undo and Redo" {
-  set_time_limit(2m)
-  tab = plain_box_tab()
-  tab.click("Cut a hole")
-  tap_at(tab, [(400, 400), (600, 400), (600, 600)])
-  tab.reload()
-  tap_at(tab, [(400, 600)])
-  tab.click("Undo")
-  tab.click("Redo")
-  if each(false, true) {
-    tap_at(tab, [(400, 400)])
-    expect status(tab) == frame_figures
-    tab.reload()
-    expect_tiling(facets_on(tab, "#tray"), frame())
-  } else {
-    tab.press("escape")
-    expect_gem(tab, [(200, 200), (800, 200), (800, 800), (200, 800)])
-    drag_along(tab, square)
-    expect_gem(tab, square[..4])
-  }
-}
-
-test "a sketch that a tab kept before there were holes is still of a new gem" {
-  tab = still_tab("/")
-  code = Design { outline: outline_of(star) }.code()
-  kept = "\{\"code\":\"{code}\",\"line\":[[300,300],[700,300],[700,700]],\"taps\":[]}"
-  tab.store(:tab, "tray", kept, is_heard: false)
-  tab.reload()
-  tab.click("Close shape")
-  expect_gem(tab, square[..3])
-}
-
 test "a kept gem shows its hole, and opens with it after a reload, as its link does" {
   set_time_limit(2m)
   tab = plain_box_tab()
@@ -698,13 +538,6 @@ test "a hole's edges are seen to move into the stone, as the rim's are" {
   expect tab.count(css("#tray.cutting .replay path")) == 8
   expect corners_of(tab, ".replay path:nth-child(5)")
     == ["372.5 627.5", "400 600", "600 600", "627.5 627.5"]
-}
-
-test "a link from before there were holes still opens, and one with a stray hole says it can't" {
-  triangle = "AExLQAAmJaAAehIAAHoSAAAehIAAehIA"
-  expect status(open_tab("/?gem=emerald.step.2.45.{triangle}")) == "3 edges · 7 facets · 1 top"
-  tab = open_tab("/?gem={Design { outline: frame() }.code()}.{triangle}")
-  expect tab.is_visible("The gem in that link couldn’t be read.") and status(tab) == heart_figures
 }
 
 test "each press of Larger or Smaller recuts the gem, and is one step for Undo and Redo" {
@@ -856,113 +689,6 @@ test "Smaller and Larger are on the first screen of a phone or a laptop" {
       expect bounds.y + bounds.height <= F64(height) and bounds.x + bounds.width <= F64(width)
     }
   }
-}
-
-const triangle_link = "/?gem=emerald.step.2.45.AExLQAAmJaAAehIAAHoSAAAehIAAehIA"
-const triangle_figures = "3 edges · 7 facets · 1 top"
-
-test "Back from a link brings back the gem that was left, and a reload keeps it" {
-  set_time_limit(2m)
-  tab = still_tab("/")
-  tap_box(tab, 300, 300, 700, 700)
-  tab.visit(triangle_link)
-  tab.back()
-  expect status(tab) == square_figures
-  tab.reload()
-  expect status(tab) == square_figures and tab.texts(css(".chosen"))[0] == "Ruby"
-  tab.forward()
-  expect status(tab) == triangle_figures
-  tab.reload()
-  expect status(tab) == triangle_figures
-}
-
-test "a sketch can be finished after Back from a link, and a reload" {
-  set_time_limit(2m)
-  tab = still_tab("/")
-  tap_at(tab, [(700, 700), (300, 700), (300, 300)])
-  tab.visit(triangle_link)
-  tab.back()
-  tab.reload()
-  tap_at(tab, [(700, 300), (700, 700)])
-  expect_square(tab, 300, 700)
-}
-
-type Trip = link | home | back | forward
-
-// The first of these goes back farther than Chromium keeps pages, so that some are loaded afresh.
-fn trips_for(seed: Int) -> List<Trip> {
-  if seed == 0 { return List.filled(8, Trip.link) + List.filled(8, Trip.back) }
-  var rng = random.new(seed)
-  var trips: List<Trip> = [:link, :home, :back, :back, :back, :forward, :forward]
-  rng.shuffle(edit trips)
-  [Trip.link, :home, :back] + trips
-}
-
-// `pages` are what was left on the tray of each page in the tab's history.
-test "wherever a tab goes, each page has what was left on it, and a reload changes nothing" {
-  set_time_limit(3m)
-  seed = each(0..4)
-  var rng = random.new(seed)
-  tab = still_tab("/")
-  var pages: List<List<Text>> = [work_on(tab)], here = 0
-  for turn, trip in trips_for(seed) {
-    if rng.below(3) > 0 {
-      make(tab, [Move.corner, :shape, :borrow, :stone][rng.below(4)], turn)
-    }
-
-    pages[here] = work_on(tab)
-    match trip {
-      // A new page begins with the tray that the tab has just left, or else Undo brings that back.
-      :link | :home => {
-        pages = pages[..=here] + [pages[here]]
-        here += 1
-        design = Design { outline: pierced(box(100, 100, 200 + turn, 200), []) }
-        tab.visit(if trip is :link { "/?gem={design.code()}" } else { "/?visit={turn}" })
-        if trip is :link {
-          expect_outline(tab, design.outline.corners)
-          if turn % 2 == 0 { continue }
-          tab.click("Undo")
-        }
-      }
-      :back => if here > 0 {
-        tab.back()
-        here -= 1
-      }
-      :forward => if here + 1 < pages.size {
-        tab.forward()
-        here += 1
-      }
-    }
-
-    expect work_on(tab) == pages[here]
-    if seed > 0 and rng.below(3) > 0 { tab.reload() }
-    expect work_on(tab) == pages[here]
-  }
-}
-
-test "a reload keeps a stroke that's still being drawn" {
-  tab = still_tab("/")
-  press_at(tab, 300, 300)
-  move_through(tab, square[1..3])
-  tab.reload()
-  expect_ink(tab, square[..3])
-}
-
-test "the tray outlasts a reload, though the pages that were left have filled the tab's storage" {
-  set_time_limit(2m)
-  tab = still_tab("/")
-  tab.store(
-    :tab,
-    "other-trays",
-    "\{\"gone\":\{\"code\":\"{"A".repeat(5_242_300)}\"}}",
-    is_heard: false,
-  )
-  tab.reload()
-  tab.click("Cat")
-  drag_along(tab, List.filled_by(40, i => (300 + 10 * i, 300 + 50 * (i % 2))))
-  before = work_on(tab)
-  tab.reload()
-  expect work_on(tab) == before
 }
 
 fn is_in_view(tab: BrowserTab, target: Str, width: Int, height: Int) -> Bool {

@@ -1,0 +1,42 @@
+// Links that hold a gem.
+import test_tabs { css, open_tab }
+import ../design { Design }
+import ../helpers { frame, outline_of }
+import ./examples { heart_figures, square, square_figures, star }
+import ./screen { corners_of, status }
+import ./tabs { copy_link, drag_along }
+
+with test_tabs
+
+test "a copied link opens the same gem in another browser" {
+  tab = open_tab("/")
+  drag_along(tab, square)
+  tab.click("Sapphire")
+  tab.type("Flat top", "70")
+  friend = open_tab(copy_link(tab), browser: "friend")
+  expect friend.texts(css(".chosen")) == ["Sapphire", "2", "70%"]
+  expect corners_of(friend, ".tops path") == ["360 360", "360 640", "640 360", "640 640"]
+}
+
+test "a link shows its own gem, and Undo brings back the one that the tab had" {
+  tab = open_tab("/")
+  drag_along(tab, square)
+  link = "/?gem={Design { outline: outline_of(star) }.code()}"
+  tab.visit(link)
+  expect status(tab).starts_with("10 edges") and tab.address() == link
+  tab.click("Undo")
+  expect status(tab) == square_figures and tab.address() == "/"
+}
+
+test "a damaged link says so, and shows the heart" {
+  tab = open_tab("/?gem=ruby.step.2")
+  expect tab.is_visible("The gem in that link couldn’t be read.")
+  expect status(tab) == heart_figures
+}
+
+test "a link from before there were holes still opens, and one with a stray hole says it can't" {
+  triangle = "AExLQAAmJaAAehIAAHoSAAAehIAAehIA"
+  expect status(open_tab("/?gem=emerald.step.2.45.{triangle}")) == "3 edges · 7 facets · 1 top"
+  tab = open_tab("/?gem={Design { outline: frame() }.code()}.{triangle}")
+  expect tab.is_visible("The gem in that link couldn’t be read.") and status(tab) == heart_figures
+}
