@@ -4,10 +4,12 @@ import test_tabs { css, open_tab, wait }
 import ../helpers { box, polygon }
 import ./examples { heart_figures, square, square_figures, star, still_open }
 import ./screen {
-  corners_of, expect_gem, expect_ink, expect_outline, has_figures, is_cutting_hole, lamp_place,
-  status, work_on,
+  corners_of, expect_gem, expect_ink, expect_outline, expect_square, has_figures, is_cutting_hole,
+  lamp_place, status, work_on,
 }
-import ./tabs { drag_along, move_through, plain_box_tab, press_at, press_keys, still_tab, tap_at }
+import ./tabs {
+  drag_along, move_through, plain_box_tab, press_at, press_keys, still_tab, tap_at, tap_box,
+}
 
 with test_tabs
 
@@ -128,6 +130,27 @@ test "a last dash into the ring closes the shape" {
   expect_gem(tab, square[..4])
 }
 
+test "a tap that's 30 units from the ring closes the shape, and one that's 31 away doesn't" {
+  corners: List<(Int, Int)> = [(700, 700), (300, 700), (300, 300), (700, 300)]
+  near = still_tab("/")
+  tap_at(near, corners + [(700, 670)])
+  expect_square(near, 300, 700)
+
+  far = still_tab("/")
+  tap_at(far, corners + [(700, 669)])
+  expect status(far) == still_open and far.count(css(".ink .tap")) == 5
+}
+
+test "a double click on the ring cuts the gem and begins a sketch, which Escape drops" {
+  tab = still_tab("/")
+  tap_box(tab, 300, 300, 700, 700)
+  tap_at(tab, [(700, 700)])
+  expect status(tab) == still_open and tab.count(css(".ink .tap")) == 1
+  tab.press("escape")
+  expect tab.count(css(".ink")) == 0
+  expect_square(tab, 300, 700)
+}
+
 test "an open shape can be closed by its button, once it has three corners" {
   tab = open_tab("/")
   tap_at(tab, square[..2])
@@ -135,6 +158,17 @@ test "an open shape can be closed by its button, once it has three corners" {
   tap_at(tab, square[2..3])
   tab.click("Close shape")
   expect status(tab) == "3 edges · 19 facets · 1 top"
+}
+
+test "a press that moves 11 units is a tap, and one that moves 12 is a stroke" {
+  tab = still_tab("/")
+  drag_along(tab, [(500, 500), (511, 500)])
+  expect_ink(tab, [(500, 500)])
+  expect tab.count(css(".ink .tap")) == 1 and tab.count(css(".ink .tap[cx='500'][cy='500']")) == 1
+  tab.press("escape")
+  drag_along(tab, [(500, 500), (512, 500)])
+  expect_ink(tab, [(500, 500), (512, 500)])
+  expect tab.count(css(".ink .tap")) == 0
 }
 
 test "a shape can be made of several strokes and taps, and a wrong one undone" {
@@ -273,6 +307,27 @@ test "a shape that's too small is refused, and the gem stays" {
   tab.set_frame_rate(2)
   wait(9s)
   expect status(tab) == heart_figures
+}
+
+test "a square of 50 by 50 is cut, and one that's a unit narrower is too small" {
+  tab = still_tab("/")
+  tap_box(tab, 400, 400, 450, 450)
+  expect_square(tab, 400, 450)
+  tap_box(tab, 400, 400, 449, 450)
+  expect status(tab) == "That’s too small to cut. Draw a bigger, wider shape."
+  expect_outline(tab, box(400, 400, 450, 450))
+}
+
+test "a line with too many corners says so and leaves the gem, and Undo brings back its sketch" {
+  set_time_limit(60s)
+  tab = still_tab("/")
+  tap_box(tab, 300, 300, 700, 700)
+  drag_along(tab, shading(60))
+  tab.click("Close shape")
+  expect status(tab) == "That has too many corners to cut. Try a simpler shape."
+  expect_outline(tab, box(300, 300, 700, 700))
+  tab.click("Undo")
+  expect_ink(tab, shading(60))
 }
 
 test "a square that's shaded in one stroke is cut, or said to have too many corners" {

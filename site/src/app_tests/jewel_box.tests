@@ -4,7 +4,7 @@ import ../helpers { frame, pierced }
 import ../read_back { expect_tiling }
 import ./examples { square, square_figures }
 import ./screen { expect_drawn_and_saved, facets_on, status }
-import ./tabs { copy_link, cut_box, drag_along, plain_box_tab }
+import ./tabs { copy_link, cut_box, drag_along, plain_box_tab, still_tab, tap_box }
 
 with test_tabs
 
@@ -43,6 +43,16 @@ test "a kept gem shows its hole, and opens with it after a reload, as its link d
   tab.click("Open gem 1, ruby")
   expect_drawn_and_saved(tab, frame())
   expect facets_on(open_tab(copy_link(tab)), "#tray") == facets
+}
+
+test "a gem that's drawn again just as it was kept is already in the jewel box" {
+  tab = still_tab("/")
+  tap_box(tab, 300, 300, 700, 700)
+  tab.click("Keep this gem")
+  tab.click("Star")
+  expect tab.is_enabled("Keep this gem")
+  tap_box(tab, 300, 300, 700, 700)
+  expect tab.is_disabled("In the jewel box") and tab.count(css(".box li")) == 1
 }
 
 test "a gem that's removed can be put back" {

@@ -1,9 +1,9 @@
 // Links that hold a gem.
 import test_tabs { css, open_tab }
 import ../design { Design }
-import ../helpers { frame, outline_of }
+import ../helpers { frame, outline_of, polygon }
 import ./examples { heart_figures, square, square_figures, star }
-import ./screen { corners_of, status }
+import ./screen { corners_of, expect_outline, status }
 import ./tabs { copy_link, drag_along }
 
 with test_tabs
@@ -39,4 +39,12 @@ test "a link from before there were holes still opens, and one with a stray hole
   expect status(open_tab("/?gem=emerald.step.2.45.{triangle}")) == "3 edges · 7 facets · 1 top"
   tab = open_tab("/?gem={Design { outline: frame() }.code()}.{triangle}")
   expect tab.is_visible("The gem in that link couldn’t be read.") and status(tab) == heart_figures
+}
+
+test "a link that's cut short at the end of a corner opens as a gem without that corner" {
+  link = "/?gem=ruby.brilliant.2.45.AC3GwAAtxsAAas_AAC3GwAB6EgAATEtAAGrPwABqz8AALcbAAGrPwA"
+  expect status(open_tab(link)) == "5 edges · 31 facets · 1 top"
+  tab = open_tab(link[..link.size - 11])
+  expect status(tab) == square_figures
+  expect_outline(tab, polygon([(300, 300), (700, 300), (800, 500), (700, 700)]))
 }

@@ -3,7 +3,7 @@ import test_tabs { css, open_tab }
 import ./examples { heart_figures, square, square_figures }
 import ./moves { every_move, make }
 import ./screen { status, work_on }
-import ./tabs { drag_along, still_tab, tap_at }
+import ./tabs { drag_along, still_tab, tap_at, tap_box }
 
 with test_tabs
 
@@ -56,6 +56,21 @@ test "a slider's whole journey is one step for Undo" {
   expect tab.texts(css(".chosen")) == ["Topaz", "2", "45%"]
   tab.click("Redo")
   expect tab.texts(css(".chosen")) == ["Topaz", "2", "60%"] and tab.is_disabled("Redo")
+}
+
+test "moves of both sliders are one step for Undo, unless another change comes between them" {
+  (has_change_between, chosen, figures) = each(
+    (false, ("Ruby", "2"), square_figures),
+    (true, ("Topaz", "4"), "4 edges · 49 facets · 1 top"),
+  )
+
+  tab = still_tab("/")
+  tap_box(tab, 300, 300, 700, 700)
+  tab.type("Tiers", "4")
+  if has_change_between { tab.click("Topaz") }
+  tab.type("Flat top", "80")
+  tab.click("Undo")
+  expect tab.texts(css(".chosen")) == [chosen.0, chosen.1, "45%"] and status(tab) == figures
 }
 
 test "whatever is done on the tray, Undo takes it back, and Redo does it again" {
