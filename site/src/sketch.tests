@@ -7,7 +7,7 @@ import ./helpers {
   at, box, drawn, frame, is_inside, pierced, polygon, random_blocks, random_outline, regular,
   samples, shaky,
 }
-import ./plane { arc, distance_to_segment }
+import ./plane { arc, distance_to_segment, subdivide }
 
 fn tapped(corners: [Point]) -> Sketch {
   var sketch = Sketch {}
@@ -142,7 +142,7 @@ fn expect_corners(line: [Vector], meant: [Vector]) {
 }
 
 fn expect_untrimmed(sketch: Sketch) {
-  closed = sketch.closed_line()
+  closed = close_line(sketch.line, sketch.taps)
   expect sketch.line.all(place => closed.has(place))
 }
 
