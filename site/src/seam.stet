@@ -26,6 +26,14 @@ const detour_cost = 0.5
 const heading_points = 8
 const same_way_degrees = 45.0
 
+// Two positions in a line. It's kept from `first` to `last`, and those two are joined.
+data Seam { first: Int, last: Int }
+
+// The seam that trims nothing.
+fn Seam.at_ends(line: [Vector]) -> Seam { Seam { first: 0, last: line.size - 1 } }
+
+fn Seam.gap(self, line: [Vector]) -> F64 { (line[@last] - line[@first]).length() }
+
 // Whether a place is near enough to an end of a line to be joined to it.
 pub fn is_in_reach(place: Vector, end: Vector) -> Bool { (place - end).length() <= closing_reach }
 
@@ -33,9 +41,9 @@ pub fn is_in_reach(place: Vector, end: Vector) -> Bool { (place - end).length() 
 // or else any short dash would count.
 pub fn closes_by_itself(drawn: [Vector]) -> Bool {
   line = subdivide(drawn, point_spacing)
-  (first, last) = find_seam(line)
-  gap = (line[last] - line[first]).length()
-  gap <= closing_reach and line.any(place => (place - line[first]).length() > 2.0 * gap)
+  seam = find_seam(line)
+  gap = seam.gap(line)
+  gap <= closing_reach and line.any(place => (place - line[seam.first]).length() > 2.0 * gap)
 }
 
 // Joins the ends of a line, however far apart they are, and leaves out any overshoot.
@@ -47,7 +55,7 @@ pub fn close_line(drawn: [Vector], taps: [Point]) -> List<Vector> {
 
   line = subdivide(drawn, point_spacing)
   if line.is_empty() { return [] }
-  (first, last) = seam_sparing_taps(line, taps)
+  Seam { first, last } = seam_sparing_taps(line, taps)
   kept = line[first..=last]
   way_back = subdivide([line[last], line[first]], point_spacing)
   if kept.size > 1 and Point.near(line[last]) == Point.near(line[first]) {
@@ -63,41 +71,37 @@ spec fn passes_through(line: [Vector], point: Point) -> Bool {
 
 // If the usual seam would trim a tap, the beginning stays, and the line ends where it passed that.
 // A way back from any further on could cut across a notch.
-fn seam_sparing_taps(line: [Vector], taps: [Point]) -> (Int, Int) {
+fn seam_sparing_taps(line: [Vector], taps: [Point]) -> Seam {
   claim every i, place in line {
-    if taps.has(Point.near(place)) { result.0 <= i <= result.1 }
+    if taps.has(Point.near(place)) { result.first <= i <= result.last }
   }
 
-  seam = find_seam(line)
-  if not trims_a_tap(line, seam, taps) { return seam }
+  usual = find_seam(line)
+  if not trims_a_tap(line, usual, taps) { return usual }
 
-  if find_passing(line) is some(passing) and not trims_a_tap(line, (0, passing), taps) {
-    (0, passing)
-  } else {
-    (0, line.size - 1)
-  }
+  shorter = Seam { first: 0, last: find_passing(line) else return Seam.at_ends(line) }
+  if trims_a_tap(line, shorter, taps) { Seam.at_ends(line) } else { shorter }
 }
 
-fn trims_a_tap(line: [Vector], seam: (Int, Int), taps: [Point]) -> Bool {
-  (line[..seam.0] + line[seam.1 + 1..]).any(place => taps.has(Point.near(place)))
+fn trims_a_tap(line: [Vector], seam: Seam, taps: [Point]) -> Bool {
+  (line[..seam.first] + line[seam.last + 1..]).any(place => taps.has(Point.near(place)))
 }
 
-// The positions at which to join a line's two ends, leaving out any overshoot. A line that stops
-// short has none, so it's joined at its very ends.
-fn find_seam(line: [Vector]) -> (Int, Int) {
-  (first, last) = seam_near_ends(line)
-  if (line[last] - line[first]).length() <= closing_reach { return (first, last) }
+// A line that stops short has no overshoot, so it's joined at its very ends.
+fn find_seam(line: [Vector]) -> Seam {
+  seam = seam_near_ends(line)
+  if seam.gap(line) <= closing_reach { return seam }
 
   // Most of a second lap is too much to trim that way, so it's cut short first.
-  passing = find_passing(line) else return (first, last)
-  if not goes_round_again(line, passing) { return (first, last) }
+  passing = find_passing(line) else return seam
+  if not goes_round_again(line, passing) { return seam }
   seam_near_ends(line[..min(passing + passing / 4, line.size)])
 }
 
 // Where the second half of a line comes nearest to its beginning, if it comes back at all.
 fn find_passing(line: [Vector]) -> Int? {
   passing = line.size / 2 + nearest_to(line[0], line[line.size / 2..])
-  if (line[passing] - line[0]).length() <= closing_reach { passing } else { none }
+  if is_in_reach(line[passing], line[0]) { passing } else { none }
 }
 
 // Whether all of a line after some position goes over what came before, and the same way.
@@ -124,36 +128,95 @@ fn nearest_to(place: Vector, line: [Vector]) -> Int {
   nearest
 }
 
-// The best seam within a fifth of the line from each end.
-fn seam_near_ends(line: [Vector]) -> (Int, Int) {
-  came_back = find_passing(line) is not none
-  is_beyond = doubles_back(line)
-  detours = List.filled_by(line.size, i => detour(line, i))
-  var seam = (0, line.size - 1)
-  var least_cost = F64.infinity()
+// What's worked out once about a line, before its seams are compared. It `comes_back` if its second
+// half gets within reach of its beginning.
+data Course { line: [Vector], comes_back: Bool, doubles_back: Bool, detours: List<F64> }
+
+fn Course.of(line: [Vector]) -> Course {
+  Course {
+    line,
+    comes_back: find_passing(line) is not none,
+    doubles_back: doubles_back(line),
+    detours: List.filled_by(line.size, i => detour(line, i)),
+  }
+}
+
+// The cheapest seam within a fifth of the line from each end. It only trims a line that has run
+// past its beginning there.
+fn seam_near_ends(line: [Vector]) -> Seam {
+  course = Course.of(line)
+  var best = Seam.at_ends(line), least_cost = F64.infinity()
   most = min(line.size / 5, most_trimmed)
   for first in 0..=most {
     for from_end in 0..=most {
-      last = line.size - 1 - from_end
-      gap = (line[last] - line[first]).length()
-      var cost = gap + F64(first + from_end) * trim_cost
+      seam = Seam { first, last: line.size - 1 - from_end }
+      (gap, trimmed) = (seam.gap(line), first + from_end)
+      var cost = gap + F64(trimmed) * trim_cost
       if gap > closing_reach or cost >= least_cost { continue }
 
-      // Nearness alone is no reason to trim, since the two sides of any sharp point are near.
-      is_alongside = came_back and runs_the_same_way(line, first, last)
-      ends_meet = first + from_end == 0 and gap == 0.0
-      is_seamless = ends_meet or (is_alongside and gap < point_spacing / 2.0)
-      if not is_seamless { cost += max(detours[first], detours[last]) * detour_cost }
-      retraces = is_alongside and gap <= retracing_reach
-      passes = is_beyond and (first == 0 or is_alongside or crosses(line, first, last))
-      if cost < least_cost and (first + from_end == 0 or retraces or passes) {
-        seam = (first, last)
+      cost += course.corner_cost(seam, gap)
+      if cost < least_cost and (trimmed == 0 or course.has_run_past(seam, gap)) {
+        best = seam
         least_cost = cost
       }
     }
   }
 
-  seam
+  best
+}
+
+// Whether a line has run past its beginning, at a seam that's within reach. Nearness alone doesn't
+// show that, since the two sides of any sharp point are near.
+fn Course.has_run_past(self, seam: Seam, gap: F64) -> Bool {
+  // It has if it goes over its beginning again, the same way and within 30 units.
+  is_alongside = @runs_alongside(seam)
+  if is_alongside and gap <= retracing_reach { return true }
+
+  // Where it only goes by the ring, or crosses itself, the way back to the ring decides.
+  goes_by_ring = seam.first == 0 or is_alongside
+  @doubles_back and (goes_by_ring or crosses(@line, seam))
+}
+
+// Whether the line has come back, and is heading the same way at both sides of a seam.
+fn Course.runs_alongside(self, seam: Seam) -> Bool {
+  if not @comes_back { return false }
+  degrees_between(arriving(@line, seam.last), leaving(@line, seam.first)).abs() < same_way_degrees
+}
+
+// Whether it takes more than a U-turn to go straight from a line's end to its beginning, and on.
+fn doubles_back(line: [Vector]) -> Bool {
+  way_back = line[0] - line[line.size - 1]
+  turn_at_end = degrees_between(arriving(line, line.size - 1), way_back)
+  turn_at_beginning = degrees_between(way_back, leaving(line, 0))
+  turn_at_end.abs() + turn_at_beginning.abs() > 180.0
+}
+
+fn arriving(line: [Vector], at: Int) -> Vector { line[at] - line[max(at - heading_points, 0)] }
+
+fn leaving(line: [Vector], at: Int) -> Vector {
+  line[min(at + heading_points, line.size - 1)] - line[at]
+}
+
+// Whether a line meets itself beside the two sides of a seam.
+fn crosses(line: [Vector], seam: Seam) -> Bool {
+  // An edge reaches at most one spacing from its point, so those of two points that are over two
+  // spacings apart can't meet, and needn't be tried. The extra half is to spare for rounding.
+  if seam.gap(line) > 2.5 * point_spacing { return false }
+  edges_beside(line, seam.first)
+    .any(edge => edges_beside(line, seam.last).any(other => other.touches(edge)))
+}
+
+fn edges_beside(line: [Vector], at: Int) -> List<Edge> {
+  points = line[max(at - 1, 0)..min(at + 2, line.size)].map(Point.near)
+  List.filled_by(points.size - 1, i => Edge { from: points[i], to: points[i + 1] })
+}
+
+// What a seam costs for being near a corner. That's nothing if it leaves no step in the line, as
+// where the ends meet exactly, or one pass lies right on the other.
+fn Course.corner_cost(self, seam: Seam, gap: F64) -> F64 {
+  ends_meet = gap == 0.0 and seam == Seam.at_ends(@line)
+  if ends_meet or (gap < point_spacing / 2.0 and @runs_alongside(seam)) { return 0.0 }
+  max(@detours[seam.first], @detours[seam.last]) * detour_cost
 }
 
 // How much longer a line is than a straight one, round about a position. Two passes round a sharp
@@ -173,33 +236,4 @@ fn follow(line: [Vector], from: Int, direction: Int) -> (Vector, F64) {
   }
 
   (line[here], length)
-}
-
-// Whether it takes more than a U-turn to go straight from a line's end to its beginning, and on.
-fn doubles_back(line: [Vector]) -> Bool {
-  way_back = line[0] - line[line.size - 1]
-  turn_at_end = degrees_between(arriving(line, line.size - 1), way_back)
-  turn_at_beginning = degrees_between(way_back, leaving(line, 0))
-  turn_at_end.abs() + turn_at_beginning.abs() > 180.0
-}
-
-fn runs_the_same_way(line: [Vector], first: Int, last: Int) -> Bool {
-  degrees_between(arriving(line, last), leaving(line, first)).abs() < same_way_degrees
-}
-
-fn arriving(line: [Vector], at: Int) -> Vector { line[at] - line[max(at - heading_points, 0)] }
-
-fn leaving(line: [Vector], at: Int) -> Vector {
-  line[min(at + heading_points, line.size - 1)] - line[at]
-}
-
-// Whether a line meets itself beside these two positions.
-fn crosses(line: [Vector], first: Int, last: Int) -> Bool {
-  if (line[last] - line[first]).length() > 2.5 * point_spacing { return false }
-  edges_beside(line, first).any(edge => edges_beside(line, last).any(other => other.touches(edge)))
-}
-
-fn edges_beside(line: [Vector], at: Int) -> List<Edge> {
-  points = line[max(at - 1, 0)..min(at + 2, line.size)].map(Point.near)
-  List.filled_by(points.size - 1, i => Edge { from: points[i], to: points[i + 1] })
 }
