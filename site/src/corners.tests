@@ -4,6 +4,7 @@ import ./grid { Point, is_simple, places }
 import ./helpers { box, pierced, polygon }
 import ./plane { arc, center, subdivide }
 import ./sketch { Sketch }
+import ./tracing { trace_hole, trace_outline }
 
 fn stroke_round(path: [Vector]) -> Sketch { Sketch {}.with_stroke(path + path[..1]) }
 
@@ -23,20 +24,20 @@ test "a bar of 300 by 20 that's drawn with a shake isn't cut as a parallelogram"
   shakes = List.filled_by(16, i => if i is 0 | 15 { 0 } else { 2 * (i % 2) - 1 })
   upper = List.filled_by(16, i => (350 + 20 * i, 500 - shakes[i]))
   lower = List.filled_by(16, i => (650 - 20 * i, 520 + shakes[i]))
-  corners = stroke_round(places(polygon(upper + lower))).outline().corners
+  corners = trace_outline(stroke_round(places(polygon(upper + lower)))).corners
   expect has_just(corners, places(box(350, 500, 650, 520)), 2.0)
 }
 
 test "each end of a bar of 300 by 18 is one edge" {
   bar = places(box(350, 500, 650, 518))
-  expect has_just(stroke_round(bar).outline().corners, bar, 0.0)
+  expect has_just(trace_outline(stroke_round(bar)).corners, bar, 0.0)
 }
 
 test "a square with two bevels has just its six corners, drawn or tapped, as a gem or a hole" {
   meant = places(polygon([(400, 400), (490, 400), (500, 410), (500, 490), (490, 500), (400, 500)]))
   sketch = if each(false, true) { taps_round(meant) } else { stroke_round(meant) }
-  expect has_just(sketch.outline().corners, meant, 0.0)
-  expect has_just(sketch.hole_in(pierced(box(200, 200, 800, 800), [])).holes[0], meant, 0.0)
+  expect has_just(trace_outline(sketch).corners, meant, 0.0)
+  expect has_just(trace_hole(sketch, pierced(box(200, 200, 800, 800), [])).holes[0], meant, 0.0)
 }
 
 fn toward(degrees: Int) -> Vector {
@@ -88,7 +89,7 @@ test "a side of over 12 units keeps both of its corners, and gets none between t
   degrees: Turn,
 ) {
   meant = with_short_sides(feature, seed, 12.1, degrees)
-  expect has_just(stroke_round(meant).outline().corners, meant, 0.001)
+  expect has_just(trace_outline(stroke_round(meant)).corners, meant, 0.001)
 }
 
 // Each place between two corners is up to a unit to one side, and all are rounded.
@@ -107,7 +108,7 @@ fn wavering(meant: [Vector], seed: Int) -> List<Vector> {
 
 fn survives_a_shake(feature: Feature, seed: Int, slack: F64) -> Bool {
   meant = with_short_sides(feature, seed, 14.0, [45, 90][seed % 2])
-  has_just(stroke_round(wavering(meant, seed)).outline().corners, meant, slack)
+  has_just(trace_outline(stroke_round(wavering(meant, seed))).corners, meant, slack)
 }
 
 // The seeds of these two are fixed, since now and then a shake can't be told from a corner.
@@ -140,7 +141,7 @@ fn nibbled(seed: Int) -> List<Point> {
 
 test "a shape that's only tapped out has just its taps, however near they are" (seed: u16) {
   taps = nibbled(seed)
-  expect taps_round(places(taps)).outline().corners.sorted() == taps.sorted()
+  expect trace_outline(taps_round(places(taps))).corners.sorted() == taps.sorted()
 }
 
 // Whether each side is over 12 units, each turn is a corner, and no other side comes by it.
@@ -176,6 +177,6 @@ test "a steady line keeps every spike and dent, however shallow, even where it b
   set_time_limit(2m)
   for seed in 0..1000 {
     meant = chipped(seed)
-    expect has_just(stroke_round(meant).outline().corners, meant, 0.001)
+    expect has_just(trace_outline(stroke_round(meant)).corners, meant, 0.001)
   }
 }

@@ -7,6 +7,7 @@ import ./helpers {
 }
 import ./plane { distance_to_segment }
 import ./resize { resize }
+import ./tracing { trace_hole, trace_outline }
 
 fn gem_of(outline: Outline, cut: Cut) -> Gem { Gem.cut(outline, cut) else panic("it wasn't cut") }
 
@@ -229,7 +230,7 @@ fn half_chord(radius: F64, offset: F64) -> F64 {
 
 fn expect_a_top_for_each_bead(seed: Int, cut: Cut) {
   (line, middles) = beads(seed)
-  tops = tops_of(gem_of(drawn(line, seed: seed).outline(), cut))
+  tops = tops_of(gem_of(trace_outline(drawn(line, seed: seed)), cut))
   expect tops.size == 3
   for middle in middles {
     own = tops.filter(top => (center(top) - middle).length() < 35.0)
@@ -249,7 +250,7 @@ test "a bead gets its top, though a nick in its rim makes a cleft that reaches i
 test "a scribble gets a top on each side of each narrow waist" (seed: u16) {
   var rng = random.new(seed)
   path = List.filled_by(4 + seed % 6, _ => vec2(rng.float(), rng.float()) * 800.0 + 100.0)
-  outline = drawn(path, seed: seed).outline() catch :too_small { return }
+  outline = trace_outline(drawn(path, seed: seed)) catch :too_small { return }
   expect_a_top_for_each_chamber(outline, Cut { top_percent: 80 })
 }
 
@@ -340,7 +341,7 @@ test "a part among holes is as wide as its widest place, though its ridges are a
 fn drawn_with_holes(seed: Int, tries: Int) -> Outline {
   var rng = random.new(seed)
   rim = places(regular(60, vec2(500.0, 500.0), 450.0))
-  var outline = drawn(rim + rim[..1], seed: seed).outline()
+  var outline = trace_outline(drawn(rim + rim[..1], seed: seed))
   for _ in 0..tries {
     (middle, size) = (vec2(rng.float(), rng.float()) * 500.0 + 250.0, 40.0 + rng.float() * 160.0)
     path = if rng.below(2) == 0 {
@@ -352,7 +353,7 @@ fn drawn_with_holes(seed: Int, tries: Int) -> Outline {
       )
     }
 
-    outline = drawn(path + path[..1], seed: seed).hole_in(outline) catch _ { continue }
+    outline = trace_hole(drawn(path + path[..1], seed: seed), outline) catch _ { continue }
   }
 
   outline

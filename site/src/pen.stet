@@ -7,6 +7,7 @@ import ./plane { line_path }
 import ./refusal { Refusal }
 import ./resize { Resizing }
 import ./sketch { Sketch }
+import ./tracing { trace_hole, trace_outline }
 
 // A press that moves less than this many units is a tap.
 const tap_slack = 12.0
@@ -125,7 +126,7 @@ fn cut(drawn: Sketch) {
 }
 
 fn outline_with(drawn: Sketch) -> Outline fails Refusal {
-  if bench.is_cutting_hole { drawn.hole_in(bench.outline) } else { drawn.outline() }
+  if bench.is_cutting_hole { trace_hole(drawn, bench.outline) } else { trace_outline(drawn) }
 }
 
 // A refusal is shown in place of the gem's figures, so it doesn't stay for good.

@@ -2,12 +2,16 @@ import random
 import vectors { vec2 }
 import ./corners { find_corners }
 import ./gem { Cut, Gem }
-import ./grid { sides }
+import ./grid { places, sides }
 import ./helpers {
   at, box, drawn, frame, is_inside, pierced, polygon, random_blocks, random_outline, regular,
   samples, shaky,
 }
-import ./plane { arc, distance_to_segment, subdivide }
+import ./outline { Outline, max_corners }
+import ./plane { arc, area, distance_to_segment, subdivide }
+import ./refusal { Refusal }
+import ./seam { close_line }
+import ./tracing { trace_hole, trace_outline }
 
 fn tapped(corners: [Point]) -> Sketch {
   var sketch = Sketch {}
@@ -31,7 +35,7 @@ fn distance_to(outline: Outline, place: Vector) -> F64 {
 
 fn expect_letter_l(seed: Int) {
   meant = places(polygon([(200, 100), (400, 100), (400, 700), (800, 700), (800, 900), (200, 900)]))
-  corners = places(drawn(meant + meant[..1], seed: seed).outline().corners)
+  corners = places(trace_outline(drawn(meant + meant[..1], seed: seed)).corners)
   expect corners.size == 6
   expect meant.all(place => corners.any(corner => (corner - place).length() < 9.0))
 }
@@ -69,7 +73,7 @@ test "a corner between two curves is found at its very tip" {
 
 test "a tapped corner is kept, however gentle it is" {
   corners = polygon([(100, 100), (500, 98), (900, 100), (900, 900), (100, 900)])
-  expect tapped(corners).outline().corners.sorted() == corners.sorted()
+  expect trace_outline(tapped(corners)).corners.sorted() == corners.sorted()
 }
 
 test "any outline that's tapped out keeps every tap, from any corner and either way round" (
@@ -84,20 +88,20 @@ test "any outline that's tapped out keeps every tap, from any corner and either 
   if taps[1..].any(tap => (tap.place() - taps[0].place()).length() <= 30.0) { return }
   sketch = tapped(taps + taps[..1])
   expect sketch.is_closed()
-  corners = sketch.outline().corners
+  corners = trace_outline(sketch).corners
   expect taps.all(tap => corners.has(tap))
   expect area(places(corners)).is_near(area(places(meant)), 1.0)
 }
 
 test "a tapped point is kept, though its sides are a twentieth of a degree apart" {
   taps = polygon([(400, 400), (600, 400), (0, 25), (770, 505), (600, 600)])
-  expect tapped(taps).outline().corners.has(at(0, 25))
+  expect trace_outline(tapped(taps)).corners.has(at(0, 25))
 }
 
 test "any blocks that are drawn by a shaky hand keep every corner" (seed: u16) {
   blocks = random_blocks(seed).corners
   meant = places(arc(blocks, seed % blocks.size, seed - 1))
-  corners = places(drawn(meant + meant[..1], seed: seed).outline().corners)
+  corners = places(trace_outline(drawn(meant + meant[..1], seed: seed)).corners)
   for i, place in meant {
     (previous, next) = (meant[(i - 1).floor_mod(meant.size)], meant[(i + 1) % meant.size])
     if (place - previous).cross(next - place) == 0.0 { continue }
@@ -106,7 +110,7 @@ test "any blocks that are drawn by a shaky hand keep every corner" (seed: u16) {
 }
 
 test "a circle that overshoots its start has no spike, and stays close to the line" (seed: u16) {
-  outline = drawn(spiral(400), seed: seed).outline()
+  outline = trace_outline(drawn(spiral(400), seed: seed))
   expect 12 <= outline.corners.size <= 32
   expect spiral(400).all(place => distance_to(outline, place) < 22.0)
   expect spiral(360)[40..].all(place => distance_to(outline, place) < 10.0)
@@ -138,7 +142,7 @@ fn stopping_short(corners: [Vector], gap: Int) -> List<Vector> {
 }
 
 fn expect_corners(line: [Vector], meant: [Vector]) {
-  expect Sketch { line }.outline().corners.sorted() == meant.map(Point.near).sorted()
+  expect trace_outline(Sketch { line }).corners.sorted() == meant.map(Point.near).sorted()
 }
 
 fn expect_untrimmed(sketch: Sketch) {
@@ -221,7 +225,7 @@ test "a line that never comes to the ring stays open, though it runs beside its 
 test "a flick of the pen as it lifts doesn't cost the first corner" {
   for flick in [(470, 262), (455, 255), (474, 270), (488, 264)] {
     sketch = stroke([(500, 220), (800, 800), (200, 800), (479, 260), flick])
-    expect sketch.is_closed() and sketch.outline().corners.has(at(500, 220))
+    expect sketch.is_closed() and trace_outline(sketch).corners.has(at(500, 220))
   }
 }
 
@@ -282,7 +286,7 @@ fn expect_points_kept(seed: Int, early: Int, again: Int, drift: Vector) {
   meant = spiky(seed)
   sketch = Sketch { line: overshooting(meant, early, again, drift) }
   expect sketch.is_closed()
-  corners = places(sketch.outline().corners)
+  corners = places(trace_outline(sketch).corners)
   for i, tip in meant {
     // The join makes a turn of its own, and of two within 12 units only the sharper counts.
     reach = if i == 0 { 12.0 } else { 9.0 }
@@ -324,18 +328,20 @@ test "a line that begins among narrow teeth, and goes over some again, keeps the
   meant = comb(seed)
   start = 20 + seed % 130
   line = overshooting(meant, 0, start + again, vec2(0.0, 0.0))[start..]
-  corners = Sketch { line }.outline().corners
+  corners = trace_outline(Sketch { line }).corners
   expect meant.all(corner => corners.has(Point.near(corner)))
 }
 
 test "a triangle that's gone over again a little to one side keeps its first point" {
-  corners = stroke([(500, 100), (600, 800), (400, 800), (512, 100), (540, 300)]).outline().corners
+  corners =
+    trace_outline(stroke([(500, 100), (600, 800), (400, 800), (512, 100), (540, 300)])).corners
   expect corners.has(at(500, 100)) or corners.has(at(512, 100))
 }
 
 test "a second pass that ends just short of a sharp point doesn't cost that point" {
   meant = spiky(3615)
-  corners = places(Sketch { line: overshooting(meant, 0, 55, vec2(7.0, 0.0)) }.outline().corners)
+  corners =
+    places(trace_outline(Sketch { line: overshooting(meant, 0, 55, vec2(7.0, 0.0)) }).corners)
   expect corners.any(corner => (corner - meant[1]).length() < 2.0)
 }
 
@@ -346,7 +352,7 @@ test "a line that begins with a tap and runs past it keeps every corner" (
   meant = spiky(seed)
   lap = subdivide(meant + meant[..1], 5.0)
   sketch = Sketch { line: going_round(lap, again), taps: [Point.near(meant[0])] }
-  expect sketch.outline().corners.sorted() == meant.map(Point.near).sorted()
+  expect trace_outline(sketch).corners.sorted() == meant.map(Point.near).sorted()
 }
 
 test "a line that begins with a tap and goes by it keeps the tap, and loses its overshoot" {
@@ -356,7 +362,7 @@ test "a line that begins with a tap and goes by it keeps the tap, and loses its 
   }
 
   expect sketch.is_closed()
-  expect sketch.outline().corners.sorted()
+  expect trace_outline(sketch).corners.sorted()
     == polygon([(280, 300), (280, 700), (300, 300), (700, 300), (700, 700)])
 }
 
@@ -364,7 +370,7 @@ test "taps close a shape only on its first corner" {
   square = box(100, 100, 500, 500)
   expect not tapped(square + polygon([(100, 150)])).is_closed()
   expect tapped(square + polygon([(110, 110)])).is_closed()
-  expect tapped(square + polygon([(110, 110)])).outline().corners.sorted() == square.sorted()
+  expect trace_outline(tapped(square + polygon([(110, 110)]))).corners.sorted() == square.sorted()
 }
 
 // A shape in pieces that join end to end. The breaks are at corners or halfway along edges, and are
@@ -414,7 +420,7 @@ fn outline_from(strokes: [List<Vector>]) -> Outline {
     expect sketch.is_closed() == (i == strokes.size - 1)
   }
 
-  sketch.outline()
+  trace_outline(sketch)
 }
 
 test "a shape that's drawn in strokes has just its own corners, whichever end each begins at" (
@@ -501,7 +507,7 @@ test "a stroke can carry on from the first tap, and then a tap on the ring close
   var sketch = tapped(corners[..3]).with_stroke(places([corners[0], corners[4], corners[3]]))
   expect not sketch.is_closed()
   sketch.tap(vec2(890.0, 890.0))
-  expect sketch.is_closed() and sketch.outline().corners.sorted() == corners.sorted()
+  expect sketch.is_closed() and trace_outline(sketch).corners.sorted() == corners.sorted()
 }
 
 type Reach = Int where 1 <= it <= 40
@@ -522,20 +528,20 @@ test "a figure of eight keeps every tap, however near it is to the crossing" (
   reach: Reach,
 ) {
   taps = eight(seed, reach).map(Point.near)
-  corners = tapped(taps).outline().corners
+  corners = trace_outline(tapped(taps)).corners
   expect taps.all(tap => corners.has(tap))
 }
 
 test "a figure of eight keeps a drawn corner that's near the crossing" (seed: u16, reach: Reach) {
   meant = eight(seed, reach)
-  outline = Sketch { line: meant + meant[..1] }.outline()
+  outline = trace_outline(Sketch { line: meant + meant[..1] })
   expect meant.all(corner => outline.corners.has(Point.near(corner)))
 }
 
 test "a fish keeps its tail, whether it's drawn or tapped" {
   fish = polygon([(50, 500), (400, 200), (900, 580), (900, 420), (400, 800)])
   for sketch in [tapped(fish), Sketch { line: places(fish + fish[..1]) }] {
-    outline = sketch.outline()
+    outline = trace_outline(sketch)
     expect fish.all(corner => outline.corners.has(corner))
     expect Gem.cut(outline, Cut {})?.top_count() == 2
   }
@@ -554,7 +560,7 @@ type DrawnReach = Int where 75 <= it <= 200
 
 test "a loop that's tapped out keeps its taps, however small it is" (reach: TappedReach, seed: u8) {
   taps = looped_square(reach, seed).map(Point.near)
-  corners = tapped(taps).outline().corners
+  corners = trace_outline(tapped(taps)).corners
   expect taps.all(tap => corners.has(tap))
 }
 
@@ -563,7 +569,7 @@ test "a loop that's big enough to be cut alone is kept, and gets a top" (
   seed: u16,
 ) {
   meant = looped_square(reach, seed)
-  outline = drawn(meant + meant[..1], seed: seed).outline()
+  outline = trace_outline(drawn(meant + meant[..1], seed: seed))
   expect meant.all(place => places(outline.corners).any(corner => (corner - place).length() < 9.0))
   expect Gem.cut(outline, Cut {})?.top_count() == 2
 }
@@ -588,7 +594,7 @@ test "however a tapped line crosses itself, the taps that are farthest out are k
 
   // A tap that lands on another part of the line gives way.
   if least_gap(taps) < 1.0 { return }
-  corners = (sketch.outline() catch :too_small { return }).corners
+  corners = (trace_outline(sketch) catch :too_small { return }).corners
   for degrees in 0..360 by 10 {
     outward = vec2(F64(degrees).to_radians().cos(), F64(degrees).to_radians().sin())
     expect corners.has(
@@ -599,7 +605,7 @@ test "however a tapped line crosses itself, the taps that are farthest out are k
 
 test "a tap that lands on another edge leaves the shape on both sides of it" {
   square = box(200, 200, 800, 800)
-  corners = tapped(square[..3] + [at(each(495..=505), 200)] + square[3..]).outline().corners
+  corners = trace_outline(tapped(square[..3] + [at(each(495..=505), 200)] + square[3..])).corners
   expect square.all(corner => corners.has(corner))
 }
 
@@ -611,7 +617,7 @@ fn on_pegs(seed: Int) -> List<Point> {
 
 test "a tapped line that touches itself loses no more than its small curls" (seed: u16) {
   taps = on_pegs(seed)
-  outline = tapped(taps).outline() catch :too_small { return }
+  outline = trace_outline(tapped(taps)) catch :too_small { return }
   enclosed = samples(20).filter(place => is_inside(place, places(taps)))
   expect enclosed.count(place => not is_inside(place, places(outline.corners))) * 10
     <= enclosed.size
@@ -622,7 +628,7 @@ test "a tapped line that goes back over itself becomes a gem" {
     [(300, 300), (900, 600), (100, 200), (500, 100)],
     [(900, 600), (500, 400), (400, 100), (900, 400), (800, 700), (900, 600), (100, 200)],
   )
-  expect Gem.cut(tapped(polygon(taps)).outline(), Cut {}) is not none
+  expect Gem.cut(trace_outline(tapped(polygon(taps))), Cut {}) is not none
 }
 
 // Taps on pegs, some of which go out to a peg and straight back.
@@ -641,7 +647,7 @@ test "a line that retraces itself leaves no gap too fine for the grid, and is cu
   seed: u16,
   cut: Cut,
 ) {
-  outline = tapped(retracing(seed)).outline() catch :too_small { return }
+  outline = trace_outline(tapped(retracing(seed))) catch :too_small { return }
   expect least_gap(outline.corners) > 0.001
   expect Gem.cut(outline, cut) is not none
 }
@@ -653,7 +659,7 @@ test "nothing, a dot, a straight line and a tiny loop are refused" {
     polygon([(100, 100), (600, 300)]),
     box(100, 100, 130, 130),
   ] {
-    expect drawn(places(path)).outline() fails Refusal.too_small
+    expect trace_outline(drawn(places(path))) fails Refusal.too_small
   }
 }
 
@@ -663,7 +669,7 @@ test "a saw with too many teeth is refused, and doesn't lose any" {
     vec2(angle.cos(), angle.sin()) * (400.0 + F64(i % 2) * 60.0) + 500.0
   })
 
-  expect drawn(teeth).outline() fails Refusal.too_intricate
+  expect trace_outline(drawn(teeth)) fails Refusal.too_intricate
 }
 
 fn scribble(seed: Int) -> Sketch {
@@ -675,12 +681,12 @@ fn scribble(seed: Int) -> Sketch {
 }
 
 test "a scribble that holds some area becomes a gem" (seed: u16, cut: Cut) {
-  outline = scribble(seed).outline() catch :too_small { return }
+  outline = trace_outline(scribble(seed)) catch :too_small { return }
   expect Gem.cut(outline, cut) is not none
 }
 
 test "a scribble in which two ridges meet at a hair's angle becomes a gem" {
-  expect Gem.cut(scribble(5595).outline(), Cut { tiers: 4 }) is not none
+  expect Gem.cut(trace_outline(scribble(5595)), Cut { tiers: 4 }) is not none
 }
 
 test "a hole is simplified just as an outline is, whichever way round it's drawn" (seed: u16) {
@@ -691,29 +697,29 @@ test "a hole is simplified just as an outline is, whichever way round it's drawn
 
   for path in [star + star[..1], star[..1] + star.reversed(), spiral(400)] {
     sketch = drawn(path, seed: seed)
-    expect sketch.hole_in(stone) == pierced(stone.corners, [sketch.outline().corners])
+    expect trace_hole(sketch, stone) == pierced(stone.corners, [trace_outline(sketch).corners])
   }
 }
 
 test "a tapped hole keeps a corner, however gentle it is" {
   corners = polygon([(250, 250), (500, 248), (750, 250), (750, 350), (250, 350)])
-  expect tapped(corners).hole_in(frame()).holes[1].sorted() == corners.sorted()
+  expect trace_hole(tapped(corners), frame()).holes[1].sorted() == corners.sorted()
 }
 
 fn round_stone(corners: Int) -> Outline { pierced(regular(corners, vec2(500.0, 500.0), 400.0), []) }
 
 test "a hole is refused for the first reason that applies" {
   (speck, outside) = (tapped(box(0, 0, 40, 40)), tapped(box(0, 0, 100, 100)))
-  expect speck.hole_in(round_stone(117)) fails Refusal.too_small
-  expect outside.hole_in(round_stone(117)) fails Refusal.too_many_in_all
-  expect outside.hole_in(round_stone(116)) fails Refusal.not_in_stone
+  expect trace_hole(speck, round_stone(117)) fails Refusal.too_small
+  expect trace_hole(outside, round_stone(117)) fails Refusal.too_many_in_all
+  expect trace_hole(outside, round_stone(116)) fails Refusal.not_in_stone
 }
 
 test "a round hole gets longer edges before it's refused for its corners, as an outline does" {
   sketch = drawn(spiral(360))
-  room = sketch.outline().corners.size - 1
-  expect sketch.hole_in(round_stone(max_corners - room)).holes[0].size <= room
-  expect sketch.hole_in(round_stone(max_corners - 4)) fails Refusal.too_many_in_all
+  room = trace_outline(sketch).corners.size - 1
+  expect trace_hole(sketch, round_stone(max_corners - room)).holes[0].size <= room
+  expect trace_hole(sketch, round_stone(max_corners - 4)) fails Refusal.too_many_in_all
 }
 
 test "a tiny loop is too small, as a hole or a gem, however its corners fall" {
@@ -724,8 +730,8 @@ test "a tiny loop is too small, as a hole or a gem, however its corners fall" {
     (300 + width / 2, 300 + height),
     (300, 300),
   ])))
-  expect sketch.outline() fails Refusal.too_small
-  expect sketch.hole_in(frame()) fails Refusal.too_small
+  expect trace_outline(sketch) fails Refusal.too_small
+  expect trace_hole(sketch, frame()) fails Refusal.too_small
 }
 
 test "a line of 400,000 units is cut, and one that's any longer is too tangled, even as a hole" {
@@ -736,12 +742,12 @@ test "a line of 400,000 units is cut, and one that's any longer is too tangled, 
 
   longer = Sketch { line: laps + [vec2(301.0, 300.0)] }
   expect longer.is_closed()
-  expect longer.outline() fails Refusal.too_tangled
-  expect longer.hole_in(frame()) fails Refusal.too_tangled
+  expect trace_outline(longer) fails Refusal.too_tangled
+  expect trace_hole(longer, frame()) fails Refusal.too_tangled
 }
 
 test "a line that's retraced still closes off the part of the shape that it touches" {
   taps =
     polygon([(300, 900), (900, 900), (300, 300), (500, 900), (100, 100), (900, 900), (700, 900)])
-  expect area(places(tapped(taps).outline().corners)).is_near(160_000.0, 1.0)
+  expect area(places(trace_outline(tapped(taps)).corners)).is_near(160_000.0, 1.0)
 }

@@ -5,11 +5,12 @@ import ./grid { Point, places }
 import ./helpers { at, polygon, regular, shaky }
 import ./plane { center, subdivide }
 import ./sketch { Sketch }
+import ./tracing { trace_outline }
 
 const middle = vec2(500.0, 500.0)
 
 fn corners_from(line: [Vector]) -> List<Vector> {
-  places(Sketch {}.with_stroke(line).outline().corners)
+  places(trace_outline(Sketch {}.with_stroke(line)).corners)
 }
 
 // A shape in the middle of the tray, turned, with the area of a square that's `size` units wide.
@@ -95,7 +96,7 @@ test "a tap stays a corner, even in the middle of a small shape's straight side"
     sketch.draw_to(place)
   }
 
-  expect sketch.outline().corners.sorted() == taps.sorted()
+  expect trace_outline(sketch).corners.sorted() == taps.sorted()
 }
 
 test "a straight side is one edge, though it runs into a curve at each end" {
@@ -139,7 +140,7 @@ test "a bar that's hardly wider than a shake isn't flattened or turned inside ou
   })
 
   bar = upper + upper.reversed().map(place => place + vec2(0.0, width))
-  outline = Sketch { line: bar + bar[..1] }.outline()
+  outline = trace_outline(Sketch { line: bar + bar[..1] })
   expect area(places(outline.corners)) > area(bar) / 2.0
   expect Gem.cut(outline, Cut {}) is not none
 }
@@ -150,7 +151,8 @@ fn fingerprint(size: Int) -> Int {
   for figure in Figure.all {
     for seed in 0..10 {
       line = shaky(wobbly(placed(figure.corners(), size, seed), seed), seed)
-      total += Sketch {}.with_stroke(line).outline().corners.sum(corner => corner.x + 3 * corner.y)
+      total += trace_outline(Sketch {}.with_stroke(line)).corners
+        .sum(corner => corner.x + 3 * corner.y)
     }
   }
 
