@@ -10,6 +10,9 @@ pub const tray_size = 1000.0
 pub const steps_per_unit = 10_000.0
 const last_step = 10_000_000
 
+// What `double_area` gives for one square unit.
+pub const double_square_unit = (2.0 * steps_per_unit * steps_per_unit).to_int_clamped()
+
 // It's quickest to try each pair of up to this many sides.
 const few_sides = 32
 

@@ -1,10 +1,20 @@
+// The outline of a stone, and the rules that every one keeps.
 import ./clearance { keep_apart }
-import ./grid { Edge, Point, Rings, Vector, encloses, is_simple, sides }
+import ./grid {
+  Edge, Point, Rings, Vector, double_area, double_square_unit, encloses, is_simple, sides,
+}
 import ./meeting { never_meets_itself }
 import ./plane { distance_to_segment }
 
 // More corners than this make facets too small to see, and a stone that's slow to cut.
 pub const max_corners = 120
+
+// Nothing with less area can be drawn, and Smaller leaves no rim with less. A link may hold one,
+// so it's no claim of an Outline.
+pub const least_double_area = 2500 * double_square_unit
+
+// Whether a clockwise polygon has too little area to be cut.
+pub fn is_too_small(polygon: [Point]) -> Bool { double_area(polygon) < least_double_area }
 
 // The rim of a stone and its holes: straight edges that run clockwise and never meet each other.
 pub type Outline { pub readonly corners: List<Point>, pub readonly holes: List<List<Point>> = [] }

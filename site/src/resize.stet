@@ -1,8 +1,7 @@
 // Makes a gem smaller or larger, and keeps its shape.
 import ./grid { Coordinate, Point, double_area, is_simple }
-import ./outline { Outline }
+import ./outline { Outline, is_too_small }
 import ./refusal { Refusal }
-import ./silhouette { is_too_small }
 
 pub table Resizing | title: Str | times: Int | over: Int {
   smaller          | "Smaller"  | 4          | 5

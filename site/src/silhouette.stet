@@ -4,36 +4,21 @@ import random
 import vectors { vec2 }
 import ./cells { Cells }
 import ./corners { find_corners }
-import ./grid { Point, Vector, double_area, steps_per_unit }
+import ./grid { Point, Vector, double_area }
 import ./plane { item_at }
-import ./untangle { untangle }
-
-// In square units. Any shape with this area can be cut, so a loop that has it is no slip of the
-// hand.
-pub const smallest_area = 2500.0
+import ./untangle { Untangled, graze, untangle }
 
 // Any more, and shaking could carry one side of a very sharp point across the other.
 const hair = 0.0002
 
-// Shaking and rounding can leave a gap this wide where a line touched itself, and no cut fits that.
-pub const graze = 0.002
-
-// `ring` runs clockwise and never meets itself. It has under three points if the line holds no
-// area. `spared` are the corners and taps beside a waist, which opening it may have blunted.
-pub data Silhouette { ring: List<Point> = [], spared: List<Point> = [] }
-
-pub fn silhouette(line: [Vector], taps: [Point] = []) -> Silhouette {
-  if line.size < 3 { return Silhouette {} }
+// Its ring runs clockwise.
+pub fn silhouette(line: [Vector], taps: [Point] = []) -> Untangled {
+  if line.size < 3 { return Untangled {} }
   deliberate = taps + find_corners(line).map(i => Point.near(line[i]))
   var found = untangle(walk_outside(line).map(place => Point.near(place)), taps, deliberate)
   if double_area(found.ring) < 0 { found.ring.reverse() }
   found
 }
-
-// Whether a clockwise polygon has too little area to be cut.
-pub fn is_too_small(polygon: [Point]) -> Bool { double_area(polygon) < least_double_area }
-
-const least_double_area = (2.0 * smallest_area * steps_per_unit * steps_per_unit).to_int_clamped()
 
 // One straight piece of a closed line.
 data Segment { start: Vector, span: Vector }

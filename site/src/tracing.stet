@@ -2,13 +2,14 @@
 // were drawn are found on that, and the rest is straightened.
 import ./corners { find_drawn_corners }
 import ./grid { Point, places }
-import ./outline { Outline, max_corners }
+import ./outline { Outline, is_too_small, max_corners }
 import ./plane { area }
 import ./refusal { Refusal }
 import ./seam { close_line }
-import ./silhouette { Silhouette, is_too_small, silhouette }
+import ./silhouette { silhouette }
 import ./simplify { simplify }
 import ./sketch { Sketch }
+import ./untangle { Untangled }
 
 // An edge may stray by this share of the side of a square with the shape's area. The larger shares
 // are for a shape that would otherwise have too many corners.
@@ -50,13 +51,13 @@ pub fn trace_outline(sketch: Sketch, room: Int = max_corners) -> Outline fails R
   }
 
   if sketch.is_too_tangled() { fail Refusal.too_tangled }
-  Silhouette { ring, spared } = silhouette_of(sketch)
+  Untangled { ring, spared } = silhouette_of(sketch)
   if is_too_small(ring) { fail Refusal.too_small }
   corners = find_drawn_corners(ring, sketch.taps)
   straighten(ring, corners, sketch.taps + spared, room) else fail Refusal.too_intricate
 }
 
-fn silhouette_of(sketch: Sketch) -> Silhouette {
+fn silhouette_of(sketch: Sketch) -> Untangled {
   silhouette(close_line(sketch.line, sketch.taps), taps: sketch.taps)
 }
 

@@ -4,13 +4,17 @@
 // A long ring can meet itself many thousands of times, so mending one place mustn't take a look at
 // all the rest.
 import ./cells { Cells }
-import ./grid { Edge, Point, Vector, find_clash, folds_back, places, steps_per_unit, turn }
+import ./grid { Edge, Point, Vector, double_square_unit, find_clash, folds_back, turn }
 import ./meeting { never_meets_itself }
+import ./outline { least_double_area }
 import ./plane { distance_to_segment }
-import ./silhouette { Silhouette, graze, smallest_area }
 
-// A loop with less than this many square units is only a line that was retraced.
-const sliver_area = 1.0
+// Edges that come within this many units count as meeting. Nudging and rounding can leave a gap
+// that wide where a line touched itself, and no cut fits it.
+pub const graze = 0.002
+
+// A loop with less than a square unit is only a line that was retraced.
+const sliver_double_area = double_square_unit
 
 // A loop that's too small to cut is a slip if it has no tap, and less than this share of the area
 // of the rest.
@@ -25,6 +29,10 @@ const most_rechecks = 200_000
 
 // Areas are kept for runs of this many edges, so that a long loop's is quick to add up.
 const run_length = 256
+
+// `ring` never meets itself, and has under three points if it holds no area. `spared` are the
+// corners and taps beside a waist, which opening it may have blunted.
+pub data Untangled { ring: List<Point> = [], spared: List<Point> = [] }
 
 // A point of the ring, and the edge that leaves it. `area` is that edge's part of twice the ring's,
 // in the grid's steps.
@@ -55,16 +63,16 @@ type Chain {
   spared: Set<Point> = Set(),
 }
 
-pub fn untangle(ring: [Point], taps: [Point], deliberate: [Point]) -> Silhouette {
+pub fn untangle(ring: [Point], taps: [Point], deliberate: [Point]) -> Untangled {
   claim never_meets_itself(result.ring)
 
   var chain = Chain(ring, Set.of(taps), Set.of(deliberate))
   while chain.size >= 3 and chain.unchecked.pop() is some(later) { chain.check(later) }
-  if chain.size < 3 { return Silhouette {} }
+  if chain.size < 3 { return Untangled {} }
 
   untangled = chain.kept().map(i => chain.links[i].point)
   if find_clash(untangled) is not none { panic("the ring still meets itself") }
-  Silhouette { ring: untangled, spared: chain.spared.keys() }
+  Untangled { ring: untangled, spared: chain.spared.keys() }
 }
 
 fn Chain.new(ring: [Point], taps: Set<Point>, deliberate: Set<Point>) -> Chain {
@@ -211,8 +219,8 @@ fn area_under(edge: Edge) -> Int { turn(Point { x: 0, y: 0 }, edge.from, edge.to
 // Whether a loop is part of the shape. One that runs the other way round from the rest is a hole.
 fn is_meant(curl: Loop, rest: Loop, has_tap: Bool) -> Bool {
   share = F64(curl.double_area) / F64(rest.double_area)
-  area = F64(curl.double_area.abs()) / (2.0 * steps_per_unit * steps_per_unit)
-  share > stray_share or (share > 0.0 and area >= if has_tap { sliver_area } else { smallest_area })
+  least = if has_tap { sliver_double_area } else { least_double_area }
+  share > stray_share or (share > 0.0 and curl.double_area.abs() >= least)
 }
 
 // Of the ends of two edges that meet, the one that's nearest to the other edge.
