@@ -34,8 +34,8 @@ const run_length = 256
 // corners and taps beside a waist, which opening it may have blunted.
 pub data Untangled { ring: List<Point> = [], spared: List<Point> = [] }
 
-// A point of the ring, and the edge that leaves it. `area` is that edge's part of twice the ring's,
-// in the grid's steps.
+// A point of the ring, and the edge that leaves it, which goes by the same number. `double_area` is
+// that edge's part of the ring's. Like every area here, it's doubled and in the grid's steps.
 type Link {
   point: Point,
   place: Vector,
@@ -44,7 +44,7 @@ type Link {
   is_deliberate: Bool,
   is_kept: Bool = true,
   is_checked: Bool = false,
-  area: Int = 0,
+  double_area: Int = 0,
 }
 
 // Links are only ever dropped, so those that are kept stay in order. No two edges that have been
@@ -54,8 +54,8 @@ type Chain {
   first: Int = 0,
   size: Int,
   taps: List<Int>,
-  area: Int = 0,
-  run_areas: List<Int>,
+  double_area: Int = 0,
+  run_double_areas: List<Int>,
   points: Cells,
   checked: Cells,
   unchecked: List<Int> = [],
@@ -67,7 +67,7 @@ pub fn untangle(ring: [Point], taps: [Point], deliberate: [Point]) -> Untangled 
   claim never_meets_itself(result.ring)
 
   var chain = Chain(ring, Set.of(taps), Set.of(deliberate))
-  while chain.size >= 3 and chain.unchecked.pop() is some(later) { chain.check(later) }
+  while chain.size >= 3 and chain.unchecked.pop() is some(edge) { chain.check(edge) }
   if chain.size < 3 { return Untangled {} }
 
   untangled = chain.kept().map(i => chain.links[i].point)
@@ -86,7 +86,7 @@ fn Chain.new(ring: [Point], taps: Set<Point>, deliberate: Set<Point>) -> Chain {
     }),
     size: ring.size,
     taps: List.filled_by(ring.size, i => i).filter(i => taps.has(ring[i])),
-    run_areas: List.filled(ring.size / run_length + 1, 0),
+    run_double_areas: List.filled(ring.size / run_length + 1, 0),
     points: Cells(),
     checked: Cells(),
   }
@@ -116,29 +116,32 @@ fn Chain.edge(self, from: Int) -> Edge {
   Edge { from: @links[from].point, to: @links[@links[from].next].point }
 }
 
-// Mends the place where an edge meets the nearest before it, if it meets any.
-fn Chain.check(edit self, later: Int) {
-  if @links[later].is_checked or not @links[later].is_kept { return }
-  (from, to) = (@links[later].place, @links[@links[later].next].place)
-  var nearest = @links.size
-  @checked.visit_near(from, to, graze, earlier => {
-    steps_back = (later - earlier).floor_mod(@links.size)
-    if 0 < steps_back < nearest
-        and @links[earlier].is_kept
-        and @links[earlier].is_checked
-        and @touch(earlier, later) {
-      nearest = steps_back
+// If an edge meets one that's been checked, this mends that place, and leaves the edge to be
+// checked again.
+fn Chain.check(edit self, edge: Int) {
+  if @links[edge].is_checked or not @links[edge].is_kept { return }
+  if @nearest_touching(edge) is some(earlier) {
+    @unchecked.push(edge)
+    @mend(earlier, edge)
+    if @rechecks + @links.size <= most_rechecks { @begin_search() }
+  } else {
+    @checked.add(edge, @links[edge].place, @links[@links[edge].next].place)
+    @links[edge].is_checked = true
+  }
+}
+
+// Of the checked edges that an edge meets, the first that's found by going back round the ring.
+fn Chain.nearest_touching(self, edge: Int) -> Int? {
+  var fewest_steps: Int? = none
+  @checked.visit_near(@links[edge].place, @links[@links[edge].next].place, graze, other => {
+    steps_back = (edge - other).floor_mod(@links.size)
+    if steps_back == 0 or (fewest_steps is some(fewest) and steps_back >= fewest) { return }
+    if @links[other].is_kept and @links[other].is_checked and @touch(other, edge) {
+      fewest_steps = steps_back
     }
   })
 
-  if nearest == @links.size {
-    @checked.add(later, from, to)
-    @links[later].is_checked = true
-  } else {
-    @unchecked.push(later)
-    @mend((later - nearest).floor_mod(@links.size), later)
-    if @rechecks + @links.size <= most_rechecks { @begin_search() }
-  }
+  (edge - try fewest_steps).floor_mod(@links.size)
 }
 
 // Whether two edges meet or all but meet.
@@ -198,23 +201,28 @@ fn Loop.has(self, link: Int) -> Bool {
 }
 
 fn Chain.loop_of(self, first: Int, last: Int) -> Loop {
-  open = if first <= last { @area_between(first, last) } else { @area - @area_between(last, first) }
-  closing = area_under(Edge { from: @links[last].point, to: @links[first].point })
+  open = if first <= last {
+    @double_area_between(first, last)
+  } else {
+    @double_area - @double_area_between(last, first)
+  }
+
+  closing = double_area_under(Edge { from: @links[last].point, to: @links[first].point })
   Loop { first, last, double_area: open + closing }
 }
 
-fn Chain.area_between(self, first: Int, end: Int) -> Int {
-  var area = 0, here = first
+fn Chain.double_area_between(self, first: Int, end: Int) -> Int {
+  var total = 0, here = first
   while here < end {
     is_whole_run = here % run_length == 0 and here + run_length <= end
-    area += if is_whole_run { @run_areas[here / run_length] } else { @links[here].area }
+    total += if is_whole_run { @run_double_areas[here / run_length] } else { @links[here].double_area }
     here += if is_whole_run { run_length } else { 1 }
   }
 
-  area
+  total
 }
 
-fn area_under(edge: Edge) -> Int { turn(Point { x: 0, y: 0 }, edge.from, edge.to) }
+fn double_area_under(edge: Edge) -> Int { turn(Point { x: 0, y: 0 }, edge.from, edge.to) }
 
 // Whether a loop is part of the shape. One that runs the other way round from the rest is a hole.
 fn is_meant(curl: Loop, rest: Loop, has_tap: Bool) -> Bool {
@@ -255,7 +263,7 @@ fn Chain.drop(edit self, link: Int) {
   Link { previous, next, .. } = copy @links[link]
   @links[link].is_kept = false
   @size -= 1
-  @set_area(link, 0)
+  @set_double_area(link, 0)
   @join(previous, next)
 
   // The edge after the new one is as it was, but its first corner may no longer be straight.
@@ -268,11 +276,12 @@ fn Chain.drop(edit self, link: Int) {
 fn Chain.join(edit self, from: Int, to: Int) {
   @links[from].next = to
   @links[to].previous = from
-  @set_area(from, area_under(@edge(from)))
+  @set_double_area(from, double_area_under(@edge(from)))
 }
 
-fn Chain.set_area(edit self, link: Int, area: Int) {
-  @area += area - @links[link].area
-  @run_areas[link / run_length] += area - @links[link].area
-  @links[link].area = area
+fn Chain.set_double_area(edit self, link: Int, double_area: Int) {
+  gain = double_area - @links[link].double_area
+  @double_area += gain
+  @run_double_areas[link / run_length] += gain
+  @links[link].double_area = double_area
 }
