@@ -16,6 +16,10 @@ pub const double_square_unit = (2.0 * steps_per_unit * steps_per_unit).to_int_cl
 // It's quickest to try each pair of up to this many sides.
 const few_sides = 32
 
+// More sides are split in two, if that leaves at most this percent of their pairs to try. A
+// lopsided split is still worth making, but one that saves nothing could go on for ever.
+const most_pairs_percent = 95
+
 // A place or a direction on the tray, in units.
 pub type Vector = Vec2<F64>
 
@@ -134,12 +138,12 @@ fn first_clash(edges: [Edge], positions: [Int]) -> (Int, Int)? {
       middle = positions.sum(i => edges[i].extent(is_across).0) / positions.size
       low = positions.filter(i => edges[i].extent(is_across).0 <= middle)
       high = positions.filter(i => edges[i].extent(is_across).1 > middle)
+      pairs_left = low.size.pow(2) + high.size.pow(2)
+      if 100 * pairs_left > most_pairs_percent * positions.size.pow(2) { continue }
 
-      // A split has to leave fewer pairs to try, though it may be lopsided.
-      if 20 * (low.size.pow(2) + high.size.pow(2)) > 19 * positions.size.pow(2) { continue }
       one = first_clash(edges, low) else return first_clash(edges, high)
       other = first_clash(edges, high) else return one
-      return if (one.1, -one.0) <= (other.1, -other.0) { one } else { other }
+      return if search_order(one) <= search_order(other) { one } else { other }
     }
   }
 
@@ -150,6 +154,14 @@ fn first_clash(edges: [Edge], positions: [Int]) -> (Int, Int)? {
   }
 
   none
+}
+
+// Pairs are tried by their later side, and for each of those from the nearest earlier side back.
+// A split search picks its clash by the same order, so that splitting never changes the answer,
+// which decides where simplify.stet bends an edge.
+fn search_order(pair: (Int, Int)) -> (Int, Int) {
+  (earlier, later) = pair
+  (later, -earlier)
 }
 
 fn Edge.extent(self, is_across: Bool) -> (Int, Int) {
