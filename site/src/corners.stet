@@ -1,4 +1,5 @@
-// Tells a deliberate corner from a curve, and from the shake of a hand.
+// Tells a deliberate corner from a curve, and from the shake of a hand. This is step 1 of the four
+// in shake.stet.
 import ./grid { Point, Vector, places }
 import ./plane { arc, degrees_between, distance_to_segment, item_at, misfit, travel }
 import ./short_sides { Side, find_short_sides }

@@ -31,6 +31,11 @@ pub fn distance_to_segment(place: Vector, start: Vector, end: Vector) -> F64 {
   (place - start - span * share).length()
 }
 
+// How far a line gets from the way between its ends.
+pub fn stray(line: [Vector]) -> F64 {
+  line.map(place => distance_to_segment(place, line[0], line[line.size - 1])).max() else 0.0
+}
+
 // The sum of the squared distances of a line's points from the way between its ends.
 pub fn misfit(line: [Vector]) -> F64 {
   math.sum_of(line, place => distance_to_segment(place, line[0], line[line.size - 1]).powi(2))

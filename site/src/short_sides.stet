@@ -1,11 +1,13 @@
 // Finds the straight sides that are too short for their corners to be found one at a time. A turn
 // is measured over a length that evens out a shake, and here that would take in the next corner.
 // So a polygon is fitted to the ring, and each turn is only measured as far as that polygon's next.
+// This is step 2 of the four in shake.stet.
 import math
 import ./grid { Vector }
 import ./plane {
-  arc, center, degrees_between, distance_to_segment, item_at, misfit, signed_area, travel,
+  arc, degrees_between, distance_to_segment, item_at, misfit, signed_area, stray, travel,
 }
+import ./shake { is_roundish }
 
 // These are in units. A shake, or the gaps between a pointer's places, can make a side that's over
 // 12 long seem 2 shorter, or seem to lean by a unit.
@@ -16,9 +18,8 @@ const arm_length = 30.0
 
 // A side and its arms may stray this many units from straight. On a ring whose radius hardly
 // varies, that much could be a circle that wavers, and staying round comes first.
-const widest_stray = 2.8
-const widest_stray_if_round = 0.4
-const roundish_range = 6.0
+const most_side_stray = 2.8
+const most_side_stray_if_round = 0.4
 
 // A bend has to stand out by this many units, and by more in a zigzag, or else it's only a shake.
 const least_height = 3.5
@@ -54,7 +55,7 @@ pub fn find_short_sides(ring: [Vector], gentlest_degrees: F64) -> List<Side> {
   polygon = fit_polygon(ring)
   shake = mean_misfit(ring, polygon)
   bends = find_bends(ring, polygon, shake <= steady_misfit)
-  allowed_stray = if is_roundish(ring) { widest_stray_if_round } else { widest_stray }
+  allowed_stray = if is_roundish(ring) { most_side_stray_if_round } else { most_side_stray }
   var sides = List<Side>()
   for i, from in bends {
     to = item_at(bends, i + 1)
@@ -76,12 +77,6 @@ fn mean_misfit(ring: [Vector], polygon: [Int]) -> F64 {
   math.sum_of(pieces, piece => misfit(piece)) / F64(ring.size)
 }
 
-fn is_roundish(ring: [Vector]) -> Bool {
-  middle = center(ring)
-  radii = ring.map(place => (place - middle).length())
-  (radii.max() else 0.0) - (radii.min() else 0.0) <= roundish_range
-}
-
 fn has_two_corners(side: [Vector], from: Bend, to: Bend, gentlest_degrees: F64) -> Bool {
   length = (side[side.size - 1] - side[0]).length()
   if not (shortest_side <= length <= longest_side) { return false }
@@ -93,11 +88,6 @@ fn has_two_corners(side: [Vector], from: Bend, to: Bend, gentlest_degrees: F64) 
   min(from.degrees.abs(), to.degrees.abs()) + (lean / length).to_degrees() >= gentlest_degrees
     and min(from.height, to.height) >= least_height
     and not is_rounded
-}
-
-// How far a line gets from the way between its ends.
-fn stray(line: [Vector]) -> F64 {
-  line.map(place => distance_to_segment(place, line[0], line[line.size - 1])).max() else 0.0
 }
 
 // Whether two edges would do about as well as three, as where a shake has blunted a corner.

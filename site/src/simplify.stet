@@ -1,5 +1,5 @@
 // Replaces a ring of many points with a few straight edges. It begins with the corners and never
-// takes one away, so no corner can be lost.
+// takes one away, so no corner can be lost. This is step 3 of the four in shake.stet.
 import ./grid { Point, find_clash, places }
 import ./plane { area, distance_to_segment, signed_area }
 import ./steady { steady }

@@ -1,18 +1,16 @@
 // Takes the shake of a hand out of a small shape. Its edges follow the line closely so that its
-// curves stay round, and a straight side would otherwise be broken into many.
+// curves stay round, and a straight side would otherwise be broken into many. This is step 4 of the
+// four in shake.stet.
 import ./corners { is_sharp }
 import ./grid { Vector }
-import ./plane { Bounds, arc, area, distance_to_segment }
-
-// A line is straight if it's within this many units of a straight one. It's allowed half a unit
-// more, since the pointer is rounded.
-const shake = 1.5
-const strip_width = 2.0 * (shake + 0.5)
+import ./plane { arc, area, stray }
+import ./shake { is_circle, strip_width, widest_shake }
 
 // A corner may be found this many units from its tip, and that much of the next side comes with it.
-// So an edge can stray from a straight side by more than the side shakes.
+// So an edge can stray from a straight side by more than the side shakes. This only picks the runs
+// to try, which is why it's looser than `most_side_stray`, by which a short side is accepted.
 const corner_slack = 5.0
-const widest_stray = 6.0
+const most_run_stray = 6.0
 
 // A circle still looks round if its edges are this share of the side of a square with its area.
 const round_edge_share = 0.28
@@ -29,6 +27,8 @@ pub fn steady(ring: [Vector], corners: [Int], take kept: List<Int>) -> List<Int>
 
   size = area(ring).sqrt()
   var runs = find_runs(ring, corners, kept)
+
+  // A shake may have made a piece of a circle straight.
   if is_circle(ring) { runs.retain(run => run.length <= round_edge_share * size) }
   for run in runs.sorted_by(run => -run.length) {
     if kept.has(run.first) and kept.has(run.last) and run.is_one_edge(ring, corners, size) {
@@ -39,15 +39,6 @@ pub fn steady(ring: [Vector], corners: [Int], take kept: List<Int>) -> List<Int>
   kept
 }
 
-// Whether a ring is a circle but for a shake, which may have made a piece of it straight. The
-// shake moves its middle too, for which it's allowed half a unit more.
-fn is_circle(ring: [Vector]) -> Bool {
-  bounds = Bounds.of(ring)
-  middle = bounds.low.mix(bounds.high, 0.5)
-  radii = ring.map(place => (place - middle).length()).sorted()
-  radii[radii.size - 1] - radii[0] <= strip_width + 0.5
-}
-
 // Those that go round no corner, and never get far from the edge that would replace them.
 fn find_runs(ring: [Vector], corners: [Int], kept: [Int]) -> List<Run> {
   var runs = List<Run>()
@@ -55,12 +46,11 @@ fn find_runs(ring: [Vector], corners: [Int], kept: [Int]) -> List<Run> {
     for edges in 2..kept.size - 1 {
       if corners.has(kept[(i + edges - 1) % kept.size]) { break }
       last = kept[(i + edges) % kept.size]
-      strays =
-        arc(ring, first, last).map(place => distance_to_segment(place, ring[first], ring[last]))
+      run_stray = stray(arc(ring, first, last))
 
       // A longer run may stray less, but not by half.
-      if strays.any(stray => stray > 2.0 * widest_stray) { break }
-      if strays.all(stray => stray <= widest_stray) {
+      if run_stray > 2.0 * most_run_stray { break }
+      if run_stray <= most_run_stray {
         runs.push(Run { first, last, length: (ring[last] - ring[first]).length() })
       }
     }
@@ -117,7 +107,7 @@ fn sags(line: [Vector]) -> Bool {
 // about 0.22 times its length squared over the size, of which a shake may hide a third.
 fn bulges_like_circle(line: [Vector], size: F64) -> Bool {
   span = line[line.size - 1] - line[0]
-  least_bulge = max(shake, 0.15 * span.length_squared() / size)
+  least_bulge = max(widest_shake, 0.15 * span.length_squared() / size)
   span.length() > round_edge_share * size
     and line.any(place => (place - line[0]).cross(span) / span.length() > least_bulge)
 }
