@@ -173,7 +173,7 @@ fn chipped(seed: Int) -> List<Vector> {
   arc(corners, seed % corners.size, seed - 1)
 }
 
-test "a steady line keeps every spike and dent, however shallow, even where it begins" {
+test "a clean line keeps every spike and dent, however shallow, even where it begins" {
   set_time_limit(2m)
   for seed in 0..1000 {
     meant = chipped(seed)

@@ -25,8 +25,14 @@ const most_side_stray_if_round = 0.4
 const least_height = 3.5
 const least_zigzag_height = 6.5
 
-// A line is steady if its mean squared distance from the polygon is at most this.
-const steady_misfit = 0.01
+// Bends that are gentler than these are dropped, in two rounds, and the rest are measured again
+// after each. Both are well short of a corner, as a bend right beside one takes some of its turn.
+// With just the second round, the two halves of a corner that's been split could go together.
+const least_bend_degrees = [15.0, 22.0]
+
+// A line is clean, with no shake and no curve, if its mean squared distance from the polygon is at
+// most this.
+const clean_misfit = 0.01
 
 // A piece of a circle leaves each of its ends at half the angle by which the polygon turns there.
 const most_bow_share = 0.38
@@ -34,7 +40,7 @@ const most_bow_share = 0.38
 // One corner in place of two has to miss the line by this many times as much as they do, and as
 // the whole polygon does over as many points.
 const least_gain = 4.0
-const least_gain_over_shake = 5.2
+const least_gain_over_mean = 5.2
 
 // Each piece of the polygon costs as much as this many units of line that are a unit away from it.
 const piece_cost = 12.0
@@ -53,8 +59,8 @@ data Bend { back: Int, position: Int, ahead: Int, degrees: F64, height: F64 }
 // Those that turn by at least some degrees at each end.
 pub fn find_short_sides(ring: [Vector], gentlest_degrees: F64) -> List<Side> {
   polygon = fit_polygon(ring)
-  shake = mean_misfit(ring, polygon)
-  bends = find_bends(ring, polygon, shake <= steady_misfit)
+  mean_misfit = misfit_per_point(ring, polygon)
+  bends = find_bends(ring, polygon, mean_misfit <= clean_misfit)
   allowed_stray = if is_roundish(ring) { most_side_stray_if_round } else { most_side_stray }
   var sides = List<Side>()
   for i, from in bends {
@@ -63,7 +69,7 @@ pub fn find_short_sides(ring: [Vector], gentlest_degrees: F64) -> List<Side> {
     (arm, other_arm) = (arc(ring, from.back, from.position), arc(ring, to.position, to.ahead))
     if has_two_corners(side, from, to, gentlest_degrees)
         and [arm, side, other_arm].all(line => stray(line) <= allowed_stray)
-        and not is_one_corner(arm, side, other_arm, shake) {
+        and not is_one_corner(arm, side, other_arm, mean_misfit) {
       (before, after) = (item_at(bends, i - 1).position, item_at(bends, i + 2).position)
       sides.push(Side { before, first: from.position, last: to.position, after })
     }
@@ -72,7 +78,7 @@ pub fn find_short_sides(ring: [Vector], gentlest_degrees: F64) -> List<Side> {
   sides
 }
 
-fn mean_misfit(ring: [Vector], polygon: [Int]) -> F64 {
+fn misfit_per_point(ring: [Vector], polygon: [Int]) -> F64 {
   pieces = List.filled_by(polygon.size, i => arc(ring, polygon[i], item_at(polygon, i + 1)))
   math.sum_of(pieces, piece => misfit(piece)) / F64(ring.size)
 }
@@ -82,19 +88,24 @@ fn has_two_corners(side: [Vector], from: Bend, to: Bend, gentlest_degrees: F64) 
   if not (shortest_side <= length <= longest_side) { return false }
 
   // A rounded corner bows out the way that it turns.
-  bow_degrees = (6.0 * signed_area(side) / (length * length)).to_degrees()
   is_rounded = from.degrees * to.degrees > 0.0
-    and bow_degrees / ((from.degrees + to.degrees) / 2.0) > most_bow_share
+    and bow_degrees(side, length) / ((from.degrees + to.degrees) / 2.0) > most_bow_share
   min(from.degrees.abs(), to.degrees.abs()) + (lean / length).to_degrees() >= gentlest_degrees
     and min(from.height, to.height) >= least_height
     and not is_rounded
 }
 
+// The angle at which a side leaves its ends, if it's a shallow arc. The area between such an arc
+// and its chord is a sixth of that angle, in radians, times the square of the chord's length.
+fn bow_degrees(side: [Vector], length: F64) -> F64 {
+  (6.0 * signed_area(side) / (length * length)).to_degrees()
+}
+
 // Whether two edges would do about as well as three, as where a shake has blunted a corner.
-fn is_one_corner(arm: [Vector], side: [Vector], other_arm: [Vector], shake: F64) -> Bool {
+fn is_one_corner(arm: [Vector], side: [Vector], other_arm: [Vector], mean_misfit: F64) -> Bool {
   allowed = max(
     least_gain * (misfit(arm) + misfit(side) + misfit(other_arm)),
-    least_gain_over_shake * shake * F64(arm.size + side.size + other_arm.size),
+    least_gain_over_mean * mean_misfit * F64(arm.size + side.size + other_arm.size),
   )
 
   for i in 0..side.size {
@@ -106,22 +117,22 @@ fn is_one_corner(arm: [Vector], side: [Vector], other_arm: [Vector], shake: F64)
 
 // The corners of the polygon that are more than a shake. The gentlest go first, which lets the
 // others be measured over longer arms.
-fn find_bends(ring: [Vector], polygon: [Int], is_steady: Bool) -> List<Bend> {
+fn find_bends(ring: [Vector], polygon: [Int], is_clean: Bool) -> List<Bend> {
   var bends = measure(ring, polygon)
-  for degrees in [15.0, 22.0] {
+  for degrees in least_bend_degrees {
     bends = keeping(ring, bends, i => bends[i].degrees.abs() >= degrees)
   }
 
   keeping(ring, bends, i => {
-    not is_shake(item_at(bends, i - 1), bends[i], item_at(bends, i + 1), is_steady)
+    not is_shake(item_at(bends, i - 1), bends[i], item_at(bends, i + 1), is_clean)
   })
 }
 
-// In a line that's otherwise steady, it takes a run of low teeth to be a shake.
-fn is_shake(before: Bend, bend: Bend, after: Bend, is_steady: Bool) -> Bool {
+// In a line that's otherwise clean, it takes a run of low teeth to be a shake.
+fn is_shake(before: Bend, bend: Bend, after: Bend, is_clean: Bool) -> Bool {
   is_zigzag = before.degrees * bend.degrees < 0.0 and bend.degrees * after.degrees < 0.0
   is_hemmed_in = bend.back == before.position and bend.ahead == after.position
-  height = if is_steady { max(bend.height, max(before.height, after.height)) } else { bend.height }
+  height = if is_clean { max(bend.height, max(before.height, after.height)) } else { bend.height }
   is_zigzag and is_hemmed_in and height < least_zigzag_height
 }
 

@@ -8,7 +8,8 @@ import ./grid { Point, Vector, double_area }
 import ./plane { item_at }
 import ./untangle { Untangled, graze, untangle }
 
-// Any more, and shaking could carry one side of a very sharp point across the other.
+// A point is nudged by up to this many units. Any more could carry one side of a very sharp point
+// across the other.
 const hair = 0.0002
 
 // Its ring runs clockwise.
@@ -28,24 +29,24 @@ data Spot { segment: Int, share: F64 }
 
 // Goes clockwise from the leftmost point, and turns outward at every crossing.
 fn walk_outside(line: [Vector]) -> List<Vector> {
-  shaken = shake(line)
+  nudged = nudge(line)
   var cells = Cells(), start = 0
-  for i, segment in shaken {
+  for i, segment in nudged {
     cells.add(i, segment.start, segment.start + segment.span)
-    if segment.start.x < shaken[start].start.x { start = i }
+    if segment.start.x < nudged[start].start.x { start = i }
   }
 
-  var is_forward = item_at(shaken, start - 1).span.cross(shaken[start].span) > 0.0
+  var is_forward = item_at(nudged, start - 1).span.cross(nudged[start].span) > 0.0
   var spot = leaving(start, is_forward, line.size)
   var walk: List<Vector> = [line[start]]
 
   // No walk is this long, unless rounding has hidden a crossing and sent it round in circles.
   for _ in 0..8 * line.size {
-    if next_crossing(shaken, cells, spot, is_forward) is some(onto) {
-      turns_inward = shaken[spot.segment].span.cross(shaken[onto.segment].span) > 0.0
+    if next_crossing(nudged, cells, spot, is_forward) is some(onto) {
+      turns_inward = nudged[spot.segment].span.cross(nudged[onto.segment].span) > 0.0
       is_forward = is_forward != turns_inward
-      crossing = shaken[onto.segment].start + shaken[onto.segment].span * onto.share
-      walk.push(unshaken(crossing, line, [spot.segment, onto.segment]))
+      crossing = nudged[onto.segment].start + nudged[onto.segment].span * onto.share
+      walk.push(unnudged(crossing, line, [spot.segment, onto.segment]))
       spot = onto
     } else {
       reached = (spot.segment + Int(is_forward)) % line.size
@@ -60,7 +61,7 @@ fn walk_outside(line: [Vector]) -> List<Vector> {
 
 // A mouse often passes through the same pixel twice. Moving each point by a hair turns every such
 // touch into a clean crossing or a miss.
-fn shake(line: [Vector]) -> List<Segment> {
+fn nudge(line: [Vector]) -> List<Segment> {
   var rng = random.new(1)
   moved = line.map(place => place + vec2(rng.float(), rng.float()) * hair)
   List.filled_by(moved.size, i => Segment {
@@ -70,7 +71,7 @@ fn shake(line: [Vector]) -> List<Segment> {
 }
 
 // A crossing that grazes an end of one of its segments is really at that end.
-fn unshaken(crossing: Vector, line: [Vector], segments: [Int]) -> Vector {
+fn unnudged(crossing: Vector, line: [Vector], segments: [Int]) -> Vector {
   for segment in segments {
     for end in [line[segment], line[(segment + 1) % line.size]] {
       if (end - crossing).length() < graze { return end }

@@ -12,6 +12,11 @@ import ./shake { is_circle, strip_width, widest_shake }
 const corner_slack = 5.0
 const most_run_stray = 6.0
 
+// For the same reason, a side may lie aslant of the way between its corners. Its strip is aimed at
+// each step of half a unit to either side of the far corner, and this many come to 8 units.
+const slant_step = 0.5
+const most_slant_steps = 16
+
 // A circle still looks round if its edges are this share of the side of a square with its area.
 const round_edge_share = 0.28
 
@@ -78,8 +83,8 @@ fn is_straight(line: [Vector]) -> Bool {
   middle =
     line.filter(place => min((place - start).length(), (place - end).length()) > corner_slack)
   across = (end - start).normalize_or_zero().perpendicular()
-  for half_units in -16..=16 {
-    along = (end + across * (F64(half_units) / 2.0) - start).normalize_or_zero()
+  for steps in -most_slant_steps..=most_slant_steps {
+    along = (end + across * (F64(steps) * slant_step) - start).normalize_or_zero()
     if fits_strip(middle, along) { return true }
   }
 
