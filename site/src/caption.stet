@@ -5,6 +5,7 @@ import ./outline { max_corners }
 import ./pen
 import ./refusal { Refusal }
 import ./replay
+import ./warning
 
 table explain(refusal: Refusal) -> Text {
   :too_tangled     => "That line is too tangled to cut. Try a shorter one."
@@ -57,7 +58,7 @@ view Status() {
     } else {
       "Draw a hole inside the gem, or tap one to fill it in."
     }
-  } else if pen.refusal is some(refusal) {
+  } else if warning.refusal is some(refusal) {
     <span class="warning">{explain(refusal)}</span>
   } else if bench.gem is some(gem) {
     edges = gem.outline.corner_count()

@@ -10,12 +10,18 @@ import ./plane { polygon_path }
 import ./resize { Resizing }
 import ./shapes { Shape }
 import ./stone { Stone }
+import ./warning
+
+fn choose_size(way: Resizing) {
+  pen.put_down()
+  bench.resize(way) catch reason { warning.show(reason) }
+}
 
 pub view SizeControls() {
   <section class="size">
     <h2>"Size"</h2>
     for way in Resizing.all {
-      <button disabled={pen.is_in_use or bench.gem is none} on.click={pen.resize(way)}>
+      <button disabled={pen.is_in_use or bench.gem is none} on.click={choose_size(way)}>
         <Icon name={if way is :smaller { icons.shrink } else { icons.expand }}/>{way.title}
       </button>
     }

@@ -1,13 +1,14 @@
 // The sketch that's being drawn. It may take several strokes, and is cut as soon as it's closed.
+// Undo, Redo and the sketch's own buttons come through here, as they may interrupt a stroke.
 import browser
 import ./bench
 import ./grid { Point, Vector, places }
 import ./outline { Outline }
 import ./plane { line_path }
 import ./refusal { Refusal }
-import ./resize { Resizing }
 import ./sketch { Sketch }
 import ./tracing { trace_hole, trace_outline }
+import ./warning
 
 // A press that moves less than this many units is a tap.
 const tap_slack = 12.0
@@ -18,7 +19,6 @@ data Stroke { pointer: Int, start: Vector, lead_in: List<Vector> = [], path: Lis
 
 fn Stroke.is_tap(self) -> Bool { @path.is_empty() }
 
-pub var refusal: Refusal? = none
 var stroke: Stroke? = none
 
 // The bench's sketch, with as much of any stroke as has been drawn.
@@ -31,7 +31,7 @@ pub live is_in_use = @is_sketching or bench.is_cutting_hole
 pub fn press(pointer: Int, place: Vector) {
   if @stroke is not none { return }
   @stroke = Stroke { pointer, start: place }
-  @refusal = none
+  warning.clear()
 }
 
 pub fn drag(pointer: Int, place: Vector) {
@@ -74,10 +74,11 @@ pub fn interrupt(pointer: Int) {
   if @stroke?.pointer == pointer { undo() }
 }
 
-// Ends any stroke where it has got to, so that it's not lost to whatever comes next.
+// Ends any stroke where it has got to, so that it's not lost to whatever comes next. Any warning
+// was about what came before, so it goes.
 pub fn put_down() {
   if @stroke.take() is some(held) { bench.set_sketch(bench.sketch.with_stroke(held.path)) }
-  @refusal = none
+  warning.clear()
 }
 
 task put_down_on_leaving { window.on_pagehide(_ => put_down()) }
@@ -104,11 +105,6 @@ pub fn toggle_hole() {
   bench.begin_hole()
 }
 
-pub fn resize(way: Resizing) {
-  put_down()
-  bench.resize(way) catch reason { refuse(reason) }
-}
-
 pub fn finish() {
   put_down()
   cut(bench.sketch)
@@ -119,7 +115,7 @@ fn cut(drawn: Sketch) {
     // It's a step of its own, so that Undo brings back all of it.
     bench.set_sketch(drawn)
     discard()
-    return refuse(reason)
+    return warning.show(reason)
   }
 
   bench.set_outline(outline)
@@ -127,15 +123,6 @@ fn cut(drawn: Sketch) {
 
 fn outline_with(drawn: Sketch) -> Outline fails Refusal {
   if bench.is_cutting_hole { trace_hole(drawn, bench.outline) } else { trace_outline(drawn) }
-}
-
-// A refusal is shown in place of the gem's figures, so it doesn't stay for good.
-action refuse(reason: Refusal) {
-  restart if running
-
-  @refusal = reason
-  await sleep(8s)
-  @refusal = none
 }
 
 pub view Ink() {

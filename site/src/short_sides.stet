@@ -27,7 +27,7 @@ const least_zigzag_height = 6.5
 
 // Bends that are gentler than these are dropped, in two rounds, and the rest are measured again
 // after each. Both are well short of a corner, as a bend right beside one takes some of its turn.
-// With just the second round, the two halves of a corner that's been split could go together.
+// With just the second round, a corner that a shake has split in two could lose both bends at once.
 const least_bend_degrees = [15.0, 22.0]
 
 // A line is clean, with no shake and no curve, if its mean squared distance from the polygon is at
