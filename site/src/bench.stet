@@ -26,12 +26,18 @@ fn first_journal() -> Journal {
   first
 }
 
-task outlast_a_reload {
+// For a reload, and for Back and Forward.
+task remember_the_tray {
   restart on @journal.work, router.url
 
   // A page that the browser has kept comes back with no change to hear of.
   window.on_pageshow(_ => tab_memory.remember(@journal.work))
   tab_memory.remember(@journal.work)
+}
+
+task leave_an_outdated_link {
+  restart on @journal.work, router.url
+
   sharing.leave_link_unless_showing(@journal.work)
 }
 
