@@ -1,8 +1,8 @@
 // The circles that fit in a stone. One is rolled all the way round its edges, always as large as it
 // can be. It's widest at a corner, or where it goes from pressing on one thing to another.
-import ./grid { Vector, places }
+import ./grid { Edge, Point, Vector, places }
 import ./outline { Outline }
-import ./plane { item_at }
+import ./plane { distance_to_segment, item_at }
 
 // These are in units. A circle is found to within the first, and is rolled to within the second of
 // each corner.
@@ -108,4 +108,33 @@ fn Stance.room_to_side(self, side: Side) -> F64 {
   radius = gap / (1.0 - side.along.cross(@toward))
   reach = (@foot + @toward * radius - side.start).dot(side.along)
   if radius > 0.0 and 0.0 <= reach <= side.length { radius } else { F64.infinity() }
+}
+
+// The radius of the largest circle that can slide straight from one place inside to another.
+pub fn sliding_radius(outline: Outline, from: Vector, to: Vector) -> F64 {
+  way = Edge { from: Point.near(from), to: Point.near(to) }
+  rings = outline.rings()
+  if rings.any(ring => grid.sides(ring).any(side => side.touches(way))) { return 0.0 }
+  var least = min(distance_to_edge(outline, from), distance_to_edge(outline, to))
+  for corner in rings.flat_map(ring => ring) {
+    least = min(least, distance_to_segment(corner.place(), from, to))
+  }
+
+  least
+}
+
+fn distance_to_edge(outline: Outline, place: Vector) -> F64 {
+  var least = distance_to_sides(place, outline.corners)
+  for hole in outline.holes { least = min(least, distance_to_sides(place, hole)) }
+  least
+}
+
+fn distance_to_sides(place: Vector, polygon: [Point]) -> F64 {
+  var least = F64.infinity()
+  for i, corner in polygon {
+    next = polygon[(i + 1) % polygon.size]
+    least = min(least, distance_to_segment(place, corner.place(), next.place()))
+  }
+
+  least
 }

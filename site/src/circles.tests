@@ -1,5 +1,4 @@
 import ./helpers { is_in_shape, random_blocks, random_outline, samples, with_random_holes }
-import ./plane { distance_to_segment }
 
 fn room_at(place: Vector, outline: Outline) -> F64 {
   distances = outline.rings().flat_map(ring => List.filled_by(ring.size, i => {

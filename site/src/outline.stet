@@ -1,10 +1,7 @@
 // The outline of a stone, and the rules that every one keeps.
 import ./clearance { keep_apart }
-import ./grid {
-  Edge, Point, Rings, Vector, double_area, double_square_unit, encloses, is_simple, sides,
-}
+import ./grid { Point, Rings, double_area, double_square_unit, encloses, is_simple, sides }
 import ./meeting { never_meets_itself }
-import ./plane { distance_to_segment }
 
 // More corners than this make facets too small to see, and a stone that's slow to cut.
 pub const max_corners = 120
@@ -84,33 +81,4 @@ pub fn Outline.filled_at(self, point: Point) -> Outline? {
 
 fn surrounds(hole: [Point], point: Point) -> Bool {
   encloses(hole, point) and not sides(hole).any(side => side.holds(point))
-}
-
-// The radius of the largest circle that can slide straight from one place inside to another.
-pub fn Outline.clearance_between(self, from: Vector, to: Vector) -> F64 {
-  way = Edge { from: Point.near(from), to: Point.near(to) }
-  rings = @rings()
-  if rings.any(ring => sides(ring).any(side => side.touches(way))) { return 0.0 }
-  var least = min(@distance_to(from), @distance_to(to))
-  for corner in rings.flat_map(ring => ring) {
-    least = min(least, distance_to_segment(corner.place(), from, to))
-  }
-
-  least
-}
-
-fn Outline.distance_to(self, place: Vector) -> F64 {
-  var least = distance_to_sides(place, @corners)
-  for hole in @holes { least = min(least, distance_to_sides(place, hole)) }
-  least
-}
-
-fn distance_to_sides(place: Vector, polygon: [Point]) -> F64 {
-  var least = F64.infinity()
-  for i, corner in polygon {
-    next = polygon[(i + 1) % polygon.size]
-    least = min(least, distance_to_segment(place, corner.place(), next.place()))
-  }
-
-  least
 }

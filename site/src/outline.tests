@@ -2,7 +2,7 @@ import random
 import vectors { vec2 }
 import ./grid { places }
 import ./helpers { at, box, frame, is_inside, pierced, polygon, random_outline, regular }
-import ./plane { subdivide }
+import ./plane { distance_to_segment, subdivide }
 
 test "a hole has to be in the stone, and 10 units from the rim and from any other" {
   expect frame().with_hole(

@@ -1,5 +1,5 @@
 // Decides where the fronts pause for a new tier, and where each one stops to become a flat top.
-import ./circles { Circle, widest_circles }
+import ./circles { Circle, sliding_radius, widest_circles }
 import ./front { Front }
 import ./outline { Outline, max_corners }
 import ./ridges { Band, Misstep, Ridges }
@@ -12,7 +12,7 @@ const narrow_share = 0.6
 const waist_slack = 0.35
 
 // A top comes at least this share of the way from the last waist to the peak.
-const waist_clearance = 0.2
+const past_waist_share = 0.2
 
 // The tip of a cleft that's this blunt can't reach the middle of a side before a narrow waist
 // closes.
@@ -104,7 +104,7 @@ fn choose_top_depth(front: Front, rough: Rough, plan: Plan, ridges: Ridges) -> F
   ahead = survey(front, rough, ridges)
   if ahead.peak - front.depth < speck_depth { return none }
   cleared = max(front.depth, ahead.last_waist)
-  max(ahead.peak * (1.0 - plan.top_share), cleared + (ahead.peak - cleared) * waist_clearance)
+  max(ahead.peak * (1.0 - plan.top_share), cleared + (ahead.peak - cleared) * past_waist_share)
 }
 
 // The depths at which a front would vanish, and at which its last narrow waist would pinch off.
@@ -161,7 +161,7 @@ fn is_waist(parts: [Front], rough: Rough, depth: F64) -> Bool {
 // A waist is at least as wide as the depth at which it splits. It's wider where sharp notches
 // outrun their edges, as they do in the middle of a slim star, and a larger circle can then pass.
 fn is_narrow_between(one: Circle, other: Circle, outline: Outline, depth: F64) -> Bool {
-  waist = max(depth, outline.clearance_between(one.center, other.center))
+  waist = max(depth, sliding_radius(outline, one.center, other.center))
   one != other and is_narrow(waist, min(one.radius, other.radius))
 }
 
