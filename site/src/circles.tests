@@ -1,11 +1,7 @@
-import ./helpers { is_in_shape, random_blocks, random_outline, samples, with_random_holes }
+import ./helpers { is_in_shape, random_blocks, random_outline, room_at, samples, with_random_holes }
 
-fn room_at(place: Vector, outline: Outline) -> F64 {
-  distances = outline.rings().flat_map(ring => List.filled_by(ring.size, i => {
-    distance_to_segment(place, ring[i].place(), item_at(ring, i + 1).place())
-  }))
-
-  distances.min() else panic("an outline has sides")
+fn room_in(place: Vector, outline: Outline) -> F64 {
+  outline.rings().map(ring => room_at(place, places(ring))).min() else panic("it has a rim")
 }
 
 test "every circle fits in the stone, and no place has room for one that's larger than all" (
@@ -17,10 +13,10 @@ test "every circle fits in the stone, and no place has room for one that's large
   circles = widest_circles(outline)
   for circle in circles.filter(circle => circle.radius > 0.01) {
     expect is_in_shape(circle.center, outline.rings())
-    expect room_at(circle.center, outline).is_near(circle.radius, 0.01)
+    expect room_in(circle.center, outline).is_near(circle.radius, 0.01)
   }
 
   for place in samples(20).filter(place => is_in_shape(place, outline.rings())) {
-    expect room_at(place, outline) <= circles[0].radius + 0.1
+    expect room_in(place, outline) <= circles[0].radius + 0.1
   }
 }

@@ -1,24 +1,12 @@
 import random
 import vectors { vec2 }
 import ./grid { Point, is_simple, places }
-import ./helpers { box, pierced, polygon }
+import ./helpers { box, has_just, pierced, polygon, tapped }
 import ./plane { arc, center, subdivide }
 import ./sketch { Sketch }
 import ./tracing { trace_hole, trace_outline }
 
 fn stroke_round(path: [Vector]) -> Sketch { Sketch {}.with_stroke(path + path[..1]) }
-
-fn taps_round(path: [Vector]) -> Sketch {
-  var sketch = Sketch {}
-  for place in path + path[..1] { sketch.tap(place) }
-  sketch
-}
-
-// There's a corner within `slack` units of each that was meant, and there's no other.
-fn has_just(corners: [Point], meant: [Vector], slack: F64) -> Bool {
-  corners.size == meant.size
-    and meant.all(place => corners.any(corner => (corner.place() - place).length() <= slack))
-}
 
 test "a bar of 300 by 20 that's drawn with a shake isn't cut as a parallelogram" {
   shakes = List.filled_by(16, i => if i is 0 | 15 { 0 } else { 2 * (i % 2) - 1 })
@@ -34,8 +22,9 @@ test "each end of a bar of 300 by 18 is one edge" {
 }
 
 test "a square with two bevels has just its six corners, drawn or tapped, as a gem or a hole" {
-  meant = places(polygon([(400, 400), (490, 400), (500, 410), (500, 490), (490, 500), (400, 500)]))
-  sketch = if each(false, true) { taps_round(meant) } else { stroke_round(meant) }
+  corners = polygon([(400, 400), (490, 400), (500, 410), (500, 490), (490, 500), (400, 500)])
+  meant = places(corners)
+  sketch = if each(false, true) { tapped(corners + corners[..1]) } else { stroke_round(meant) }
   expect has_just(trace_outline(sketch).corners, meant, 0.0)
   expect has_just(trace_hole(sketch, pierced(box(200, 200, 800, 800), [])).holes[0], meant, 0.0)
 }
@@ -141,7 +130,7 @@ fn nibbled(seed: Int) -> List<Point> {
 
 test "a shape that's only tapped out has just its taps, however near they are" (seed: u16) {
   taps = nibbled(seed)
-  expect trace_outline(taps_round(places(taps))).corners.sorted() == taps.sorted()
+  expect trace_outline(tapped(taps + taps[..1])).corners.sorted() == taps.sorted()
 }
 
 // Whether each side is over 12 units, each turn is a corner, and no other side comes by it.

@@ -3,9 +3,8 @@ import ./chambers { chambers }
 import ./grid { double_area, is_simple }
 import ./helpers {
   box, drawn, dumbbell, frame, is_in_shape, is_inside, outline_of, pierced, polygon, random_blocks,
-  random_outline, regular, samples, with_random_holes,
+  random_outline, regular, room_at, samples, with_random_holes,
 }
-import ./plane { distance_to_segment }
 import ./resize { resize }
 import ./tracing { trace_hole, trace_outline }
 
@@ -452,14 +451,6 @@ fn roomiest(polygon: [Vector]) -> F64 {
   }
 
   best.map(place => room_at(place, polygon)).max() else panic("there are samples")
-}
-
-fn room_at(place: Vector, polygon: [Vector]) -> F64 {
-  distances = List.filled_by(polygon.size, i => {
-    distance_to_segment(place, polygon[i], polygon[(i + 1) % polygon.size])
-  })
-
-  distances.min() else panic("a polygon has sides")
 }
 
 // A ragged side and a box that's at least as roomy, with a waist between them of up to 60% of the

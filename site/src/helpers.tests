@@ -1,8 +1,9 @@
+// Shapes, sketches and measures that several files of tests share.
 import random
 import vectors { vec2 }
 import ./grid { Point, Vector, places }
 import ./outline { Outline }
-import ./plane { arc, subdivide }
+import ./plane { arc, distance_to_segment, subdivide }
 import ./sketch { Sketch }
 
 // A point, in the tray's units.
@@ -66,6 +67,15 @@ pub fn is_in_shape(place: Vector, rings: [List<Point>]) -> Bool {
   is_inside(place, places(rings[0])) and not rings[1..].any(ring => is_inside(place, places(ring)))
 }
 
+// How far a place is from the nearest side of a polygon.
+pub fn room_at(place: Vector, polygon: [Vector]) -> F64 {
+  distances = List.filled_by(polygon.size, i => {
+    distance_to_segment(place, polygon[i], polygon[(i + 1) % polygon.size])
+  })
+
+  distances.min() else panic("a polygon has sides")
+}
+
 // A stroke through some places, by a hand that shakes and a mouse that reports whole units.
 pub fn shaky(path: [Vector], seed: Int) -> List<Vector> {
   var rng = random.new(seed)
@@ -74,6 +84,18 @@ pub fn shaky(path: [Vector], seed: Int) -> List<Vector> {
 }
 
 pub fn drawn(path: [Vector], seed: Int = 0) -> Sketch { Sketch {}.with_stroke(shaky(path, seed)) }
+
+pub fn tapped(corners: [Point]) -> Sketch {
+  var sketch = Sketch {}
+  for corner in corners { sketch.tap(corner.place()) }
+  sketch
+}
+
+// There's a corner within `slack` units of each that was meant, and there's no other.
+pub fn has_just(corners: [Point], meant: [Vector], slack: F64) -> Bool {
+  corners.size == meant.size
+    and meant.all(place => corners.any(corner => (corner.place() - place).length() <= slack))
+}
 
 // Two squares, 300 and `small` units wide, joined by a bar that's `waist` units wide.
 pub fn dumbbell(small: Int, waist: Int) -> Outline {

@@ -1,8 +1,8 @@
 import random
 import vectors { vec2 }
 import ./grid { places }
-import ./helpers { at, box, frame, is_inside, pierced, polygon, random_outline, regular }
-import ./plane { distance_to_segment, subdivide }
+import ./helpers { at, box, frame, is_inside, pierced, polygon, random_outline, regular, room_at }
+import ./plane { subdivide }
 
 test "a hole has to be in the stone, and 10 units from the rim and from any other" {
   expect frame().with_hole(
@@ -45,12 +45,7 @@ fn sampled_gap(hole: [Point], outline: Outline) -> F64 {
   var least = F64.infinity()
   for place in subdivide(places(hole + hole[..1]), 1.0) {
     if not is_inside(place, places(outline.corners)) { return 0.0 }
-    for ring in outline.holes + [outline.corners] {
-      for side in sides(ring) {
-        least = min(least, distance_to_segment(place, side.from.place(), side.to.place()))
-      }
-    }
-
+    for ring in outline.rings() { least = min(least, room_at(place, places(ring))) }
     if outline.holes.any(other => is_inside(place, places(other))) { return 0.0 }
   }
 

@@ -1,9 +1,9 @@
 import vectors { vec2 }
 import ./grid { Vector, places }
 import ./helpers {
-  at, box, frame, outline_of, pierced, polygon, random_outline, regular, with_random_holes,
+  at, box, frame, outline_of, pierced, polygon, random_outline, regular, room_at, with_random_holes,
 }
-import ./plane { Bounds, area, distance_to_segment }
+import ./plane { Bounds, area }
 
 fn solid(rim: [Point]) -> Outline { pierced(rim, []) }
 
@@ -140,9 +140,7 @@ fn least_gap(rings: [List<Vector>]) -> F64 {
   var least = F64.infinity()
   for i, ring in rings {
     for corner in (rings[..i] + rings[i + 1..]).flat_map(other => other) {
-      for j, from in ring {
-        least = min(least, distance_to_segment(corner, from, ring[(j + 1) % ring.size]))
-      }
+      least = min(least, room_at(corner, ring))
     }
   }
 

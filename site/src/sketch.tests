@@ -5,7 +5,7 @@ import ./gem { Cut, Gem }
 import ./grid { places, sides }
 import ./helpers {
   at, box, drawn, frame, is_inside, pierced, polygon, random_blocks, random_outline, regular,
-  samples, shaky,
+  room_at, samples, shaky, tapped,
 }
 import ./outline { Outline, max_corners }
 import ./plane { arc, area, distance_to_segment, subdivide }
@@ -13,24 +13,12 @@ import ./refusal { Refusal }
 import ./seam { close_line }
 import ./tracing { trace_hole, trace_outline }
 
-fn tapped(corners: [Point]) -> Sketch {
-  var sketch = Sketch {}
-  for corner in corners { sketch.tap(corner.place()) }
-  sketch
-}
-
 // Part of a circle of radius 300, which drifts outward by 12 units each time round.
 fn spiral(degrees: Int) -> List<Vector> {
   List.filled_by(degrees, i => {
     angle = F64(i).to_radians()
     vec2(angle.cos(), angle.sin()) * (300.0 + F64(i) / 30.0) + 500.0
   })
-}
-
-fn distance_to(outline: Outline, place: Vector) -> F64 {
-  distances = sides(outline.corners)
-    .map(side => distance_to_segment(place, side.from.place(), side.to.place()))
-  distances.min() else panic("an outline has sides")
 }
 
 fn expect_letter_l(seed: Int) {
@@ -110,10 +98,10 @@ test "any blocks that are drawn by a shaky hand keep every corner" (seed: u16) {
 }
 
 test "a circle that overshoots its start has no spike, and stays close to the line" (seed: u16) {
-  outline = trace_outline(drawn(spiral(400), seed: seed))
-  expect 12 <= outline.corners.size <= 32
-  expect spiral(400).all(place => distance_to(outline, place) < 22.0)
-  expect spiral(360)[40..].all(place => distance_to(outline, place) < 10.0)
+  corners = places(trace_outline(drawn(spiral(400), seed: seed)).corners)
+  expect 12 <= corners.size <= 32
+  expect spiral(400).all(place => room_at(place, corners) < 22.0)
+  expect spiral(360)[40..].all(place => room_at(place, corners) < 10.0)
 }
 
 test "a line is closed once it's back near its start, or has gone past it" {

@@ -2,15 +2,18 @@ import random
 import vectors { vec2 }
 import ./gem { Cut, Gem }
 import ./grid { Point, places }
-import ./helpers { at, polygon, regular, shaky }
+import ./helpers { has_just, polygon, regular, shaky, tapped }
 import ./plane { center, subdivide }
 import ./sketch { Sketch }
 import ./tracing { trace_outline }
 
 const middle = vec2(500.0, 500.0)
 
-fn corners_from(line: [Vector]) -> List<Vector> {
-  places(trace_outline(Sketch {}.with_stroke(line)).corners)
+// A shake can move a corner by up to this many units.
+const slack = 8.9
+
+fn corners_from(line: [Vector]) -> List<Point> {
+  trace_outline(Sketch {}.with_stroke(line)).corners
 }
 
 // A shape in the middle of the tray, turned, with the area of a square that's `size` units wide.
@@ -48,14 +51,10 @@ fn Figure.corners(self) -> List<Vector> {
 // From about the smallest that can be cut to just under 100,000 square units.
 fn small_size(seed: Int) -> Int { [55, 60, 70, 85, 100, 140, 200, 260, 314][seed % 9] }
 
-fn has_just(corners: [Vector], meant: [Vector]) -> Bool {
-  corners.size == meant.size
-    and meant.all(place => corners.any(corner => (corner - place).length() < 9.0))
-}
-
 fn has_one_edge_a_side(figure: Figure, seed: Int) -> Bool {
   meant = placed(figure.corners(), small_size(seed), seed)
-  has_just(corners_from(wobbly(if seed % 5 < 2 { meant.reversed() } else { meant }, seed)), meant)
+  line = wobbly(if seed % 5 < 2 { meant.reversed() } else { meant }, seed)
+  has_just(corners_from(line), meant, slack)
 }
 
 // These seeds give each size with each spacing of the shakes, both ways round. They're fixed, since
@@ -80,18 +79,17 @@ test "a side is one edge though its ends stray to one side, and its middle to th
     ])
   }
 
-  expect has_just(corners_from(line + line[..1]), meant)
+  expect has_just(corners_from(line + line[..1]), meant, slack)
 }
 
 test "a side that's bent by more than a shake stays bent, however gently" {
   house = places(polygon([(400, 400), (450, each(394, 406)), (500, 400), (500, 480), (400, 480)]))
-  expect corners_from(house + house[..1]).map(Point.near).sorted() == house.map(Point.near).sorted()
+  expect corners_from(house + house[..1]).sorted() == house.map(Point.near).sorted()
 }
 
 test "a tap stays a corner, even in the middle of a small shape's straight side" {
-  var sketch = Sketch {}
   taps = polygon([(400, 400), (440, 401), (480, 400), (480, 480), (400, 480)])
-  for tap in taps[..3] { sketch.tap(tap.place()) }
+  var sketch = tapped(taps[..3])
   for place in places(polygon([(481, 420), (479, 450), (480, 480), (440, 481), (400, 480)])) {
     sketch.draw_to(place)
   }
@@ -104,7 +102,7 @@ test "a straight side is one edge, though it runs into a curve at each end" {
   ends = places(regular(40, middle, radius))
   pill = ends[..=20].map(place => place + vec2(0.0, 75.0))
     + (ends[20..] + ends[..1]).map(place => place - vec2(0.0, 75.0))
-  expect corners_from(wobbly(pill, seed)).all(corner => (corner.y - 500.0).abs() > 50.0)
+  expect corners_from(wobbly(pill, seed)).all(corner => (corner.place().y - 500.0).abs() > 50.0)
 }
 
 fn longest_edge(corners: [Vector]) -> F64 {
@@ -116,7 +114,7 @@ fn longest_edge(corners: [Vector]) -> F64 {
 test "a circle of any small size has 12 edges or more, and no flat" {
   for radius in 29..=180 {
     circle = places(regular(90, middle, F64(radius), degrees: radius))
-    corners = corners_from((circle + circle[..1]).map(place => place.map(n => n.round())))
+    corners = places(corners_from((circle + circle[..1]).map(place => place.map(n => n.round()))))
     expect corners.size >= 12 and longest_edge(corners) < 0.8 * F64(radius)
   }
 }
@@ -126,7 +124,7 @@ test "a small circle that shakes is still round, and doesn't keep every shake" {
   radius = each(30.0, 35.0, 50.0, 100.0)
   for seed in 0..80 {
     circle = places(regular(60, middle, radius, degrees: seed))
-    corners = corners_from(wobbly(circle, seed))
+    corners = places(corners_from(wobbly(circle, seed)))
     expect 12 <= corners.size <= 26 and longest_edge(corners) < 0.8 * radius
     expect area(corners).is_near(area(circle), area(circle) / 10.0)
   }
@@ -151,8 +149,7 @@ fn fingerprint(size: Int) -> Int {
   for figure in Figure.all {
     for seed in 0..10 {
       line = shaky(wobbly(placed(figure.corners(), size, seed), seed), seed)
-      total += trace_outline(Sketch {}.with_stroke(line)).corners
-        .sum(corner => corner.x + 3 * corner.y)
+      total += corners_from(line).sum(corner => corner.x + 3 * corner.y)
     }
   }
 
