@@ -1,7 +1,7 @@
 import random
 import vectors { vec2 }
 import ./grid { Point, is_simple, places }
-import ./helpers { box, has_just, pierced, polygon, tapped }
+import ./helpers { box, has_just, pierced, polygon, tapped, toward }
 import ./plane { arc, center, subdivide }
 import ./sketch { Sketch }
 import ./tracing { trace_hole, trace_outline }
@@ -29,17 +29,13 @@ test "a square with two bevels has just its six corners, drawn or tapped, as a g
   expect has_just(trace_hole(sketch, pierced(box(200, 200, 800, 800), [])).holes[0], meant, 0.0)
 }
 
-fn toward(degrees: Int) -> Vector {
-  vec2(F64(degrees).to_radians().cos(), F64(degrees).to_radians().sin())
-}
-
 type Feature = bar | bevel | step | notch | stairs | teeth | blunt_point | round_end
 
 // A shape about `width` units wide, with sides that are `short` and a turn of `degrees` by some.
 fn Feature.corners(self, short: F64, degrees: Int, width: F64) -> List<Vector> {
-  (gentle, steep) = (toward(min(degrees, 90 - 36)) * short, toward(degrees) * short)
+  (gentle, steep) = (toward(F64(min(degrees, 90 - 36))) * short, toward(F64(degrees)) * short)
   (right, down) = (vec2(short, 0.0), vec2(0.0, short))
-  (rising, falling) = (toward(-45) * short, toward(45) * short)
+  (rising, falling) = (toward(-45.0) * short, toward(45.0) * short)
   moves: List<Vector> = match self {
     :bar => [vec2(width + 200.0, 0.0), down, vec2(-width - 200.0, 0.0)]
     :bevel => [vec2(width, 0.0), gentle]
@@ -47,7 +43,7 @@ fn Feature.corners(self, short: F64, degrees: Int, width: F64) -> List<Vector> {
     :notch => [vec2(width / 2.0, 0.0), down, right, -down, vec2(width / 2.0, 0.0)]
     :stairs => [vec2(width, 0.0), down, right, down, right]
     :teeth => [vec2(width, 0.0), falling, rising, falling, rising, vec2(50.0, 0.0)]
-    :blunt_point => [vec2(width, 0.0), toward(-50) * 80.0, right, toward(50) * 80.0]
+    :blunt_point => [vec2(width, 0.0), toward(-50.0) * 80.0, right, toward(50.0) * 80.0]
     :round_end => [vec2(width + 60.0, 0.0), falling, down, -rising, vec2(-width - 60.0, 0.0)]
   }
 
@@ -63,7 +59,7 @@ fn with_short_sides(feature: Feature, seed: Int, shortest: F64, degrees: Int) ->
   var rng = random.new(seed)
   short = shortest + rng.float().powi(2) * 34.0
   shape = feature.corners(short, degrees, [70.0, 120.0, 250.0, 400.0][seed % 4])
-  (middle, way) = (center(shape), toward(rng.below(360)))
+  (middle, way) = (center(shape), toward(F64(rng.below(360))))
   var turned = shape.map(place => (place - middle).rotate(way) + 500.0)
   if rng.below(2) == 0 { turned.reverse() }
   first = rng.below(turned.size)
@@ -117,7 +113,7 @@ fn nibbled(seed: Int) -> List<Point> {
   var corners = box(300, 300, [400, 800][seed % 2], 700)
   for _ in 0..40 {
     i = 1 + rng.below(corners.size - 2)
-    place = corners[i].place() + toward(rng.below(360)) * (3.0 + rng.float() * 37.0)
+    place = corners[i].place() + toward(F64(rng.below(360))) * (3.0 + rng.float() * 37.0)
     changed = corners[..=i] + [Point.near(place.map(n => n.round()))] + corners[i + 1..]
     is_apart = corners.all(corner => (corner.place() - place).length() > 4.0)
     if is_apart and (corners[0].place() - place).length() > 32.0 and is_simple(changed) {

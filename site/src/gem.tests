@@ -3,7 +3,7 @@ import ./chambers { chambers }
 import ./grid { double_area, is_simple }
 import ./helpers {
   box, drawn, dumbbell, frame, is_in_shape, is_inside, outline_of, pierced, polygon, random_blocks,
-  random_outline, regular, room_at, samples, with_random_holes,
+  random_outline, regular, room_at, samples, star, toward, turned, with_random_holes,
 }
 import ./resize { resize }
 import ./tracing { trace_hole, trace_outline }
@@ -63,12 +63,6 @@ fn tops_of(gem: Gem) -> List<List<Vector>> {
   gem.facets.filter(facet => facet.wall is none).map(top => places(top.corners()))
 }
 
-// Turned about the middle of the tray.
-fn turned(place: Vector, degrees: Int) -> Vector {
-  along = vec2(F64(degrees).to_radians().cos(), F64(degrees).to_radians().sin())
-  along * (place.x - 500.0) + along.perpendicular() * (place.y - 500.0) + 500.0
-}
-
 fn turned_dumbbell(small: Int, waist: Int, degrees: Int) -> Outline {
   corners =
     dumbbell(small, waist).corners.map(corner => Point.near(turned(corner.place(), degrees)))
@@ -98,41 +92,29 @@ test "a waist of 62% lies under one top, if that's as wide as can be" (degrees: 
 }
 
 test "a slim star with six points has a flat top" {
-  star = outline_of([
+  slim = outline_of([
     (900, 500), (569, 540), (700, 846), (500, 580), (300, 846), (431, 540),
     (100, 500), (431, 460), (300, 154), (500, 420), (700, 154), (569, 460),
   ])
-  expect gem_of(star, Cut {}).top_count() == 1
+  expect gem_of(slim, Cut {}).top_count() == 1
 }
 
-// A star whose points are 280 units from its middle, and whose clefts are `inner` units from there.
-fn star_at(middle: Vector, points: Int, inner: Int, degrees: Int) -> List<Point> {
-  List.filled_by(2 * points, i => {
-    angle = (F64(degrees) + F64(i) * 180.0 / F64(points)).to_radians()
-    radius = if i % 2 == 0 { 280.0 } else { F64(inner) }
-    Point.near((vec2(angle.cos(), angle.sin()) * radius + middle).map(n => n.round()))
-  })
+// On whole units, as a pointer would give them.
+fn rounded(corners: [Vector]) -> List<Point> {
+  corners.map(corner => Point.near(corner.map(n => n.round())))
 }
 
 // A star with no flaw but the grid's, as a link can hold, so that all of its notches meet at once.
-fn flawless_star(points: Int, inner: Int, degrees: Int) -> Outline {
-  corners = List.filled_by(2 * points, i => {
-    angle = (F64(degrees) + F64(i) * 180.0 / F64(points)).to_radians()
-    Point.near(
-      vec2(angle.cos(), angle.sin()) * (if i % 2 == 0 { 400.0 } else { F64(inner) }) + 500.0
-    )
-  })
-
-  Outline.of(corners) else panic("a star is simple")
+fn flawless_star(points: Int, degrees: Int) -> Outline {
+  pierced(star(points, vec2(500.0, 500.0), 400.0, 80.0, degrees: degrees).map(Point.near), [])
 }
 
 test "a flawless star has an underside to flash from" {
-  expect not gem_of(flawless_star(19, 80, 14), Cut {}).underside(:brilliant).is_empty()
+  expect not gem_of(flawless_star(19, 14), Cut {}).underside(:brilliant).is_empty()
 }
 
 test "a star with many points has an underside, at any angle" (degrees: Degrees, style: Style) {
-  star = flawless_star(13 + degrees % 8, 80, degrees)
-  expect not gem_of(star, Cut {}).underside(style).is_empty()
+  expect not gem_of(flawless_star(13 + degrees % 8, degrees), Cut {}).underside(style).is_empty()
 }
 
 type StarPoints = Int where 3 <= it <= 12
@@ -143,7 +125,7 @@ test "a star has no waist, so it has just one top, which is in its middle" (
   cut: Cut,
 ) {
   for inner in 30..=150 by 12 {
-    corners = star_at(vec2(500.0, 500.0), points, inner, degrees)
+    corners = rounded(star(points, vec2(500.0, 500.0), 280.0, F64(inner), degrees: degrees))
     tops = tops_of(gem_of(Outline.of(corners) else panic("a star is simple"), cut))
     expect tops.size == 1 and is_inside(vec2(500.0, 500.0), tops[0])
   }
@@ -194,7 +176,7 @@ test "a star and a square that are joined by a narrow bar get a top each" (cut: 
       (950, 620), (700, 620), (700, 500 + bar), (450, 500 + bar),
     ])
 
-    corners = star_at(vec2(300.0, 500.0), points, inner, 0)[1..] + handle
+    corners = rounded(star(points, vec2(300.0, 500.0), 280.0, F64(inner)))[1..] + handle
     tops = tops_of(gem_of(Outline.of(corners) else panic("it's simple"), cut))
     expect tops.size == 2 and tops.count(top => center(top).x < 400.0) == 1
   }
@@ -424,7 +406,7 @@ fn ragged_side(seed: Int, half_waist: F64) -> List<Vector> {
   var corners: List<Vector> = [vec2(400.0, 500.0 + half_waist)]
   if depth == 0.0 {
     for degrees in [[90, 180, 270], [75, 180, 285], [80, 200, 290]][seed / 4 % 3] {
-      (out, slope) = (turned(vec2(501.0, 500.0), degrees) - 500.0, 0.703 + rng.float() * 0.06)
+      (out, slope) = (toward(F64(degrees)), 0.703 + rng.float() * 0.06)
       for side in [-1.0, 0.0, 1.0] {
         corners.push(
           middle + out * (inner + side.abs() * 90.0) + out.perpendicular() * (side * 90.0 * slope)
@@ -433,7 +415,7 @@ fn ragged_side(seed: Int, half_waist: F64) -> List<Vector> {
     }
   } else {
     for i in 0..count {
-      out = turned(vec2(501.0, 500.0), 55 + 250 * i / (count - 1)) - 500.0
+      out = toward(F64(55 + 250 * i / (count - 1)))
       corners.push(middle + out * (inner + 20.0 + rng.float() * depth))
     }
   }

@@ -31,12 +31,28 @@ pub fn pierced(rim: [Point], holes: [List<Point>]) -> Outline {
 // A box with a square hole in its middle, which leaves 200 units all round.
 pub fn frame() -> Outline { pierced(box(200, 200, 800, 800), [box(400, 400, 600, 600)]) }
 
+// The direction that's this many degrees clockwise from the right.
+pub fn toward(degrees: F64) -> Vector { vec2(degrees.to_radians().cos(), degrees.to_radians().sin()) }
+
+// Turned about the middle of the tray.
+pub fn turned(place: Vector, degrees: Int) -> Vector {
+  (place - 500.0).rotate(toward(F64(degrees))) + 500.0
+}
+
 // A polygon with equal sides, which runs clockwise.
 pub fn regular(corners: Int, middle: Vector, radius: F64, degrees: Int = 0) -> List<Point> {
-  List.filled_by(corners, i => {
-    angle = (F64(degrees) + F64(i) * 360.0 / F64(corners)).to_radians()
-    Point.near(middle + vec2(angle.cos(), angle.sin()) * radius)
-  })
+  spokes(corners, degrees).map(way => Point.near(middle + way * radius))
+}
+
+// Its points are `outer` units from its middle, and its clefts are `inner`. It begins at a point.
+pub fn star(points: Int, middle: Vector, outer: F64, inner: F64, degrees: Int = 0) -> List<Vector> {
+  ways = spokes(2 * points, degrees)
+  List.filled_by(ways.size, i => middle + ways[i] * [outer, inner][i % 2])
+}
+
+// Directions that are evenly spaced, clockwise from the first.
+fn spokes(count: Int, degrees: Int) -> List<Vector> {
+  List.filled_by(count, i => toward(F64(degrees) + F64(i) * 360.0 / F64(count)))
 }
 
 // Places all over the tray, this many units apart, and clear of any line between round numbers.

@@ -5,7 +5,7 @@ import ./gem { Cut, Gem }
 import ./grid { places, sides }
 import ./helpers {
   at, box, drawn, frame, is_inside, pierced, polygon, random_blocks, random_outline, regular,
-  room_at, samples, shaky, tapped,
+  room_at, samples, shaky, star, tapped, toward,
 }
 import ./outline { Outline, max_corners }
 import ./plane { arc, area, distance_to_segment, subdivide }
@@ -15,10 +15,7 @@ import ./tracing { trace_hole, trace_outline }
 
 // Part of a circle of radius 300, which drifts outward by 12 units each time round.
 fn spiral(degrees: Int) -> List<Vector> {
-  List.filled_by(degrees, i => {
-    angle = F64(i).to_radians()
-    vec2(angle.cos(), angle.sin()) * (300.0 + F64(i) / 30.0) + 500.0
-  })
+  List.filled_by(degrees, i => toward(F64(i)) * (300.0 + F64(i) / 30.0) + 500.0)
 }
 
 fn expect_letter_l(seed: Int) {
@@ -118,9 +115,8 @@ fn spiky(seed: Int) -> List<Vector> {
   (tilt, way) = (rng.float() * 360.0, if rng.below(2) == 0 { 1.0 } else { -1.0 })
   first = rng.below(2)
   List.filled_by(size, i => {
-    angle = (tilt + way * F64(i) * 360.0 / F64(size)).to_radians()
     radius = if i % 2 == first { 340.0 + rng.float() * 120.0 } else { 100.0 + rng.float() * 30.0 }
-    (vec2(angle.cos(), angle.sin()) * radius + 500.0).map(n => n.round())
+    (toward(tilt + way * F64(i) * 360.0 / F64(size)) * radius + 500.0).map(n => n.round())
   })
 }
 
@@ -504,10 +500,8 @@ type Reach = Int where 1 <= it <= 40
 fn eight(seed: Int, reach: Int) -> List<Vector> {
   var rng = random.new(seed)
   offsets: List<(Int, Int)> = [(-300, 0), (reach, 0), (250, -300), (0, -300), (0, 300)]
-  angle = (rng.float() * 360.0).to_radians()
-  (across, way) = (vec2(angle.cos(), angle.sin()), if rng.below(2) == 0 { 1.0 } else { -1.0 })
-  corners =
-    offsets.map(((x, y)) => across * F64(x) + across.perpendicular() * (way * F64(y)) + 500.0)
+  (across, way) = (toward(rng.float() * 360.0), if rng.below(2) == 0 { 1.0 } else { -1.0 })
+  corners = offsets.map(((x, y)) => vec2(F64(x), way * F64(y)).rotate(across) + 500.0)
   arc(corners, 2 + seed % 3, 1 + seed % 3)
 }
 
@@ -584,7 +578,7 @@ test "however a tapped line crosses itself, the taps that are farthest out are k
   if least_gap(taps) < 1.0 { return }
   corners = (trace_outline(sketch) catch :too_small { return }).corners
   for degrees in 0..360 by 10 {
-    outward = vec2(F64(degrees).to_radians().cos(), F64(degrees).to_radians().sin())
+    outward = toward(F64(degrees))
     expect corners.has(
       sketch.taps.max_by(tap => tap.place().dot(outward)) else panic("there are taps")
     )
@@ -652,11 +646,7 @@ test "nothing, a dot, a straight line and a tiny loop are refused" {
 }
 
 test "a saw with too many teeth is refused, and doesn't lose any" {
-  teeth = List.filled_by(140, i => {
-    angle = (F64(i) * 360.0 / 140.0).to_radians()
-    vec2(angle.cos(), angle.sin()) * (400.0 + F64(i % 2) * 60.0) + 500.0
-  })
-
+  teeth = star(70, vec2(500.0, 500.0), 400.0, 460.0)
   expect trace_outline(drawn(teeth)) fails Refusal.too_intricate
 }
 
@@ -679,11 +669,8 @@ test "a scribble in which two ridges meet at a hair's angle becomes a gem" {
 
 test "a hole is simplified just as an outline is, whichever way round it's drawn" (seed: u16) {
   stone = pierced(box(0, 0, 1000, 1000), [])
-  star = places(List.filled_by(10, i => {
-    regular(10, vec2(500.0, 500.0), if i % 2 == 0 { 300.0 } else { 130.0 }, degrees: seed)[i]
-  }))
-
-  for path in [star + star[..1], star[..1] + star.reversed(), spiral(400)] {
+  meant = places(star(5, vec2(500.0, 500.0), 300.0, 130.0, degrees: seed).map(Point.near))
+  for path in [meant + meant[..1], meant[..1] + meant.reversed(), spiral(400)] {
     sketch = drawn(path, seed: seed)
     expect trace_hole(sketch, stone) == pierced(stone.corners, [trace_outline(sketch).corners])
   }

@@ -2,7 +2,7 @@ import random
 import vectors { vec2 }
 import ./gem { Cut, Gem }
 import ./grid { Point, places }
-import ./helpers { has_just, polygon, regular, shaky, tapped }
+import ./helpers { has_just, polygon, regular, shaky, star, tapped, toward }
 import ./plane { center, subdivide }
 import ./sketch { Sketch }
 import ./tracing { trace_outline }
@@ -19,7 +19,9 @@ fn corners_from(line: [Vector]) -> List<Point> {
 // A shape in the middle of the tray, turned, with the area of a square that's `size` units wide.
 fn placed(shape: [Vector], size: Int, degrees: Int) -> List<Vector> {
   (from, scale) = (center(shape), F64(size) / area(shape).sqrt())
-  along = vec2(F64(degrees).to_radians().cos(), F64(degrees).to_radians().sin()) * scale
+
+  // `turned` rounds differently, which would change the lines that the fingerprints are of.
+  along = toward(F64(degrees)) * scale
   shape.map(
     place => middle + along * (place.x - from.x) + along.perpendicular() * (place.y - from.y)
   )
@@ -44,7 +46,7 @@ fn Figure.corners(self) -> List<Vector> {
     :pentagon => regular(5, middle, 100.0)
     :bar => polygon([(0, 0), (100, 0), (100, 30), (0, 30)])
     :letter_l => polygon([(0, 0), (40, 0), (40, 60), (80, 60), (80, 100), (0, 100)])
-    :star => List.filled_by(10, i => regular(10, middle, [100.0, 45.0][i % 2])[i])
+    :star => star(5, middle, 100.0, 45.0).map(Point.near)
   })
 }
 
