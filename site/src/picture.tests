@@ -54,7 +54,9 @@ fn file_of(design: Design) -> Text {
 // Every shape and color in the SVG file of a gem, boiled down to a few digits.
 fn fingerprint(design: Design) -> Text { codec.hex(sha256.sha256(file_of(design))[..4]) }
 
-test "a gem with no holes is drawn exactly as it was before there were any" {
+// The fingerprints are of the program's own files. They show any change to how these ten are cut or
+// lit, but not that they're right, and they say nothing of any other gem.
+test "ten gems with no holes keep every shape and color that was recorded for their SVG files" {
   outlines = Shape.all.map(shape => shape.outline())
     + [random_blocks(1), random_blocks(2), random_outline(3, 100, 60), random_outline(4, 1, 60)]
   prints = List.filled_by(outlines.size, i => {

@@ -84,7 +84,7 @@ test "a linked hole or notch that's too fine for the grid to shrink is refused, 
   expect resize(solid(rim[..1] + slit + rim[1..]), :smaller) fails Refusal.too_fine
 }
 
-// The ticket's rule in floats, which is applied to the first outline however many presses it takes.
+// Resizing in floats, which is applied to the first outline however many presses it takes.
 fn scaled_plainly(outline: Outline, factor: F64) -> List<List<Vector>> {
   bounds = Bounds.of(places(outline.corners))
   middle = (bounds.low + bounds.high) / 2.0

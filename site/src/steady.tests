@@ -121,7 +121,7 @@ test "a circle of any small size has 12 edges or more, and no flat" {
   }
 }
 
-// The two smallest had 38 edges or so when they kept every shake.
+// With an edge for every shake, the two smallest would have well over 26.
 test "a small circle that shakes is still round, and doesn't keep every shake" {
   radius = each(30.0, 35.0, 50.0, 100.0)
   for seed in 0..80 {
@@ -158,6 +158,8 @@ fn fingerprint(size: Int) -> Int {
   total
 }
 
-test "shapes of over 100,000 square units come out as they did before small ones were steadied" {
+// These shapes are too large to be steadied. The sums are the program's own, so they only show a
+// change, and not that the corners are right.
+test "120 shaky shapes of over 100,000 square units keep the corners that were recorded" {
   expect fingerprint(320) == 9_792_927_389 and fingerprint(400) == 6_841_949_733
 }
