@@ -1,12 +1,33 @@
 import random
 import vectors { vec2 }
 import ./grid { Point, is_simple, places }
-import ./helpers { box, has_just, pierced, polygon, tapped, toward }
+import ./helpers { box, has_just, pierced, polygon, spiral, tapped, toward }
 import ./plane { arc, center, subdivide }
 import ./sketch { Sketch }
 import ./tracing { trace_hole, trace_outline }
 
 fn stroke_round(path: [Vector]) -> Sketch { Sketch {}.with_stroke(path + path[..1]) }
+
+test "a turn of 50 degrees is a corner, but one of 15 isn't, and nor is a curve" {
+  house =
+    polygon([(100, 500), (500, 313), (900, 500), (900, 800), (500, 853), (100, 800), (100, 505)])
+  ring = subdivide(places(house), 5.0)
+  expect find_corners(ring).map(i => Point.near(ring[i])) == house[..4] + house[5..6]
+  expect find_corners(spiral(360).map(place => (place - 500.0).normalize_or_zero() * 60.0))
+    .is_empty()
+}
+
+test "a corner between two curves is found at its very tip" {
+  // A lens, made of two arcs of a circle.
+  radius = each(60.0, 100.0, 300.0)
+  upper = List.filled_by(61, i => {
+    angle = F64(2 * i - 60).to_radians()
+    vec2(angle.sin(), 0.5 - angle.cos()) * radius
+  })
+
+  ring = subdivide(upper + upper[1..60].map(place => -place), 5.0)
+  expect find_corners(ring).map(i => ring[i]) == [upper[0], upper[60]]
+}
 
 test "a bar of 300 by 20 that's drawn with a shake isn't cut as a parallelogram" {
   shakes = List.filled_by(16, i => if i is 0 | 15 { 0 } else { 2 * (i % 2) - 1 })

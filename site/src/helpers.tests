@@ -5,6 +5,7 @@ import ./grid { Point, Vector, places }
 import ./outline { Outline }
 import ./plane { arc, distance_to_segment, subdivide }
 import ./sketch { Sketch }
+import ./tracing { trace_outline }
 
 // A point, in the tray's units.
 pub fn at(x: Int, y: Int) -> Point { Point.near(vec2(F64(x), F64(y))) }
@@ -48,6 +49,23 @@ pub fn regular(corners: Int, middle: Vector, radius: F64, degrees: Int = 0) -> L
 pub fn star(points: Int, middle: Vector, outer: F64, inner: F64, degrees: Int = 0) -> List<Vector> {
   ways = spokes(2 * points, degrees)
   List.filled_by(ways.size, i => middle + ways[i] * [outer, inner][i % 2])
+}
+
+// A star with four to six points of uneven length, from any of its corners and either way round.
+pub fn spiky(seed: Int) -> List<Vector> {
+  var rng = random.new(seed)
+  size = 2 * rng.between(4, 6)
+  (tilt, way) = (rng.float() * 360.0, if rng.below(2) == 0 { 1.0 } else { -1.0 })
+  first = rng.below(2)
+  List.filled_by(size, i => {
+    radius = if i % 2 == first { 340.0 + rng.float() * 120.0 } else { 100.0 + rng.float() * 30.0 }
+    (toward(tilt + way * F64(i) * 360.0 / F64(size)) * radius + 500.0).map(n => n.round())
+  })
+}
+
+// Part of a circle of radius 300, which drifts outward by 12 units each time round.
+pub fn spiral(degrees: Int) -> List<Vector> {
+  List.filled_by(degrees, i => toward(F64(i)) * (300.0 + F64(i) / 30.0) + 500.0)
 }
 
 // Directions that are evenly spaced, clockwise from the first.
@@ -101,6 +119,9 @@ pub fn shaky(path: [Vector], seed: Int) -> List<Vector> {
 
 pub fn drawn(path: [Vector], seed: Int = 0) -> Sketch { Sketch {}.with_stroke(shaky(path, seed)) }
 
+// A stroke through some places, by a hand that doesn't shake.
+pub fn stroke(path: [(Int, Int)]) -> Sketch { Sketch { line: places(polygon(path)) } }
+
 pub fn tapped(corners: [Point]) -> Sketch {
   var sketch = Sketch {}
   for corner in corners { sketch.tap(corner.place()) }
@@ -111,6 +132,10 @@ pub fn tapped(corners: [Point]) -> Sketch {
 pub fn has_just(corners: [Point], meant: [Vector], slack: F64) -> Bool {
   corners.size == meant.size
     and meant.all(place => corners.any(corner => (corner.place() - place).length() <= slack))
+}
+
+pub fn expect_corners(line: [Vector], meant: [Vector]) {
+  expect trace_outline(Sketch { line }).corners.sorted() == meant.map(Point.near).sorted()
 }
 
 // Two squares, 300 and `small` units wide, joined by a bar that's `waist` units wide.
