@@ -47,7 +47,7 @@ A proof covers every input, and a test covers only those that it tries. The proo
 Everything else is only tested. In particular, it's only tested:
 
 - That a stroke is joined to the right end, that a line is closed by the rules below, and that finding the outside of a line loses no corner.
-- That the corners are found, each at its tip, that tapping adds none, and that a straight side becomes one edge.
+- That the corners and crossings are found in the right places and handed on to those steps, that tapping adds no corner, and that a straight side becomes one edge.
 - That good drawings are accepted in good time, that a refusal gives the right reason, and that a cut which passes the check is found.
 - That each side of a narrow waist gets a top. Waists of exactly 60% are tried at many sizes and angles. Generated outlines are compared with a slow model, which only counts a waist that's narrow with some 11 units to spare.
 - That the page and its files show the facets that were checked. A PNG's colors are compared with the tray's, but not the width and strength of its white lines, or the exact color of its glow.
