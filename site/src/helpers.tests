@@ -33,7 +33,9 @@ pub fn pierced(rim: [Point], holes: [List<Point>]) -> Outline {
 pub fn frame() -> Outline { pierced(box(200, 200, 800, 800), [box(400, 400, 600, 600)]) }
 
 // The direction that's this many degrees clockwise from the right.
-pub fn toward(degrees: F64) -> Vector { vec2(degrees.to_radians().cos(), degrees.to_radians().sin()) }
+pub fn toward(degrees: F64) -> Vector {
+  vec2(degrees.to_radians().cos(), degrees.to_radians().sin())
+}
 
 // Turned about the middle of the tray.
 pub fn turned(place: Vector, degrees: Int) -> Vector {

@@ -215,7 +215,12 @@ fn Chain.double_area_between(self, first: Int, end: Int) -> Int {
   var total = 0, here = first
   while here < end {
     is_whole_run = here % run_length == 0 and here + run_length <= end
-    total += if is_whole_run { @run_double_areas[here / run_length] } else { @links[here].double_area }
+    total += if is_whole_run {
+      @run_double_areas[here / run_length]
+    } else {
+      @links[here].double_area
+    }
+
     here += if is_whole_run { run_length } else { 1 }
   }
 
