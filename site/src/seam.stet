@@ -149,11 +149,14 @@ fn seam_near_ends(line: [Vector]) -> Seam {
   most = min(line.size / 5, most_trimmed)
   for first in 0..=most {
     for from_end in 0..=most {
-      seam = Seam { first, last: line.size - 1 - from_end }
-      (gap, trimmed) = (seam.gap(line), first + from_end)
+      // This runs millions of times on a long line, so a Seam is only made for a pair that may win.
+      last = line.size - 1 - from_end
+      gap = (line[last] - line[first]).length()
+      trimmed = first + from_end
       var cost = gap + F64(trimmed) * trim_cost
       if gap > closing_reach or cost >= least_cost { continue }
 
+      seam = Seam { first, last }
       cost += course.corner_cost(seam, gap)
       if cost < least_cost and (trimmed == 0 or course.has_run_past(seam, gap)) {
         best = seam
